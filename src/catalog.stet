@@ -1,0 +1,23 @@
+// The list of stored disks. Saving it is the one step that commits an import or a deletion.
+import bytes { Bytes }
+
+// Imports are numbered in order, and an import's files are named by its number.
+pub type ImportId = Int where it >= 0
+
+pub type DiskName = Text where is_disk_name(it), "can't be empty or have control characters"
+
+fn is_disk_name(text: Str) -> Bool {
+  not text.is_empty() and text.bytes.all(byte => byte >= ' ' and byte != 0x7f)
+}
+
+pub data Disk { id: ImportId, size: Size, sha256: [u8; 32] }
+
+pub type Catalog {
+  pub readonly disks: Map<DiskName, Disk> = Map(),
+  // Files with this number are left from an interrupted import, or belong to one that's under way.
+  pub readonly next_id: ImportId = 0,
+}
+
+pub Catalog is Bytes { is_saved = true }
+
+pub fn Catalog.new() -> Catalog { Catalog {} }

@@ -1,0 +1,21 @@
+#!/bin/sh
+# An archivist's session with the built program, $PROGRAM. It runs in an empty folder.
+set -eu
+
+# Runs a command, saves what it prints in the files out and err, and checks its exit code.
+expect_exit() {
+  expected_code=$1
+  shift
+  code=0
+  "$@" > out 2> err || code=$?
+  if [ "$code" != "$expected_code" ]; then
+    echo "$*: expected exit code $expected_code, but got $code: $(cat err)"
+    exit 1
+  fi
+}
+
+expect_exit 1 "$PROGRAM" store list
+expect_exit 0 "$PROGRAM" store init
+expect_exit 0 "$PROGRAM" store list
+test ! -s out
+expect_exit 2 "$PROGRAM" store polish
