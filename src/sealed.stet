@@ -9,6 +9,12 @@ pub fn seal(body: [u8]) -> List<u8> {
   concat([u64(body.size).le_bytes(), crc.crc32c(0, body).le_bytes(), body])
 }
 
+// Returns the size of the record that begins with `header`, or none if no record could be that
+// long.
+pub fn record_size(header: [u8]) -> Size? {
+  Size.of(header_size + (try Size.of(try header.le64(0))))
+}
+
 // Returns the body, or none unless `record` is exactly one undamaged record.
 pub fn open(record: [u8]) -> [u8]? {
   body = try record.slice(header_size, record.size)
