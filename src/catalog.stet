@@ -21,3 +21,20 @@ pub type Catalog {
 pub Catalog is Bytes { is_saved = true }
 
 pub fn Catalog.new() -> Catalog { Catalog {} }
+
+pub type Refusal = name_taken(Text)
+
+pub Refusal is Shown {
+  fn text(self) -> LogLine {
+    match self {
+      :name_taken(name) => "a disk named {name} is already stored, with other contents"
+    }
+  }
+}
+
+// Records the next import. The same contents may take a name again, so an import can be repeated.
+pub fn Catalog.add(edit self, name: DiskName, size: Size, sha256: [u8; 32]) {
+  if @disks.get(name) is some(stored) and stored.sha256 != sha256 { fail Refusal.name_taken(name) }
+  @disks[name] = Disk { id: @next_id, size, sha256 }
+  @next_id += 1
+}

@@ -2,6 +2,9 @@
 import cli
 import codec
 import io
+import ./catalog { DiskName }
+import ./importing
+import ./sectors { SectorSize }
 import ./store { Store }
 
 // Keeps floppy disk dumps in the folder STORE, with each distinct sector stored once.
@@ -9,9 +12,23 @@ data Options { store: cli.File, command: Command }
 
 type Command =
   | init  // make an empty store
+  | import_disk(name: DiskName, dump: cli.FileOrDash, ImportOptions)  // store a raw dump
   | list  // print each disk's SHA-256, size and name
 
+data ImportOptions {
+  sector_size: SectorSize = 512,  // the dump's bytes per sector
+}
+
 Options is cli.Cli { store as "STORE", command as "COMMAND" }
+Command is cli.Cli { import_disk as "import" }
+
+fn import_disk(archive: Store, name: DiskName, source: Path?, sector_size: SectorSize) {
+  // Reading it all first means that a slow drive or pipe holds up no other command.
+  dump = io.reader_or_stdin(source).read_all()
+  imported = importing.import_disk(archive, name, dump, sector_size)
+  sector_count = imported.sector_count.with_noun("sector", "sectors")
+  Console.print("imported {name}: {sector_count}, {imported.new_sector_count} new")
+}
 
 fn list_disks(archive: Store) {
   catalog = archive.read_catalog()
@@ -24,11 +41,13 @@ fn run(options: Options) {
   root = options.store.path()
   match options.command {
     :init => store.create(root)
+    :import_disk(name, dump, how) =>
+      import_disk(store.open(root), name, dump.path(), how.sector_size)
     :list => list_disks(store.open(root))
   }
 }
 
-fn main() -> u8 {
+pub fn main() -> u8 {
   options = cli.read<Options>("sectors") catch e { return cli.report(e) }
   run(options) catch e {
     return io.report(if e is store.Damaged(_) { 3 } else { 1 }, "sectors: {e}")

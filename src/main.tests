@@ -1,13 +1,10 @@
-// What each command does when it runs alone, on a simulated machine.
+// Making and opening a store, on a simulated machine.
 import server/scenarios {
   CommandResult, check_all_or_nothing, check_concurrent, read_file, run_command, write_file,
 }
+import ./helpers { refusal }
 
 fn with_machine(scene: fn()) { scenarios.run(main, autostart: false, scene) }
-
-fn refusal(message: Str) -> CommandResult {
-  CommandResult { exit_code: 1, stderr: "sectors: {message}\n" }
-}
 
 test "init makes an empty store, and can be repeated" with scenarios {
   with_machine(() => {

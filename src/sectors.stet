@@ -19,8 +19,8 @@ pub fn split(dump: [u8], sector_size: SectorSize) -> List<Sector> {
   sectors
 }
 
-// What an import has to write. A new sector's slot is its position in `new_sectors`.
-pub data Plan { references: List<Reference>, new_sectors: List<Sector> }
+// What an import has to write. `new_sectors` are by slot.
+pub data Plan { references: List<Reference>, new_sectors: Map<Size, Sector> }
 
 // `stored` says where the store already has some of `sectors`. The rest go in the pack `new_pack`.
 // Two sectors are the same only if all their bytes are, so no hash has to be trusted.
@@ -32,7 +32,7 @@ pub fn plan(sectors: [Sector], stored: Map<Sector, Reference>, new_pack: ImportI
     })
   }
 
-  Plan { references, new_sectors: new_slots.keys() }
+  Plan { references, new_sectors: Map.of_pairs(new_slots.map((sector, slot) => (slot, sector))) }
 }
 
 // Returns the dump, or none if `found` lacks one of its sectors.

@@ -9,7 +9,8 @@ test "a plan reuses stored sectors, and adds a repeated one once" {
   planned = plan(split("aabbccaa", 2), Map.of_pairs([(copy "bb".bytes, old_place)]), 7)
   first = Reference { pack: 7, slot: 0 }
   expect planned.references == [first, old_place, Reference { pack: 7, slot: 1 }, first]
-  expect texts(planned.new_sectors) == ["aa", "cc"]
+  expect planned.new_sectors.keys() == [0, 1]
+  expect texts(planned.new_sectors.values()) == ["aa", "cc"]
 }
 
 test "a dump with a missing sector isn't assembled" {

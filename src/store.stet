@@ -6,11 +6,13 @@
 //     *.lock    empty files, which are only ever locked
 //
 // A file is never changed in place. It's replaced whole, by a durable rename.
-import bytes
+import bytes { Bytes }
 import file_trees
 import io
-import ./catalog { Catalog }
+import ./catalog { Catalog, ImportId }
+import ./packs { Pack }
 import ./sealed
+import ./sectors { Reference }
 
 pub type StoreError = not_a_store(Text) | folder_in_use(Text)
 
@@ -29,6 +31,11 @@ pub data Damaged { file: Text }
 Damaged is Shown {
   fn text(self) -> LogLine { "{@file} is damaged or missing" }
 }
+
+// What a file in disks/ holds.
+data Recipe { references: List<Reference> }
+
+Recipe is Bytes { is_saved = true }
 
 pub type Store { root: Path }
 
@@ -69,6 +76,8 @@ pub fn open(root: Path) -> Store {
 fn Store.catalog_path(self) -> Path { "{@root}/catalog" }
 fn Store.recipe_folder(self) -> Path { "{@root}/disks" }
 fn Store.pack_folder(self) -> Path { "{@root}/packs" }
+fn Store.recipe_path(self, id: ImportId) -> Path { "{@root}/disks/{id}" }
+fn Store.pack_path(self, id: ImportId) -> Path { "{@root}/packs/{id}" }
 
 pub fn Store.read_catalog(self) -> Catalog {
   path = @catalog_path()
@@ -81,4 +90,59 @@ fn read_record(path: Path) -> List<u8> {
   }
 
   copy sealed.open(record) else fail Damaged { file: path.display() }
+}
+
+// Lists the packs of the imports that `catalog` has committed. A later pack may not be durable.
+pub fn Store.list_packs(self, catalog: Catalog) -> List<ImportId> {
+  list_ids(@pack_folder()).filter(id => id < catalog.next_id)
+}
+
+// Other names, such as those of unfinished saves, are passed over.
+fn list_ids(folder: Path) -> List<ImportId> {
+  ids = io.list_names(folder).filter_map(name => {
+    id = try ImportId.of(try name.to_int())
+    if name == "{id}" { id } else { none }
+  })
+
+  ids.sorted()
+}
+
+pub fn Store.open_pack(self, id: ImportId) -> Pack {
+  file = io.open(@pack_path(id)) catch io.Error { reason: :missing, .. } { fail @damaged_pack(id) }
+  packs.open(file) else fail @damaged_pack(id)
+}
+
+pub fn Store.damaged_pack(self, id: ImportId) -> Damaged {
+  Damaged { file: @pack_path(id).display() }
+}
+
+// The sole right to change the store, which lasts until it's dropped or the process dies.
+// `catalog` is the current one, and is durable.
+pub type Turn { store: Store, lock: io.Lock, pub readonly catalog: Catalog }
+
+pub fn Store.take_turn(self) -> Turn {
+  // Locks aren't granted in order. Whoever is next holds the queue's lock while it waits, so a
+  // command that takes many turns can't jump ahead of it.
+  _place_in_queue = io.lock("{@root}/queue.lock")
+  lock = io.lock("{@root}/turn.lock")
+
+  // The last turn may have been killed between renaming the catalog and syncing it. If we built on
+  // that, a power cut could bring back a deleted disk whose sectors had been swept.
+  io.sync(@root)
+  Turn { store: self, lock, catalog: @read_catalog() }
+}
+
+// Replaces a pack. One with no sectors has no file.
+pub fn Turn.save_pack(self, id: ImportId, contents: packs.Contents) {
+  path = @store.pack_path(id)
+  if contents.is_empty() { io.remove(path) } else { io.save(path, packs.encode(contents)) }
+}
+
+pub fn Turn.save_recipe(self, id: ImportId, take references: List<Reference>) {
+  io.save(@store.recipe_path(id), sealed.seal(bytes.encode(Recipe { references })))
+}
+
+// Saves the catalog, and ends the turn.
+pub fn Turn.commit(take self, catalog: Catalog) {
+  io.save(@store.catalog_path(), sealed.seal(bytes.encode(catalog)))
 }

@@ -1,0 +1,29 @@
+// Steps that the scenes share. Their store is the folder s, and their sectors have two bytes.
+import server/scenarios { CommandResult, run_command, write_file }
+import ./main
+
+// Runs a scene on a machine with an empty store.
+pub fn with_store(scene: fn()) {
+  scenarios.run(main.main, autostart: false, () => {
+    expect run_command("s init") == CommandResult {}
+    scene()
+  })
+}
+
+// Writes the dump to a file, and returns the command that imports it.
+pub fn import_command(name: Str, dump: Str) -> Text {
+  write_file("dump-{dump}", dump)
+  "s import {name} dump-{dump} --sector-size 2"
+}
+
+pub fn import_dump(name: Str, dump: Str) -> CommandResult {
+  run_command(import_command(name, dump))
+}
+
+pub fn store_disk(name: Str, dump: Str) { expect import_dump(name, dump).exit_code == 0 }
+
+pub fn printed(line: Str) -> CommandResult { CommandResult { stdout: "{line}\n" } }
+
+pub fn refusal(message: Str) -> CommandResult {
+  CommandResult { exit_code: 1, stderr: "sectors: {message}\n" }
+}
