@@ -22,14 +22,19 @@ pub Catalog is Bytes { is_saved = true }
 
 pub fn Catalog.new() -> Catalog { Catalog {} }
 
-pub type Refusal = name_taken(Text)
+pub type Refusal = no_such_disk(Text) | name_taken(Text)
 
 pub Refusal is Shown {
   fn text(self) -> LogLine {
     match self {
+      :no_such_disk(name) => "there's no disk named {name}"
       :name_taken(name) => "a disk named {name} is already stored, with other contents"
     }
   }
+}
+
+pub fn Catalog.find(self, name: DiskName) -> Disk {
+  @disks.get(name) else fail Refusal.no_such_disk(name)
 }
 
 // Records the next import. The same contents may take a name again, so an import can be repeated.

@@ -1,5 +1,5 @@
 // Steps that the scenes share. Their store is the folder s, and their sectors have two bytes.
-import server/scenarios { CommandResult, run_command, write_file }
+import server/scenarios { CommandResult, read_file_bytes, run_command, write_file }
 import ./main
 
 // Runs a scene on a machine with an empty store.
@@ -21,6 +21,17 @@ pub fn import_dump(name: Str, dump: Str) -> CommandResult {
 }
 
 pub fn store_disk(name: Str, dump: Str) { expect import_dump(name, dump).exit_code == 0 }
+
+pub fn expect_disk(name: Str, dump: Str) {
+  expect run_command("s export {name}") == CommandResult { stdout: dump }
+}
+
+// Changes one bit of a file. A negative position counts from the end.
+pub fn damage_file(path: Str, position: Int) {
+  var file = read_file_bytes(path) else panic("there's no such file to damage")
+  file[position.floor_mod(file.size)] ^= 1
+  write_file(path, file)
+}
 
 pub fn printed(line: Str) -> CommandResult { CommandResult { stdout: "{line}\n" } }
 

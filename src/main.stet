@@ -3,6 +3,7 @@ import cli
 import codec
 import io
 import ./catalog { DiskName }
+import ./exporting
 import ./importing
 import ./sectors { SectorSize }
 import ./store { Store }
@@ -13,14 +14,26 @@ data Options { store: cli.File, command: Command }
 type Command =
   | init  // make an empty store
   | import_disk(name: DiskName, dump: cli.FileOrDash, ImportOptions)  // store a raw dump
+  | export_disk(name: DiskName, ExportOptions)  // write a disk's dump, exactly as it arrived
   | list  // print each disk's SHA-256, size and name
 
 data ImportOptions {
   sector_size: SectorSize = 512,  // the dump's bytes per sector
 }
 
+data ExportOptions {
+  out: cli.File?,  // the file to write, in place of standard output
+}
+
+type OutputInStore {}
+
+OutputInStore is Shown {
+  fn text(self) -> LogLine { "--out is inside the store, where it could overwrite a disk" }
+}
+
 Options is cli.Cli { store as "STORE", command as "COMMAND" }
-Command is cli.Cli { import_disk as "import" }
+Command is cli.Cli { import_disk as "import", export_disk as "export" }
+ExportOptions is cli.Cli { out as "-o --out FILE" }
 
 fn import_disk(archive: Store, name: DiskName, source: Path?, sector_size: SectorSize) {
   // Reading it all first means that a slow drive or pipe holds up no other command.
@@ -28,6 +41,12 @@ fn import_disk(archive: Store, name: DiskName, source: Path?, sector_size: Secto
   imported = importing.import_disk(archive, name, dump, sector_size)
   sector_count = imported.sector_count.with_noun("sector", "sectors")
   Console.print("imported {name}: {sector_count}, {imported.new_sector_count} new")
+}
+
+fn export_disk(archive: Store, name: DiskName, out: Path?) {
+  if out is some(path) and archive.contains(path) { fail OutputInStore {} }
+  dump = exporting.export_disk(archive, name)
+  io.save_or_print(out, add => add(dump))
 }
 
 fn list_disks(archive: Store) {
@@ -43,6 +62,7 @@ fn run(options: Options) {
     :init => store.create(root)
     :import_disk(name, dump, how) =>
       import_disk(store.open(root), name, dump.path(), how.sector_size)
+    :export_disk(name, to) => export_disk(store.open(root), name, to.out?.path())
     :list => list_disks(store.open(root))
   }
 }

@@ -79,9 +79,17 @@ fn Store.pack_folder(self) -> Path { "{@root}/packs" }
 fn Store.recipe_path(self, id: ImportId) -> Path { "{@root}/disks/{id}" }
 fn Store.pack_path(self, id: ImportId) -> Path { "{@root}/packs/{id}" }
 
+pub fn Store.contains(self, path: Path) -> Bool { io.is_within(path, @root) }
+
 pub fn Store.read_catalog(self) -> Catalog {
   path = @catalog_path()
   bytes.try_decode<Catalog>(read_record(path)) else fail Damaged { file: path.display() }
+}
+
+pub fn Store.read_recipe(self, id: ImportId) -> List<Reference> {
+  record = read_record(@recipe_path(id))
+  recipe = bytes.try_decode<Recipe>(record) else fail @damaged_recipe(id)
+  recipe.references
 }
 
 fn read_record(path: Path) -> List<u8> {
@@ -110,6 +118,10 @@ fn list_ids(folder: Path) -> List<ImportId> {
 pub fn Store.open_pack(self, id: ImportId) -> Pack {
   file = io.open(@pack_path(id)) catch io.Error { reason: :missing, .. } { fail @damaged_pack(id) }
   packs.open(file) else fail @damaged_pack(id)
+}
+
+pub fn Store.damaged_recipe(self, id: ImportId) -> Damaged {
+  Damaged { file: @recipe_path(id).display() }
 }
 
 pub fn Store.damaged_pack(self, id: ImportId) -> Damaged {

@@ -1,0 +1,92 @@
+import server/scenarios {
+  CommandResult, check_all_or_nothing, read_file, read_file_bytes, remove_file, run_command,
+  write_file,
+}
+import ./helpers { damage_file, expect_disk, import_command, refusal, store_disk, with_store }
+import ./packs
+
+with scenarios
+
+fn damage_report(file: Str) -> CommandResult {
+  CommandResult { exit_code: 3, stderr: "sectors: \"{file}\" is damaged or missing\n" }
+}
+
+test "any bytes export as they arrived" (dump: List<u8>, sector_size: u8) {
+  with_store(() => {
+    size = Int(sector_size) + 1
+    expect run_command("s import disk - --sector-size {size}", input: dump).exit_code == 0
+    expect run_command("s export disk -o out") == CommandResult {}
+    expect read_file_bytes("out") == dump
+  })
+}
+
+test "disks that share sectors, and an empty one, export as they arrived" {
+  with_store(() => {
+    disks: [(Str, Str)] = [("dos", "aabbaac"), ("game", "ddbbc"), ("../mix", "ddaa"), ("nil", "")]
+    for (name, dump) in disks { store_disk(name, dump) }
+    for (name, dump) in disks { expect_disk(name, dump) }
+    expect run_command("s export other") == refusal("there's no disk named other")
+  })
+}
+
+test "sectors with the same checksum aren't confused" {
+  (first, second) = ("edknxurb", "vrsvxkqp")
+  expect packs.checksum(first) == packs.checksum(second)
+  with_store(() => {
+    expect run_command("s import first -", input: first).exit_code == 0
+    expect run_command("s import second -", input: second).exit_code == 0
+    expect_disk("first", first)
+    expect_disk("second", second)
+  })
+}
+
+test "an import leaves the whole disk or none, whatever fails" {
+  with_store(() => {
+    store_disk("dos", "aabb")
+    reads: List<Text> = ["s list", "s export dos", "s export game"]
+    check_all_or_nothing(import_command("game", each("aacc", "bbaa")), reads: reads)
+  })
+}
+
+test "an export can't overwrite the store" {
+  with_store(() => {
+    store_disk("dos", "aabb")
+    expect run_command("s export dos -o s/../s/catalog")
+      == refusal("--out is inside the store, where it could overwrite a disk")
+    expect_disk("dos", "aabb")
+  })
+}
+
+test "damage is reported, and nothing is written" {
+  with_store(() => {
+    store_disk("dos", "aabb")
+    write_file("out", "older")
+    file = each("s/packs/0", "s/disks/0")
+    if each(true, false) { remove_file(file) } else { damage_file(file, each(0, 9, 20, -1)) }
+    expect run_command("s export dos") == damage_report(file)
+    expect run_command("s export dos -o out") == damage_report(file)
+    expect read_file("out") == "older"
+  })
+}
+
+test "intact files that make up the wrong disk are reported too" {
+  with_store(() => {
+    store_disk("dos", "aabb")
+    store_disk("game", "bbaa")
+    write_file("s/disks/0", read_file_bytes("s/disks/1") else panic("game is stored"))
+    expect run_command("s export dos") == damage_report("s/disks/0")
+  })
+}
+
+test "a damaged sector only harms the disks that use it, and importing one again mends it" {
+  with_store(() => {
+    store_disk("dos", "aabb")
+    store_disk("game", "aacc")
+    damage_file("s/packs/0", -1)
+    expect run_command("s export dos") == damage_report("s/packs/0")
+    expect_disk("game", "aacc")
+
+    store_disk("dos", "aabb")
+    expect_disk("dos", "aabb")
+  })
+}
