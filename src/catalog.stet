@@ -43,3 +43,7 @@ pub fn Catalog.add(edit self, name: DiskName, size: Size, sha256: [u8; 32]) {
   @disks[name] = Disk { id: @next_id, size, sha256 }
   @next_id += 1
 }
+
+pub fn Catalog.remove(edit self, name: DiskName) {
+  _ = @disks.swap_remove(name) else fail Refusal.no_such_disk(name)
+}

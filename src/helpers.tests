@@ -22,6 +22,10 @@ pub fn import_dump(name: Str, dump: Str) -> CommandResult {
 
 pub fn store_disk(name: Str, dump: Str) { expect import_dump(name, dump).exit_code == 0 }
 
+pub fn delete_disk(name: Str) {
+  expect run_command("s delete {name}") == printed("deleted {name}")
+}
+
 pub fn expect_disk(name: Str, dump: Str) {
   expect run_command("s export {name}") == CommandResult { stdout: dump }
 }

@@ -15,6 +15,7 @@ type Command =
   | init  // make an empty store
   | import_disk(name: DiskName, dump: cli.FileOrDash, ImportOptions)  // store a raw dump
   | export_disk(name: DiskName, ExportOptions)  // write a disk's dump, exactly as it arrived
+  | delete(name: DiskName)  // forget a disk, whose sectors stay until they're reclaimed
   | list  // print each disk's SHA-256, size and name
 
 data ImportOptions {
@@ -63,6 +64,10 @@ fn run(options: Options) {
     :import_disk(name, dump, how) =>
       import_disk(store.open(root), name, dump.path(), how.sector_size)
     :export_disk(name, to) => export_disk(store.open(root), name, to.out?.path())
+    :delete(name) => {
+      store.open(root).delete_disk(name)
+      Console.print("deleted {name}")
+    }
     :list => list_disks(store.open(root))
   }
 }

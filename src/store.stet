@@ -9,7 +9,7 @@
 import bytes { Bytes }
 import file_trees
 import io
-import ./catalog { Catalog, ImportId }
+import ./catalog { Catalog, DiskName, ImportId }
 import ./packs { Pack }
 import ./sealed
 import ./sectors { Reference }
@@ -157,4 +157,12 @@ pub fn Turn.save_recipe(self, id: ImportId, take references: List<Reference>) {
 // Saves the catalog, and ends the turn.
 pub fn Turn.commit(take self, catalog: Catalog) {
   io.save(@store.catalog_path(), sealed.seal(bytes.encode(catalog)))
+}
+
+// The disk's sectors stay until they're reclaimed.
+pub fn Store.delete_disk(self, name: DiskName) {
+  turn = @take_turn()
+  var updated = copy turn.catalog
+  updated.remove(name)
+  turn.commit(updated)
 }
