@@ -1,6 +1,8 @@
 // Steps that the scenes share. Their store is the folder s, and their sectors have two bytes.
-import server/scenarios { CommandResult, read_file_bytes, run_command, write_file }
+import io
+import server/scenarios { CommandResult, main_host, read_file_bytes, run_command, write_file }
 import ./main
+import ./packs
 
 // Runs a scene on a machine with an empty store.
 pub fn with_store(scene: fn()) {
@@ -28,6 +30,25 @@ pub fn delete_disk(name: Str) {
 
 pub fn expect_disk(name: Str, dump: Str) {
   expect run_command("s export {name}") == CommandResult { stdout: dump }
+}
+
+// Every sector in every pack file, sorted.
+pub fn stored_sectors() -> List<Text> {
+  main_host().run_function(() => {
+    var found = List<Text>()
+    for name in io.list_names("s/packs") {
+      pack = packs.open(io.open("s/packs/{name}")) else panic("a pack's table is damaged")
+      for _, sector in pack.read_intact((_, _) => true) { found.push(sector.utf8_lossy()) }
+    }
+
+    found.sorted()
+  })
+}
+
+// The store's files, apart from its locks.
+pub fn stored_files() -> List<Text> {
+  paths = main_host().edit_disk(disk => disk.files.keys())
+  paths.filter(path => path.starts_with("s/") and not path.ends_with(".lock")).sorted()
 }
 
 // Changes one bit of a file. A negative position counts from the end.

@@ -5,6 +5,7 @@ import io
 import ./catalog { DiskName }
 import ./exporting
 import ./importing
+import ./reclaiming
 import ./sectors { SectorSize }
 import ./store { Store }
 
@@ -16,6 +17,7 @@ type Command =
   | import_disk(name: DiskName, dump: cli.FileOrDash, ImportOptions)  // store a raw dump
   | export_disk(name: DiskName, ExportOptions)  // write a disk's dump, exactly as it arrived
   | delete(name: DiskName)  // forget a disk, whose sectors stay until they're reclaimed
+  | reclaim  // remove the sectors that no disk uses
   | list  // print each disk's SHA-256, size and name
 
 data ImportOptions {
@@ -50,6 +52,19 @@ fn export_disk(archive: Store, name: DiskName, out: Path?) {
   io.save_or_print(out, add => add(dump))
 }
 
+fn reclaim(archive: Store) {
+  reclaimed = reclaiming.reclaim(archive)
+  Console.print("reclaimed {reclaimed.sector_count.with_noun("sector", "sectors")}")
+
+  // Each gets a line, and the last one also sets the exit code.
+  last = reclaimed.damaged_packs.last() else return
+  for damage in reclaimed.damaged_packs[..reclaimed.damaged_packs.size - 1] {
+    Log.line("sectors: {damage}")
+  }
+
+  fail last
+}
+
 fn list_disks(archive: Store) {
   catalog = archive.read_catalog()
   for entry in catalog.disks.entry_list().sorted_by(entry => entry.key[..]) {
@@ -68,6 +83,7 @@ fn run(options: Options) {
       store.open(root).delete_disk(name)
       Console.print("deleted {name}")
     }
+    :reclaim => reclaim(store.open(root))
     :list => list_disks(store.open(root))
   }
 }

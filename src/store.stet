@@ -7,6 +7,7 @@
 //
 // A file is never changed in place. It's replaced whole, by a durable rename.
 import bytes { Bytes }
+import file_changes
 import file_trees
 import io
 import ./catalog { Catalog, DiskName, ImportId }
@@ -128,6 +129,10 @@ pub fn Store.damaged_pack(self, id: ImportId) -> Damaged {
   Damaged { file: @pack_path(id).display() }
 }
 
+// Keeps other reclaims out. Only a reclaim removes or replaces a committed import's files, so the
+// holder can read them without a turn. Take this before any turn.
+pub fn Store.lock_reclaiming(self) -> io.Lock { io.lock("{@root}/reclaim.lock") }
+
 // The sole right to change the store, which lasts until it's dropped or the process dies.
 // `catalog` is the current one, and is durable.
 pub type Turn { store: Store, lock: io.Lock, pub readonly catalog: Catalog }
@@ -152,6 +157,23 @@ pub fn Turn.save_pack(self, id: ImportId, contents: packs.Contents) {
 
 pub fn Turn.save_recipe(self, id: ImportId, take references: List<Reference>) {
   io.save(@store.recipe_path(id), sealed.seal(bytes.encode(Recipe { references })))
+}
+
+// Removes the recipes of deleted disks, and whatever interrupted commands left behind.
+pub fn Turn.remove_leftovers(self) {
+  stored = Set.of(@catalog.disks.values().map(disk => disk.id))
+  for id in list_ids(@store.recipe_folder()) {
+    if not stored.has(id) { io.remove(@store.recipe_path(id), durable: false) }
+  }
+
+  for id in list_ids(@store.pack_folder()) {
+    if id >= @catalog.next_id { io.remove(@store.pack_path(id), durable: false) }
+  }
+
+  for folder in [@store.root, @store.recipe_folder(), @store.pack_folder()] {
+    _ = file_changes.remove_temps(folder)
+    io.sync(folder)
+  }
 }
 
 // Saves the catalog, and ends the turn.
