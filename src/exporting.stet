@@ -2,10 +2,20 @@
 import sha256
 import ./catalog { Disk, DiskName }
 import ./sectors { Reference, Sector }
-import ./store { Store }
+import ./store { Damaged, Store }
 
 pub fn export_disk(archive: Store, name: DiskName) -> List<u8> {
-  read_disk(archive, archive.read_catalog().find(name))
+  var disk = archive.read_catalog().find(name)
+  loop {
+    return read_disk(archive, disk) catch Damaged(damage) {
+      // If the disk has just been deleted or imported again, a reclaim may rightly have removed
+      // the files that we were reading.
+      current = archive.read_catalog().find(name)
+      if current.id == disk.id { fail damage }
+      disk = current
+      continue
+    }
+  }
 }
 
 fn read_disk(archive: Store, disk: Disk) -> List<u8> {

@@ -1,0 +1,140 @@
+// Commands that overlap. Most tests pause one before each of its file operations in turn.
+import sim
+import tasks
+import server/scenarios { CommandResult, run_command, start_command }
+import ./helpers {
+  delete_disk, expect_disk, import_command, printed, refusal, store_disk, stored_sectors,
+  with_store,
+}
+
+with scenarios
+
+// Leaves aa unused in a pack that's partly in use, and cc and dd in one that's wholly unused.
+fn make_unused_sectors() {
+  store_disk("old", "aabb")
+  store_disk("older", "ccdd")
+  store_disk("kept", "bbee")
+  delete_disk("old")
+  delete_disk("older")
+}
+
+// The command has to have fewer than `limit` file operations. `meanwhile` runs exactly once, at
+// the latest after the command. If it has to wait for the command's lock, the pause ends.
+fn interrupt_each_operation(command: Str, limit: Int, meanwhile: concurrent fn()) -> CommandResult {
+  operation = each(1..=limit)
+  (outcome, interruption) =
+    sim.pause_at_file_operation(operation, 1s, () => run_command(command), _ => meanwhile())
+  if operation == limit { expect interruption is none }
+  if interruption is none { meanwhile() }
+  outcome
+}
+
+test "a sweep keeps what an import reuses, wherever the reclaim has got to" {
+  with_store(() => {
+    make_unused_sectors()
+    reclaimed = interrupt_each_operation("s reclaim", 150, () => store_disk("new", "aaccff"))
+    expect reclaimed.exit_code == 0
+    expect_disk("new", "aaccff")
+    expect_disk("kept", "bbee")
+    expect stored_sectors() == ["aa", "bb", "cc", "ee", "ff"]
+  })
+}
+
+test "a sweep keeps what an import reuses, wherever the import has got to" {
+  with_store(() => {
+    make_unused_sectors()
+    imported = interrupt_each_operation(import_command("new", "aaccff"), 100, () => {
+      expect run_command("s reclaim").exit_code == 0
+    })
+
+    expect imported.exit_code == 0
+    expect_disk("new", "aaccff")
+    expect stored_sectors() == ["aa", "bb", "cc", "ee", "ff"]
+  })
+}
+
+test "an import finishes while marking is stuck, and rescues sectors that looked unused" {
+  with_store(() => {
+    make_unused_sectors()
+    scenarios.set_disk_fault(:stalled("s/disks/2"))
+    reclaim = start_command("s reclaim")
+    expect reclaim.wait_for_exit(1s) is none
+    expect run_command(import_command("new", "aacc")) == printed("imported new: 2 sectors, 0 new")
+
+    scenarios.set_disk_fault(:ok)
+    expect reclaim.wait_for_exit(1m) == 0 and reclaim.stdout() == "reclaimed 1 sector\n"
+    expect_disk("new", "aacc")
+  })
+}
+
+test "a sweep keeps the sectors of a disk that takes over a marked disk's name" {
+  with_store(() => {
+    make_unused_sectors()
+    reclaimed = interrupt_each_operation("s reclaim", 150, () => {
+      delete_disk("kept")
+      store_disk("kept", "aacc")
+    })
+
+    expect reclaimed.exit_code == 0
+    expect_disk("kept", "aacc")
+  })
+}
+
+test "a deletion and a second reclaim don't upset the first" {
+  with_store(() => {
+    make_unused_sectors()
+    reclaimed = interrupt_each_operation("s reclaim", 150, () => {
+      delete_disk("kept")
+      expect run_command("s reclaim").exit_code == 0
+    })
+
+    expect reclaimed.exit_code == 0
+    expect stored_sectors().is_empty()
+  })
+}
+
+test "an export isn't disturbed by a sweep, even if its disk has been imported again" {
+  with_store(() => {
+    make_unused_sectors()
+    is_imported_again = each(false, true)
+    exported = interrupt_each_operation("s export kept", 40, () => {
+      if is_imported_again { store_disk("kept", "bbee") }
+      expect run_command("s reclaim").exit_code == 0
+    })
+
+    expect exported == CommandResult { stdout: "bbee" }
+  })
+}
+
+test "a disk that's deleted and swept during its export comes whole or not at all" {
+  with_store(() => {
+    make_unused_sectors()
+    exported = interrupt_each_operation("s export kept", 40, () => {
+      delete_disk("kept")
+      expect run_command("s reclaim").exit_code == 0
+    })
+
+    expect exported == CommandResult { stdout: "bbee" }
+      or exported == refusal("there's no disk named kept")
+  })
+}
+
+test "imports, a deletion and reclaims can all run at once" {
+  with_store(() => {
+    make_unused_sectors()
+    commands: List<Text> = [
+      "s reclaim",
+      import_command("one", "aaff"),
+      import_command("two", "ffccbb"),
+      "s delete kept",
+      "s reclaim",
+    ]
+
+    outcomes = simulate(only: [:slow], () => tasks.map(commands, command => run_command(command)))
+    expect outcomes.all(outcome => outcome.exit_code == 0)
+    expect run_command("s reclaim").exit_code == 0
+    expect_disk("one", "aaff")
+    expect_disk("two", "ffccbb")
+    expect stored_sectors() == ["aa", "bb", "cc", "ff"]
+  })
+}
