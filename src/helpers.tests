@@ -1,4 +1,5 @@
 // Steps that the scenes share. Their store is the folder s, and their sectors have two bytes.
+import file_trees
 import io
 import server/scenarios { CommandResult, main_host, read_file_bytes, run_command, write_file }
 import ./main
@@ -28,6 +29,15 @@ pub fn delete_disk(name: Str) {
   expect run_command("s delete {name}") == printed("deleted {name}")
 }
 
+// Leaves aa unused in a pack that's partly in use, and cc and dd in one that's wholly unused.
+pub fn make_unused_sectors() {
+  store_disk("old", "aabb")
+  store_disk("older", "ccdd")
+  store_disk("kept", "bbee")
+  delete_disk("old")
+  delete_disk("older")
+}
+
 pub fn expect_disk(name: Str, dump: Str) {
   expect run_command("s export {name}") == CommandResult { stdout: dump }
 }
@@ -37,6 +47,7 @@ pub fn stored_sectors() -> List<Text> {
   main_host().run_function(() => {
     var found = List<Text>()
     for name in io.list_names("s/packs") {
+      if file_trees.is_unfinished(name) { continue }  // A killed save never made this a pack.
       pack = packs.open(io.open("s/packs/{name}")) else panic("a pack's table is damaged")
       for _, sector in pack.read_intact((_, _) => true) { found.push(sector.utf8_lossy()) }
     }

@@ -3,20 +3,11 @@ import sim
 import tasks
 import server/scenarios { CommandResult, run_command, start_command }
 import ./helpers {
-  delete_disk, expect_disk, import_command, printed, refusal, store_disk, stored_sectors,
-  with_store,
+  delete_disk, expect_disk, import_command, make_unused_sectors, printed, refusal, store_disk,
+  stored_sectors, with_store,
 }
 
 with scenarios
-
-// Leaves aa unused in a pack that's partly in use, and cc and dd in one that's wholly unused.
-fn make_unused_sectors() {
-  store_disk("old", "aabb")
-  store_disk("older", "ccdd")
-  store_disk("kept", "bbee")
-  delete_disk("old")
-  delete_disk("older")
-}
 
 // The command has to have fewer than `limit` file operations. `meanwhile` runs exactly once, at
 // the latest after the command. If it has to wait for the command's lock, the pause ends.

@@ -1,0 +1,107 @@
+// Kills, power cuts and failing disks.
+import sim
+import tasks
+import server/scenarios { CommandResult, kill, power_loss, run_command, set_disk_fault }
+import ./helpers {
+  delete_disk, expect_disk, import_command, make_unused_sectors, refusal, store_disk, stored_files,
+  stored_sectors, with_store,
+}
+
+with scenarios
+
+// Kills the command before each of its file operations in turn. It has to have fewer than `limit`.
+fn kill_at_each_operation(command: Str, limit: Int) {
+  operation = each(1..=limit)
+  (_, killing) = sim.pause_at_file_operation(operation, 1s, () => run_command(command), _ => kill())
+  if operation == limit { expect killing is none }
+}
+
+// Returns whether the disk is there.
+fn expect_whole_or_none(name: Str, dump: Str) -> Bool {
+  exported = run_command("s export {name}")
+  if exported == refusal("there's no disk named {name}") { return false }
+  expect exported == CommandResult { stdout: dump }
+  true
+}
+
+test "whatever fails in a reclaim, no disk is harmed, and the next one finishes the work" {
+  with_store(() => {
+    make_unused_sectors()
+    _ = simulate(() => run_command("s reclaim"))
+    expect_disk("kept", "bbee")
+
+    expect run_command("s reclaim").exit_code == 0
+    power_loss()
+    expect_disk("kept", "bbee")
+    expect stored_sectors() == ["bb", "ee"]
+    expect stored_files() == ["s/catalog", "s/disks/2", "s/packs/0", "s/packs/2"]
+  })
+}
+
+test "whatever fails while imports and a reclaim overlap, every confirmed disk is whole" {
+  with_store(() => {
+    make_unused_sectors()
+    commands: List<Text> = [
+      "s reclaim",
+      import_command("one", "aaff"),
+      import_command("two", "ffcc"),
+    ]
+    outcomes = simulate(() => tasks.map(commands, command => run_command(command)))
+
+    expect run_command("s reclaim").exit_code == 0
+    power_loss()
+    expect_disk("kept", "bbee")
+    expect expect_whole_or_none("one", "aaff") or outcomes[1].exit_code != 0
+    expect expect_whole_or_none("two", "ffcc") or outcomes[2].exit_code != 0
+  })
+}
+
+test "what a killed import leaves is reclaimed" {
+  with_store(() => {
+    kill_at_each_operation(import_command("dos", "aabb"), 100)
+    expect run_command("s reclaim").exit_code == 0
+    power_loss()
+    if expect_whole_or_none("dos", "aabb") {
+      expect stored_files() == ["s/catalog", "s/disks/0", "s/packs/0"]
+    } else {
+      expect stored_files() == ["s/catalog"]
+    }
+  })
+}
+
+test "an import doesn't build on what a killed one left" {
+  with_store(() => {
+    store_disk("dos", "aa")
+    kill_at_each_operation(import_command("lost", "bbcc"), 100)
+    dump = each("ccdd", "aa")
+    store_disk("game", dump)
+    power_loss()
+    expect_disk("game", dump)
+    _ = expect_whole_or_none("lost", "bbcc")
+    expect Set.of(stored_sectors()).size == stored_sectors().size
+  })
+}
+
+test "a killed deletion that a power cut undoes doesn't leave a swept disk" {
+  with_store(() => {
+    store_disk("dos", "aabb")
+    kill_at_each_operation("s delete dos", 50)
+    _ = simulate(only: [:power_loss], () => run_command("s reclaim"))
+    _ = expect_whole_or_none("dos", "aabb")
+  })
+}
+
+test "on a full disk, an import is refused, and wholly unused packs are still reclaimed" {
+  with_store(() => {
+    make_unused_sectors()
+    command = import_command("new", "ff")
+    set_disk_fault(:full)
+    expect run_command(command).exit_code == 1
+    expect run_command("s reclaim").exit_code == 1  // There's no room to rewrite a pack.
+
+    set_disk_fault(:ok)
+    expect stored_sectors() == ["aa", "bb", "ee"]
+    expect not expect_whole_or_none("new", "ff")
+    expect_disk("kept", "bbee")
+  })
+}
