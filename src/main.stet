@@ -43,7 +43,7 @@ fn import_disk(archive: Store, name: DiskName, source: Path?, sector_size: Secto
   dump = io.reader_or_stdin(source).read_all()
   imported = importing.import_disk(archive, name, dump, sector_size)
   sector_count = imported.sector_count.with_noun("sector", "sectors")
-  Console.print("imported {name}: {sector_count}, {imported.new_sector_count} new")
+  Console.print("imported {name}: {sector_count}, {imported.new_sector_count.with_commas()} new")
 }
 
 fn export_disk(archive: Store, name: DiskName, out: Path?) {

@@ -19,3 +19,34 @@ expect_exit 0 "$PROGRAM" store init
 expect_exit 0 "$PROGRAM" store list
 test ! -s out
 expect_exit 2 "$PROGRAM" store polish
+
+expect_output() {
+  expected_text=$1
+  shift
+  expect_exit 0 "$@"
+  [ "$(cat out)" = "$expected_text" ] || { echo "$*: printed '$(cat out)'"; exit 1; }
+}
+
+# Two 1.44 MB disks, which differ in their last 80 sectors.
+head -c 1474560 /dev/urandom > dos.img
+{ head -c 1433600 dos.img; head -c 40960 /dev/urandom; } > game.img
+expect_output 'imported dos: 2,880 sectors, 2,880 new' "$PROGRAM" store import dos dos.img
+cat game.img | expect_output 'imported game: 2,880 sectors, 80 new' "$PROGRAM" store import game -
+test "$(cat store/catalog store/disks/* store/packs/* | wc -c)" -lt 1600000
+
+expect_output 'deleted dos' "$PROGRAM" store delete dos
+expect_output 'reclaimed 80 sectors' "$PROGRAM" store reclaim
+expect_output "$(sha256sum < game.img | cut -c 1-64) 1474560 game" "$PROGRAM" store list
+expect_exit 0 "$PROGRAM" store export game --out copy.img
+cmp game.img copy.img
+"$PROGRAM" store export game | cmp - game.img
+expect_exit 1 "$PROGRAM" store export game --out store/catalog
+expect_exit 1 "$PROGRAM" store export dos
+
+# The largest floppies, LS-240 SuperDisks, hold 240 MB.
+head -c 240000000 /dev/urandom > large.img
+expect_output 'imported large: 468,750 sectors, 468,750 new' "$PROGRAM" store import large large.img
+"$PROGRAM" store export large | cmp - large.img
+expect_output 'deleted large' "$PROGRAM" store delete large
+expect_output 'reclaimed 468,750 sectors' "$PROGRAM" store reclaim
+rm large.img
