@@ -17,6 +17,8 @@ pub type Catalog {
   // Files with this number are left from an interrupted import, or belong to one that's under way.
   pub readonly next_id: ImportId = 0,
 }
+  // So an import never overwrites a stored disk's files.
+  claim every _, disk in @disks { disk.id < @next_id }
 
 pub Catalog is Bytes { is_saved = true }
 
@@ -39,11 +41,30 @@ pub fn Catalog.find(self, name: DiskName) -> Disk {
 
 // Records the next import. The same contents may take a name again, so an import can be repeated.
 pub fn Catalog.add(edit self, name: DiskName, size: Size, sha256: [u8; 32]) {
+  claim if succeeds {
+    @disks.get(name) == Disk { id: old @next_id, size, sha256 } and @next_id == old @next_id + 1
+  }
+
+  claim fails == ((old @disks).get(name) is some(stored) and stored.sha256 != sha256)
+
+  // No stored disk is lost, or takes on other contents.
+  claim every kept, disk in old @disks { @disks.get(kept)?.sha256 == disk.sha256 }
+  claim every other: DiskName {
+    other == name or @disks.get(other) == (old @disks).get(other)
+  }
+
   if @disks.get(name) is some(stored) and stored.sha256 != sha256 { fail Refusal.name_taken(name) }
   @disks[name] = Disk { id: @next_id, size, sha256 }
   @next_id += 1
 }
 
 pub fn Catalog.remove(edit self, name: DiskName) {
+  claim not @disks.has(name) and succeeds == (old @disks).has(name)
+  claim every other: DiskName {
+    other == name or @disks.get(other) == (old @disks).get(other)
+  }
+
+  claim @next_id == old @next_id
+
   _ = @disks.swap_remove(name) else fail Refusal.no_such_disk(name)
 }

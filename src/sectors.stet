@@ -7,10 +7,23 @@ pub type Sector = List<u8>
 // Where a sector is kept. It stays there for as long as it's in the store.
 pub data Reference { pack: ImportId, slot: Size }
 
+pub spec fn joined(sectors: [Sector]) -> [u8] {
+  last = sectors.last() else return []
+  joined(sectors[..sectors.size - 1]) + last
+}
+
 // The last sector is short if the dump ends partway through it.
 pub fn split(dump: [u8], sector_size: SectorSize) -> List<Sector> {
+  claim joined(result) == dump
+  claim every index in 0..result.size - 1 { result[index].size == sector_size }
+
   var sectors = List<Sector>(), at = 0
   while at < dump.size {
+    invariant 0 <= at <= dump.size and joined(sectors) == dump[..at]
+    invariant every index, sector in sectors {
+      sector.size == sector_size or (at == dump.size and index == sectors.size - 1)
+    }
+
     end = at + min(sector_size, dump.size - at)
     sectors.push(copy dump[at..end])
     at = end
@@ -22,22 +35,103 @@ pub fn split(dump: [u8], sector_size: SectorSize) -> List<Sector> {
 // What an import has to write. `new_sectors` are by slot.
 pub data Plan { references: List<Reference>, new_sectors: Map<Size, Sector> }
 
+// Whether following `reference` gives `sector`, once the new sectors are in the pack `new_pack`.
+pub spec fn leads_to(
+  reference: Reference,
+  sector: Sector,
+  stored: Map<Sector, Reference>,
+  new_pack: ImportId,
+  new_sectors: Map<Size, Sector>,
+) -> Bool {
+  stored.get(sector) == reference
+    or (reference.pack == new_pack and new_sectors.get(reference.slot) == sector)
+}
+
 // `stored` says where the store already has some of `sectors`. The rest go in the pack `new_pack`.
 // Two sectors are the same only if all their bytes are, so no hash has to be trusted.
 pub fn plan(sectors: [Sector], stored: Map<Sector, Reference>, new_pack: ImportId) -> Plan {
-  var new_slots = Map<Sector, Size>(), references = List<Reference>()
-  for sector in sectors {
-    references.push(stored.get(sector) else {
-      Reference { pack: new_pack, slot: new_slots.get_or_insert(sector, new_slots.size) }
-    })
+  claim result.references.size == sectors.size
+  claim every index, sector in sectors {
+    leads_to(result.references[index], sector, stored, new_pack, result.new_sectors)
   }
 
-  Plan { references, new_sectors: Map.of_pairs(new_slots.map((sector, slot) => (slot, sector))) }
+  // Nothing is stored twice.
+  claim every _, sector in result.new_sectors { not stored.has(sector) }
+  claim every slot, sector in result.new_sectors {
+    every other_slot, other in result.new_sectors { slot == other_slot or sector != other }
+  }
+
+  var references = List<Reference>(), new_sectors = Map<Size, Sector>()
+  var new_slots = Map<Sector, Size>()
+  for done, sector in sectors {
+    invariant references.size == done
+    invariant every index in 0..done {
+      leads_to(references[index], sectors[index], stored, new_pack, new_sectors)
+    }
+
+    invariant every slot, added in new_sectors {
+      slot < new_sectors.size and new_slots.get(added) == slot and not stored.has(added)
+    }
+
+    invariant every added, slot in new_slots { new_sectors.get(slot) == added }
+
+    if stored.get(sector) is some(reference) {
+      references.push(reference)
+    } else if new_slots.get(sector) is some(slot) {
+      references.push(Reference { pack: new_pack, slot })
+    } else {
+      slot = new_sectors.size
+      new_slots[sector] = slot
+      new_sectors[slot] = sector
+      references.push(Reference { pack: new_pack, slot })
+    }
+  }
+
+  Plan { references, new_sectors }
 }
 
 // Returns the dump, or none if `found` lacks one of its sectors.
 pub fn assemble(references: [Reference], found: Map<Reference, Sector>) -> List<u8>? {
+  claim every sectors: List<Sector> {
+    if names(references, sectors, found) { result == joined(sectors) }
+  }
+
   var dump = List<u8>()
-  for reference in references { dump.extend(try found.get(reference)) }
+  for done, reference in references {
+    invariant every sectors: List<Sector> {
+      if names(references, sectors, found) { dump == joined(sectors[..done]) }
+    }
+
+    dump.extend(try found.get(reference))
+  }
+
   dump
+}
+
+spec fn names(references: [Reference], sectors: [Sector], found: Map<Reference, Sector>) -> Bool {
+  references.size == sectors.size
+    and every index, reference in references { found.get(reference) == sectors[index] }
+}
+
+// Any dump comes back byte for byte, as long as the packs still have the sectors that it refers to.
+pub proof fn a_dump_comes_back(
+  dump: [u8],
+  sector_size: SectorSize,
+  stored: Map<Sector, Reference>,
+  new_pack: ImportId,
+  found: Map<Reference, Sector>,
+) {
+  spec planned = plan(split(dump, sector_size), stored, new_pack)
+
+  require every sector, reference in stored {
+    if planned.references.has(reference) { found.get(reference) == sector }
+  }
+
+  require every slot, sector in planned.new_sectors {
+    found.get(Reference { pack: new_pack, slot }) == sector
+  }
+
+  claim assemble(planned.references, found) == dump
+
+  prove names(planned.references, split(dump, sector_size), found)
 }
