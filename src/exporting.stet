@@ -5,6 +5,8 @@ import ./sectors { Reference, Sector }
 import ./store { Damaged, Store }
 
 pub fn export_disk(archive: Store, name: DiskName) -> List<u8> {
+  claim never uses files except [files.read]
+
   var disk = archive.read_catalog().find(name)
   loop {
     return read_disk(archive, disk) catch Damaged(damage) {

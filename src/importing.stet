@@ -3,7 +3,7 @@ import sha256
 import ./catalog { Catalog, DiskName }
 import ./packs
 import ./sectors { Reference, Sector, SectorSize }
-import ./store { Damaged, Store }
+import ./store { Damaged, Store, Turn }
 
 pub data Imported { sector_count: Size, new_sector_count: Size }
 
@@ -14,6 +14,26 @@ pub fn import_disk(
   dump: [u8],
   sector_size: SectorSize,
 ) -> Imported {
+  // No stored disk's files are overwritten.
+  claim before Turn.save_pack(turn, id, _) { id == turn.catalog.next_id }
+  claim before Turn.save_recipe(turn, id, _) { id == turn.catalog.next_id }
+
+  // A disk enters the catalog only after its files are saved, and is confirmed only after that.
+  claim before Turn.commit(turn, updated) {
+    updated.disks.get(name)?.id == turn.catalog.next_id
+      and any sectors.plan(_, _, new_pack) returned plan {
+        new_pack == turn.catalog.next_id
+          and (any Turn.save_pack(_, _, saved) returned _ { identical(saved, plan.new_sectors) })
+          and (any Turn.save_recipe(_, _, saved) returned _ { saved == plan.references })
+      }
+  }
+
+  claim if succeeds { Turn.commit returned _ }
+
+  // Sectors are looked up in the same turn that commits the disk.
+  claim before find_stored(_, _, _) { Store.take_turn returned _ }
+  claim Store.take_turn.calls.size <= 1
+
   digest = sha256.sha256(dump)
   wanted = sectors.split(dump, sector_size)
 

@@ -9,6 +9,9 @@ import ./reclaiming
 import ./sectors { SectorSize }
 import ./store { Store }
 
+// Only the code whose claims guard a pack may replace it.
+claim never uses store.Turn.save_pack except [importing.import_disk, reclaiming.reclaim]
+
 // Keeps floppy disk dumps in the folder STORE, with each distinct sector stored once.
 data Options { store: cli.File, command: Command }
 

@@ -15,19 +15,49 @@ pub fn Marks.has(self, pack: ImportId, slot: Size) -> Bool {
   @flags.get(pack) is some(flags) and slot < flags.size and flags[slot]
 }
 
-pub fn Marks.has_any_in(self, pack: ImportId) -> Bool { @flags.has(pack) }
+pub fn Marks.has_any_in(self, pack: ImportId) -> Bool {
+  claim result or every slot: Size { not @has(pack, slot) }
+
+  @flags.has(pack)
+}
+
+pub spec fn Marks.has_disk(self, id: ImportId) -> Bool { @disks.has(id) }
+
+pub spec fn Marks.covers(self, catalog: Catalog) -> Bool {
+  every _, disk in catalog.disks { @has_disk(disk.id) }
+}
 
 // The disks in `catalog` that haven't been marked yet.
 pub fn Marks.unmarked_disks(self, catalog: Catalog) -> List<ImportId> {
+  claim every _, disk in catalog.disks { @has_disk(disk.id) or result.has(disk.id) }
+
   catalog.disks.values().map(disk => disk.id).filter(id => not @disks.has(id))
 }
 
 pub fn Marks.mark_disk(edit self, id: ImportId, references: [Reference]) {
-  for reference in references { @mark(reference) }
+  claim every pack: ImportId, slot: Size {
+    @has(pack, slot) == ((old self).has(pack, slot) or references.has(Reference { pack, slot }))
+  }
+
+  claim every disk: ImportId { @has_disk(disk) == (disk == id or (old self).has_disk(disk)) }
+
+  for done, reference in references {
+    invariant every pack: ImportId, slot: Size {
+      @has(pack, slot)
+        == ((old self).has(pack, slot) or references[..done].has(Reference { pack, slot }))
+    }
+
+    @mark(reference)
+  }
+
   @disks.add(id)
 }
 
 fn Marks.mark(edit self, reference: Reference) {
+  claim every pack: ImportId, slot: Size {
+    @has(pack, slot) == ((old self).has(pack, slot) or reference == Reference { pack, slot })
+  }
+
   edit flags = @flags.get_or_insert(reference.pack, [])
   flags.grow_to(reference.slot + 1, false)
   flags[reference.slot] = true
@@ -35,5 +65,7 @@ fn Marks.mark(edit self, reference: Reference) {
 
 // Which of a pack's slots a sweep has to keep.
 pub fn Marks.slots_to_keep(self, pack: ImportId, slots: [Size]) -> List<Size> {
+  claim every slot: Size { result.has(slot) == (slots.has(slot) and @has(pack, slot)) }
+
   slots.filter(slot => @has(pack, slot))
 }

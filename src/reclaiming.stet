@@ -5,7 +5,8 @@
 // arrived since. No import is partway through during a turn, so those are all the references.
 import ./catalog { Catalog, ImportId }
 import ./marks { Marks }
-import ./store { Damaged, Store }
+import ./packs { Pack }
+import ./store { Damaged, Store, Turn }
 
 // A damaged pack that a disk still uses is left as it is, for whatever can be rescued from it.
 pub data Reclaimed { sector_count: Int = 0, damaged_packs: List<Damaged> = [] }
@@ -14,6 +15,8 @@ type Swept = removed(Size) | damaged
 
 // Fails if a stored disk's references are damaged, since that disk might use any sector.
 pub fn reclaim(archive: Store) -> Reclaimed {
+  claim never uses Turn.save_pack except [shrink_pack, discard_damaged_pack]
+
   _only_reclaim = archive.lock_reclaiming()
   catalog = archive.read_catalog()
   var marks = Marks.new()
@@ -33,18 +36,43 @@ pub fn reclaim(archive: Store) -> Reclaimed {
 }
 
 fn mark_new_disks(archive: Store, catalog: Catalog, edit marks: Marks) {
-  for id in marks.unmarked_disks(catalog) { marks.mark_disk(id, archive.read_recipe(id)) }
+  claim if succeeds { marks.covers(catalog) }
+  claim before Marks.mark_disk(_, id, references) {
+    any Store.read_recipe(_, read_id) returned recipe { read_id == id and recipe == references }
+  }
+
+  unmarked = marks.unmarked_disks(catalog)
+  for done, id in unmarked {
+    invariant every _, disk in catalog.disks {
+      marks.has_disk(disk.id) or unmarked[done..].has(disk.id)
+    }
+
+    marks.mark_disk(id, archive.read_recipe(id))
+  }
 }
 
 fn sweep_pack(archive: Store, id: ImportId, edit marks: Marks) -> Swept {
-  pack = archive.open_pack(id) catch Damaged(_) {
-    return sweep_damaged_pack(archive, id, edit marks)
+  opened: Pack? = archive.open_pack(id) catch Damaged(_) { none }
+  if opened is some(pack) and marks.slots_to_keep(id, pack.slots()) == pack.slots() {
+    return :removed(0)
   }
-
-  if marks.slots_to_keep(id, pack.slots()) == pack.slots() { return :removed(0) }
 
   turn = archive.take_turn()
   mark_new_disks(archive, turn.catalog, edit marks)
+  match opened {
+    some(pack) => shrink_pack(turn, marks, id, pack)
+    none => discard_damaged_pack(turn, marks, id)
+  }
+}
+
+fn shrink_pack(turn: Turn, marks: Marks, id: ImportId, pack: Pack) -> Swept {
+  proved require marks.covers(turn.catalog)
+  claim before Turn.save_pack(_, swept, kept) {
+    swept == id and every slot: Size {
+      kept.has(slot) == (pack.slots().has(slot) and marks.has(id, slot))
+    }
+  }
+
   kept = pack.read_intact((slot, _) => marks.has(id, slot))
   if kept.keys() != marks.slots_to_keep(id, pack.slots()) { return :damaged }
 
@@ -54,9 +82,12 @@ fn sweep_pack(archive: Store, id: ImportId, edit marks: Marks) -> Swept {
 }
 
 // Without its table, a pack can only go whole, and its sectors can't be counted.
-fn sweep_damaged_pack(archive: Store, id: ImportId, edit marks: Marks) -> Swept {
-  turn = archive.take_turn()
-  mark_new_disks(archive, turn.catalog, edit marks)
+fn discard_damaged_pack(turn: Turn, marks: Marks, id: ImportId) -> Swept {
+  proved require marks.covers(turn.catalog)
+  claim before Turn.save_pack(_, swept, _) {
+    swept == id and every slot: Size { not marks.has(id, slot) }
+  }
+
   if marks.has_any_in(id) { return :damaged }
   turn.save_pack(id, Map())
   :removed(0)
