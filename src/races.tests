@@ -58,6 +58,21 @@ test "an import finishes while marking is stuck, and rescues sectors that looked
   })
 }
 
+test "an import doesn't have to wait for the end of a long sweep" {
+  with_store(() => {
+    for number in 10..30 { store_disk("old{number}", "{number}{number + 50}") }
+    store_disk("kept", List.filled_by(20, index => "{10 + index}").join(""))
+    for number in 10..30 { delete_disk("old{number}") }
+
+    scenarios.set_disk_fault(:slow(100ms))
+    reclaim = start_command("s reclaim")
+    expect reclaim.wait_for_exit(2s) is none
+    expect run_command(import_command("new", "79")) == printed("imported new: 1 sector, 0 new")
+    expect reclaim.wait_for_exit(1m) == 0 and reclaim.stdout() == "reclaimed 19 sectors\n"
+    expect_disk("new", "79")
+  })
+}
+
 test "a sweep keeps the sectors of a disk that takes over a marked disk's name" {
   with_store(() => {
     make_unused_sectors()
