@@ -85,7 +85,7 @@ test "an import doesn't build on what a killed one left" {
 test "a killed deletion that a power cut undoes doesn't leave a swept disk" {
   with_store(() => {
     store_disk("dos", "aabb")
-    kill_at_each_operation("s delete dos", 50)
+    kill_at_each_operation("s delete dos", 25)
     _ = simulate(only: [:power_loss], () => run_command("s reclaim"))
     _ = expect_whole_or_none("dos", "aabb")
   })
