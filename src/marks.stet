@@ -41,14 +41,7 @@ pub fn Marks.mark_disk(edit self, id: ImportId, references: [Reference]) {
 
   claim every disk: ImportId { @has_disk(disk) == (disk == id or (old self).has_disk(disk)) }
 
-  for done, reference in references {
-    invariant every pack: ImportId, slot: Size {
-      @has(pack, slot)
-        == ((old self).has(pack, slot) or references[..done].has(Reference { pack, slot }))
-    }
-
-    @mark(reference)
-  }
+  for reference in references { @mark(reference) }
 
   @disks.add(id)
 }

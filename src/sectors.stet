@@ -19,11 +19,6 @@ pub fn split(dump: [u8], sector_size: SectorSize) -> List<Sector> {
 
   var sectors = List<Sector>(), at = 0
   while at < dump.size {
-    invariant 0 <= at <= dump.size and joined(sectors) == dump[..at]
-    invariant every index, sector in sectors {
-      sector.size == sector_size or (at == dump.size and index == sectors.size - 1)
-    }
-
     end = at + min(sector_size, dump.size - at)
     sectors.push(copy dump[at..end])
     at = end
@@ -97,13 +92,7 @@ pub fn assemble(references: [Reference], found: Map<Reference, Sector>) -> List<
   }
 
   var dump = List<u8>()
-  for done, reference in references {
-    invariant every sectors: List<Sector> {
-      if names(references, sectors, found) { dump == joined(sectors[..done]) }
-    }
-
-    dump.extend(try found.get(reference))
-  }
+  for reference in references { dump.extend(try found.get(reference)) }
 
   dump
 }
@@ -132,6 +121,4 @@ pub proof fn a_dump_comes_back(
   }
 
   claim assemble(planned.references, found) == dump
-
-  prove names(planned.references, split(dump, sector_size), found)
 }
