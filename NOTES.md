@@ -16,3 +16,23 @@
 4. Each distinct sector is kept once, even if two imports bring it at the same time.
 5. Reclaiming removes every sector that was unused when it began and that no import has reused since.
 6. I'm never handed wrong bytes as if they were my disk. Damage is reported.
+
+## Other rules that a user would notice
+- Only `init` makes a store. It leaves an existing store alone, and refuses any other folder with files in it.
+- A disk's name is any text that isn't empty and has no control characters. Case matters.
+- A dump may have any size, even 0. A short last sector is kept as it is.
+- A dump from a pipe ends where the pipe does. If its writer died, the shorter dump is what's stored.
+- Deleting or exporting a name that isn't stored is refused.
+- `export --out` replaces its file whole or not at all, and refuses one inside the store.
+- A command waits for its turn with no time limit, and a second reclaim waits for the first.
+- The sectors of a disk that's deleted during a reclaim may stay until the next one.
+- A reclaim also removes what interrupted commands left behind, but doesn't count those sectors.
+- On a full disk, a reclaim removes leftovers and wholly unused packs. It needs room for one pack to
+  shrink the others, and a deletion needs room for a copy of the catalog.
+- An import never reuses a damaged sector, and stores a good copy. So importing a damaged disk's dump
+  again mends that disk, though not the others that share the sector.
+- If a stored disk's references are damaged, a reclaim stops until that disk is deleted or imported again.
+- If a reclaim meets damage in a pack that's still in use, it leaves that pack alone, sweeps the others
+  and exits with 3. It doesn't look for damage in the sectors of packs that it has no need to rewrite.
+- A damaged or missing catalog has to be restored from a backup. No command takes it for an empty one.
+- The lock files belong to the user who first changed the store, so other users can only list and export.
