@@ -24,6 +24,13 @@ pub Catalog is Bytes { is_saved = true }
 
 pub fn Catalog.new() -> Catalog { Catalog {} }
 
+// Whether every name but `name` stands for the same disk as it did in `earlier`, or still for none.
+pub spec fn Catalog.changes_only(self, name: DiskName, earlier: Catalog) -> Bool {
+  every other: DiskName {
+    other == name or @disks.get(other) == earlier.disks.get(other)
+  }
+}
+
 pub type Refusal = no_such_disk(Text) | name_taken(Text)
 
 pub Refusal is Shown {
@@ -49,9 +56,7 @@ pub fn Catalog.add(edit self, name: DiskName, size: Size, sha256: [u8; 32]) {
 
   // No stored disk is lost, or takes on other contents.
   claim every kept, disk in old @disks { @disks.get(kept)?.sha256 == disk.sha256 }
-  claim every other: DiskName {
-    other == name or @disks.get(other) == (old @disks).get(other)
-  }
+  claim @changes_only(name, old self)
 
   if @disks.get(name) is some(stored) and stored.sha256 != sha256 { fail Refusal.name_taken(name) }
   @disks[name] = Disk { id: @next_id, size, sha256 }
@@ -60,10 +65,7 @@ pub fn Catalog.add(edit self, name: DiskName, size: Size, sha256: [u8; 32]) {
 
 pub fn Catalog.remove(edit self, name: DiskName) {
   claim not @disks.has(name) and succeeds == (old @disks).has(name)
-  claim every other: DiskName {
-    other == name or @disks.get(other) == (old @disks).get(other)
-  }
-
+  claim @changes_only(name, old self)
   claim @next_id == old @next_id
 
   _ = @disks.swap_remove(name) else fail Refusal.no_such_disk(name)

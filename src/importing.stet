@@ -1,6 +1,6 @@
 // Importing a dump.
 import sha256
-import ./catalog { Catalog, DiskName }
+import ./catalog { Catalog, Disk, DiskName }
 import ./packs
 import ./sectors { Reference, Sector, SectorSize }
 import ./store { Damaged, Store, Turn }
@@ -18,20 +18,43 @@ pub fn import_disk(
   claim before Turn.save_pack(turn, id, _) { id == turn.catalog.next_id }
   claim before Turn.save_recipe(turn, id, _) { id == turn.catalog.next_id }
 
-  // A disk enters the catalog only after its files are saved, and is confirmed only after that.
+  // The catalog gains this dump's size and hash. No stored disk is lost, or takes on other
+  // contents.
   claim before Turn.commit(turn, updated) {
-    updated.disks.get(name)?.id == turn.catalog.next_id
-      and any sectors.plan(_, _, new_pack) returned plan {
-        new_pack == turn.catalog.next_id
-          and (any Turn.save_pack(_, _, saved) returned _ { identical(saved, plan.new_sectors) })
-          and (any Turn.save_recipe(_, _, saved) returned _ { saved == plan.references })
-      }
+    id = turn.catalog.next_id
+    updated.disks.get(name) == Disk { id, size: dump.size, sha256: sha256.sha256(dump) }
+      and updated.next_id == id + 1
+      and updated.changes_only(name, turn.catalog)
+      and every kept, disk in turn.catalog.disks { updated.disks.get(kept)?.sha256 == disk.sha256 }
+  }
+
+  // A disk enters the catalog only after files that make up the whole dump are saved, and is
+  // confirmed only after that. `sectors.a_dump_comes_back` goes on from these conditions.
+  claim before Turn.commit(turn, _) {
+    last find_stored returned stored
+      and last Turn.save_pack(_, _, new_sectors) returned _
+      and last Turn.save_recipe(_, _, references) returned _
+      and last sectors.split returned parts
+      and sectors.joined(parts) == dump
+      and sectors.all_lead_to(references, parts, stored, turn.catalog.next_id, new_sectors)
+  }
+
+  // The new pack has no sector twice, and none that was found in the store.
+  claim before Turn.save_pack(_, _, new_sectors) {
+    last find_stored returned stored and sectors.are_all_new(new_sectors, stored)
   }
 
   claim if succeeds { Turn.commit returned _ }
 
   // Sectors are looked up in the same turn that commits the disk.
-  claim before find_stored(_, _, _) { Store.take_turn returned _ }
+  claim before find_stored(searched, catalog, wanted) {
+    identical(searched, archive)
+      and (any Store.take_turn returned turn { identical(catalog, turn.catalog) })
+      and last sectors.split(_, size) returned parts
+      and size == sector_size
+      and wanted == parts
+  }
+
   claim Store.take_turn.calls.size <= 1
 
   digest = sha256.sha256(dump)

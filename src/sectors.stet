@@ -31,7 +31,7 @@ pub fn split(dump: [u8], sector_size: SectorSize) -> List<Sector> {
 pub data Plan { references: List<Reference>, new_sectors: Map<Size, Sector> }
 
 // Whether following `reference` gives `sector`, once the new sectors are in the pack `new_pack`.
-pub spec fn leads_to(
+spec fn leads_to(
   reference: Reference,
   sector: Sector,
   stored: Map<Sector, Reference>,
@@ -42,19 +42,32 @@ pub spec fn leads_to(
     or (reference.pack == new_pack and new_sectors.get(reference.slot) == sector)
 }
 
+pub spec fn all_lead_to(
+  references: [Reference],
+  sectors: [Sector],
+  stored: Map<Sector, Reference>,
+  new_pack: ImportId,
+  new_sectors: Map<Size, Sector>,
+) -> Bool {
+  references.size == sectors.size and every index, sector in sectors {
+    leads_to(references[index], sector, stored, new_pack, new_sectors)
+  }
+}
+
+pub spec fn are_all_new(new_sectors: Map<Size, Sector>, stored: Map<Sector, Reference>) -> Bool {
+  every slot, sector in new_sectors {
+    not stored.has(sector)
+      and every other_slot, other in new_sectors { slot == other_slot or sector != other }
+  }
+}
+
 // `stored` says where the store already has some of `sectors`. The rest go in the pack `new_pack`.
 // Two sectors are the same only if all their bytes are, so no hash has to be trusted.
 pub fn plan(sectors: [Sector], stored: Map<Sector, Reference>, new_pack: ImportId) -> Plan {
-  claim result.references.size == sectors.size
-  claim every index, sector in sectors {
-    leads_to(result.references[index], sector, stored, new_pack, result.new_sectors)
-  }
+  claim all_lead_to(result.references, sectors, stored, new_pack, result.new_sectors)
 
   // Nothing is stored twice.
-  claim every _, sector in result.new_sectors { not stored.has(sector) }
-  claim every slot, sector in result.new_sectors {
-    every other_slot, other in result.new_sectors { slot == other_slot or sector != other }
-  }
+  claim are_all_new(result.new_sectors, stored)
 
   var references = List<Reference>(), new_sectors = Map<Size, Sector>()
   var new_slots = Map<Sector, Size>()
@@ -103,14 +116,17 @@ spec fn names(references: [Reference], sectors: [Sector], found: Map<Reference, 
 }
 
 // Any dump comes back byte for byte, as long as the packs still have the sectors that it refers to.
+// The first two conditions are what `import_disk` claims of the files that it saves.
 pub proof fn a_dump_comes_back(
   dump: [u8],
-  sector_size: SectorSize,
+  sectors: List<Sector>,
+  planned: Plan,
   stored: Map<Sector, Reference>,
   new_pack: ImportId,
   found: Map<Reference, Sector>,
 ) {
-  spec planned = plan(split(dump, sector_size), stored, new_pack)
+  require joined(sectors) == dump
+  require all_lead_to(planned.references, sectors, stored, new_pack, planned.new_sectors)
 
   require every sector, reference in stored {
     if planned.references.has(reference) { found.get(reference) == sector }
