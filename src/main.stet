@@ -12,6 +12,10 @@ import ./store { Store }
 // Only the code whose claims guard a pack may replace it.
 claim never uses store.Turn.save_pack except [importing.import_disk, reclaiming.reclaim]
 
+// Likewise for a disk's references, and for the catalog.
+claim never uses store.Turn.save_recipe except [importing.import_disk]
+claim never uses store.Turn.commit except [importing.import_disk, store.Store.delete_disk]
+
 // Keeps floppy disk dumps in the folder STORE, with each distinct sector stored once.
 data Options { store: cli.File, command: Command }
 

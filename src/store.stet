@@ -75,6 +75,7 @@ pub fn open(root: Path) -> Store {
 }
 
 fn Store.catalog_path(self) -> Path { "{@root}/catalog" }
+fn Store.turn_lock_path(self) -> Path { "{@root}/turn.lock" }
 fn Store.recipe_folder(self) -> Path { "{@root}/disks" }
 fn Store.pack_folder(self) -> Path { "{@root}/packs" }
 fn Store.recipe_path(self, id: ImportId) -> Path { "{@root}/disks/{id}" }
@@ -138,10 +139,22 @@ pub fn Store.lock_reclaiming(self) -> io.Lock { io.lock("{@root}/reclaim.lock") 
 pub type Turn { store: Store, lock: io.Lock, pub readonly catalog: Catalog }
 
 pub fn Store.take_turn(self) -> Turn {
+  // The turn's catalog is read once the lock is held and the last turn's commit is durable.
+  claim before io.sync(_) {
+    any io.lock(path, _, is_shared) returned _ { path == @turn_lock_path() and not is_shared }
+  }
+
+  claim before Store.read_catalog(store) { store.root == @root and io.sync(@root) returned _ }
+  claim if succeeds {
+    result.store.root == @root
+      and last Store.read_catalog returned current
+      and identical(result.catalog, current)
+  }
+
   // Locks aren't granted in order. Whoever is next holds the queue's lock while it waits, so a
   // command that takes many turns can't jump ahead of it.
   _place_in_queue = io.lock("{@root}/queue.lock")
-  lock = io.lock("{@root}/turn.lock")
+  lock = io.lock(@turn_lock_path())
 
   // The last turn may have been killed between renaming the catalog and syncing it. If we built on
   // that, a power cut could bring back a deleted disk whose sectors had been swept.
@@ -183,6 +196,17 @@ pub fn Turn.commit(take self, catalog: Catalog) {
 
 // The disk's sectors stay until they're reclaimed.
 pub fn Store.delete_disk(self, name: DiskName) {
+  // The catalog loses this name and no other, and no import's number is freed for use again.
+  claim before Turn.commit(turn, updated) {
+    not updated.disks.has(name)
+      and updated.changes_only(name, turn.catalog)
+      and updated.next_id == turn.catalog.next_id
+      and turn.catalog.disks.has(name)
+  }
+
+  claim if succeeds { Turn.commit returned _ }
+  claim never uses files except [Store.take_turn, Turn.commit]
+
   turn = @take_turn()
   var updated = copy turn.catalog
   updated.remove(name)
