@@ -174,6 +174,16 @@ pub fn Turn.save_recipe(self, id: ImportId, take references: List<Reference>) {
 
 // Removes the recipes of deleted disks, and whatever interrupted commands left behind.
 pub fn Turn.remove_leftovers(self) {
+  // It never removes a stored disk's references, or the pack of a committed import.
+  claim before io.remove(path, _) {
+    any id: ImportId {
+      (path == @store.recipe_path(id) and every _, disk in @catalog.disks { disk.id != id })
+        or (path == @store.pack_path(id) and id >= @catalog.next_id)
+    }
+  }
+
+  claim never uses files except [files.read, io.remove, io.sync, file_changes.remove_temps]
+
   stored = Set.of(@catalog.disks.values().map(disk => disk.id))
   for id in list_ids(@store.recipe_folder()) {
     if not stored.has(id) { io.remove(@store.recipe_path(id), durable: false) }
