@@ -84,11 +84,25 @@ fn Store.pack_path(self, id: ImportId) -> Path { "{@root}/packs/{id}" }
 pub fn Store.contains(self, path: Path) -> Bool { io.is_within(path, @root) }
 
 pub fn Store.read_catalog(self) -> Catalog {
+  // It gives back what `Turn.commit` saved.
+  claim if succeeds {
+    last io.read(from, _) returned file and from == @catalog_path() and every saved: Catalog {
+      if sealed.is_record_of(file, saved) { result == saved }
+    }
+  }
+
   path = @catalog_path()
   bytes.try_decode<Catalog>(read_record(path)) else fail Damaged { file: path.display() }
 }
 
 pub fn Store.read_recipe(self, id: ImportId) -> List<Reference> {
+  // It gives back what `Turn.save_recipe` saved.
+  claim if succeeds {
+    last io.read(from, _) returned file and from == @recipe_path(id) and every saved: Recipe {
+      if sealed.is_record_of(file, saved) { result == saved.references }
+    }
+  }
+
   record = read_record(@recipe_path(id))
   recipe = bytes.try_decode<Recipe>(record) else fail @damaged_recipe(id)
   recipe.references
@@ -169,6 +183,15 @@ pub fn Turn.save_pack(self, id: ImportId, contents: packs.Contents) {
 }
 
 pub fn Turn.save_recipe(self, id: ImportId, take references: List<Reference>) {
+  claim before io.save(path, file, is_durable) {
+    path == @store.recipe_path(id)
+      and sealed.is_record_of(file, Recipe { references })
+      and is_durable
+  }
+
+  claim if succeeds { io.save returned _ }
+  claim never uses files except [io.save]
+
   io.save(@store.recipe_path(id), sealed.seal(bytes.encode(Recipe { references })))
 }
 
@@ -201,6 +224,13 @@ pub fn Turn.remove_leftovers(self) {
 
 // Saves the catalog, and ends the turn.
 pub fn Turn.commit(take self, catalog: Catalog) {
+  claim before io.save(path, file, is_durable) {
+    path == @store.catalog_path() and sealed.is_record_of(file, catalog) and is_durable
+  }
+
+  claim if succeeds { io.save returned _ }
+  claim never uses files except [io.save]
+
   io.save(@store.catalog_path(), sealed.seal(bytes.encode(catalog)))
 }
 
