@@ -21,7 +21,28 @@ Table is Bytes { is_saved = true }
 // This detects damage and finds candidates for sharing. Different sectors may have the same one.
 pub fn checksum(sector: [u8]) -> u32 { crc.crc32c(0, sector) }
 
+// Whether `table` lists just the sectors of `contents`, and `file` has them in order from `start`
+// on.
+spec fn lays_out(table: Table, start: Int, file: [u8], contents: Contents) -> Bool {
+  table.slots == contents.keys() and every index, sector in contents.values() {
+    table.sizes[index] == sector.size
+      and table.checksums[index] == checksum(sector)
+      and appears_at(file, sector, start + table.sizes[..index].sum())
+  }
+}
+
+// Whether `file` is an undamaged pack of `contents`.
+pub spec fn is_pack_of(file: [u8], contents: Contents) -> Bool {
+  any table: Table, start: Size {
+    start <= file.size
+      and sealed.is_record_of(file[..start], table)
+      and lays_out(table, start, file, contents)
+  }
+}
+
 pub fn encode(contents: Contents) -> List<u8> {
+  claim is_pack_of(result, contents)
+
   table = Table {
     slots: contents.keys(),
     sizes: contents.map((_, sector) => sector.size),
@@ -29,15 +50,47 @@ pub fn encode(contents: Contents) -> List<u8> {
   }
 
   var encoded = sealed.seal(bytes.encode(table))
-  for _, sector in contents { encoded.extend(sector) }
+  spec header = encoded
+  spec sectors = contents.values()
+  prove table.sizes.size == sectors.size and every index, sector in sectors {
+    table.sizes[index] == sector.size and table.checksums[index] == checksum(sector)
+  }
+
+  spec var done = 0
+  for _, sector in contents {
+    invariant 0 <= done <= sectors.size and done + _rest.size() == sectors.size
+    invariant encoded.size == header.size + table.sizes[..done].sum()
+    invariant every index in 0..done {
+      appears_at(encoded, sectors[index], header.size + table.sizes[..index].sum())
+    }
+
+    encoded.extend(sector)
+    spec done += 1
+  }
+
   encoded
 }
 
 // An open pack. It goes on reading the version that it opened, even if a sweep replaces the file.
 pub type Pack { file: io.File, table: Table, sectors_start: Size, pub readonly file_size: Size }
 
+pub spec fn Pack.name(self) -> Str { @file.name }
+
+// Whether this is what opening `file`, an undamaged pack of `contents`, gives.
+pub spec fn Pack.is_open_on(self, file: [u8], contents: Contents) -> Bool {
+  @file_size == file.size and lays_out(@table, @sectors_start, file, contents)
+}
+
 // Returns none if the pack's table is damaged.
 pub fn open(take file: io.File) -> Pack? {
+  claim never uses files except [files.read]
+  claim if succeeds and result is some(pack) { pack.name() == file.name }
+  claim every saved: List<u8>, contents: Contents {
+    if succeeds and io.holds(file.name, saved) and is_pack_of(saved, contents) {
+      result is some(pack) and pack.is_open_on(saved, contents)
+    }
+  }
+
   file_size = file.size()
   sectors_start = try sealed.record_size(try file.read_exact(0, sealed.header_size))
   if sectors_start > file_size { return none }
@@ -50,8 +103,34 @@ pub fn Pack.slots(self) -> [Size] { @table.slots }
 
 // Reads the sectors that `is_wanted` picks by slot and checksum. Damaged ones are left out.
 pub fn Pack.read_intact(self, is_wanted: fn(Size, u32) -> Bool) -> Contents {
+  claim never uses files except [files.read]
+  claim every file: List<u8>, saved: Contents {
+    if succeeds and io.holds(@name(), file) and @is_open_on(file, saved) {
+      (every slot, sector in result {
+        saved.get(slot) == sector and is_wanted(slot, checksum(sector))
+      })
+        and every slot, sector in saved {
+          if is_wanted(slot, checksum(sector)) { result.has(slot) }
+        }
+    }
+  }
+
   var contents = Contents(), at: Int = @sectors_start
   for index, slot in @table.slots {
+    invariant at == @sectors_start + @table.sizes[..index].sum()
+    invariant every file: List<u8>, saved: Contents {
+      if io.holds(@name(), file) and @is_open_on(file, saved) {
+        (every kept, sector in contents {
+          saved.get(kept) == sector and is_wanted(kept, checksum(sector))
+        })
+          and every earlier in 0..index {
+            if is_wanted(@table.slots[earlier], @table.checksums[earlier]) {
+              contents.has(@table.slots[earlier])
+            }
+          }
+      }
+    }
+
     (size, expected) = (@table.sizes[index], @table.checksums[index])
     if size > @file_size - at { break }  // The file was cut short.
     if is_wanted(slot, expected)

@@ -131,7 +131,26 @@ fn list_ids(folder: Path) -> List<ImportId> {
   ids.sorted()
 }
 
+pub spec fn Store.pack_name(self, id: ImportId) -> Text { @pack_path(id).display() }
+
+// Whether all that's been read of pack `id` agrees with `file`, an undamaged pack of `contents`.
+pub spec fn Store.pack_holds(self, id: ImportId, file: [u8], contents: packs.Contents) -> Bool {
+  io.holds(@pack_name(id), file) and packs.is_pack_of(file, contents)
+}
+
 pub fn Store.open_pack(self, id: ImportId) -> Pack {
+  claim never uses files except [files.read]
+  claim if succeeds { result.name() == @pack_name(id) }
+  claim every file: List<u8>, contents: packs.Contents {
+    if @pack_holds(id, file, contents) and io.open never failed {
+      fails io.Error or (succeeds and result.is_open_on(file, contents))
+    }
+  }
+
+  claim every file: List<u8>, contents: packs.Contents {
+    if succeeds and @pack_holds(id, file, contents) { result.is_open_on(file, contents) }
+  }
+
   file = io.open(@pack_path(id)) catch io.Error { reason: :missing, .. } { fail @damaged_pack(id) }
   packs.open(file) else fail @damaged_pack(id)
 }
@@ -178,6 +197,17 @@ pub fn Store.take_turn(self) -> Turn {
 
 // Replaces a pack. One with no sectors has no file.
 pub fn Turn.save_pack(self, id: ImportId, contents: packs.Contents) {
+  claim before io.save(path, file, is_durable) {
+    path == @store.pack_path(id) and packs.is_pack_of(file, contents) and is_durable
+  }
+
+  claim before io.remove(path, is_durable) {
+    path == @store.pack_path(id) and contents.is_empty() and is_durable
+  }
+
+  claim if succeeds { io.save returned _ or io.remove returned _ }
+  claim never uses files except [io.save, io.remove]
+
   path = @store.pack_path(id)
   if contents.is_empty() { io.remove(path) } else { io.save(path, packs.encode(contents)) }
 }
