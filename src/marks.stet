@@ -8,6 +8,11 @@ pub type Marks {
   // A flag for each slot of a pack takes far less memory than a set of references.
   flags: Map<ImportId, List<Bool>> = Map(),
 }
+  claim every method {
+    every pack: ImportId, slot: Size {
+      if (old self).has(pack, slot) { @has(pack, slot) }
+    }
+  }
 
 pub fn Marks.new() -> Marks { Marks {} }
 
@@ -30,6 +35,9 @@ pub spec fn Marks.covers(self, catalog: Catalog) -> Bool {
 // The disks in `catalog` that haven't been marked yet.
 pub fn Marks.unmarked_disks(self, catalog: Catalog) -> List<ImportId> {
   claim every _, disk in catalog.disks { @has_disk(disk.id) or result.has(disk.id) }
+  claim every id in result {
+    any _, disk in catalog.disks { disk.id == id }
+  }
 
   catalog.disks.values().map(disk => disk.id).filter(id => not @disks.has(id))
 }

@@ -101,37 +101,49 @@ pub fn open(take file: io.File) -> Pack? {
 
 pub fn Pack.slots(self) -> [Size] { @table.slots }
 
+// Whether `found` is exactly the sectors that `is_wanted` picks from these slots of `saved`.
+spec fn is_selection(
+  found: Contents,
+  slots: [Size],
+  saved: Contents,
+  is_wanted: fn(Size, u32) -> Bool,
+) -> Bool {
+  found.keys()
+      == slots.filter(slot => saved.get(slot) is some(sector) and is_wanted(slot, checksum(sector)))
+    and every slot, sector in found { saved.get(slot) == sector }
+}
+
 // Reads the sectors that `is_wanted` picks by slot and checksum. Damaged ones are left out.
 pub fn Pack.read_intact(self, is_wanted: fn(Size, u32) -> Bool) -> Contents {
   claim never uses files except [files.read]
   claim every file: List<u8>, saved: Contents {
     if succeeds and io.holds(@name(), file) and @is_open_on(file, saved) {
-      (every slot, sector in result {
-        saved.get(slot) == sector and is_wanted(slot, checksum(sector))
-      })
-        and every slot, sector in saved {
-          if is_wanted(slot, checksum(sector)) { result.has(slot) }
-        }
+      is_selection(result, @slots(), saved, is_wanted)
     }
   }
 
   var contents = Contents(), at: Int = @sectors_start
   for index, slot in @table.slots {
     invariant at == @sectors_start + @table.sizes[..index].sum()
+    invariant every found, _ in contents { @slots()[..index].has(found) }
     invariant every file: List<u8>, saved: Contents {
       if io.holds(@name(), file) and @is_open_on(file, saved) {
-        (every kept, sector in contents {
-          saved.get(kept) == sector and is_wanted(kept, checksum(sector))
-        })
-          and every earlier in 0..index {
-            if is_wanted(@table.slots[earlier], @table.checksums[earlier]) {
-              contents.has(@table.slots[earlier])
-            }
-          }
+        is_selection(contents, @slots()[..index], saved, is_wanted)
       }
     }
 
     (size, expected) = (@table.sizes[index], @table.checksums[index])
+    prove @slots()[..index + 1] == @slots()[..index] + [slot]
+    prove every file: List<u8>, saved: Contents {
+      if @is_open_on(file, saved) {
+        not contents.has(slot)
+          and saved.get(slot) is some(sector)
+          and sector.size == size
+          and checksum(sector) == expected
+          and appears_at(file, sector, at)
+      }
+    }
+
     if size > @file_size - at { break }  // The file was cut short.
     if is_wanted(slot, expected)
         and @file.read_exact(at, size) is some(sector)

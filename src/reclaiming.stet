@@ -3,9 +3,10 @@
 // Marking takes no turn, so an import may reuse a sector that was found unreferenced. The sweep
 // therefore takes a turn for each pack that it would shrink, and first marks the disks that have
 // arrived since. No import is partway through during a turn, so those are all the references.
+import io
 import ./catalog { Catalog, ImportId }
 import ./marks { Marks }
-import ./packs { Pack }
+import ./packs { Contents, Pack }
 import ./store { Damaged, Store, Turn }
 
 // A damaged pack that a disk still uses is left as it is, for whatever can be rescued from it.
@@ -18,6 +19,16 @@ pub fn reclaim(archive: Store) -> Reclaimed {
   claim never uses Turn.save_pack except [shrink_pack, discard_damaged_pack]
   claim never uses Marks.mark_disk except [mark_new_disks]
 
+  // No other reclaim is running while it reads recipes and packs outside a turn.
+  claim before mark_new_disks(_, _, _) { Store.lock_reclaiming returned _ }
+
+  // No pack is passed over.
+  claim if succeeds {
+    any Store.list_packs returned ids {
+      every id in ids { sweep_pack(id: id) returned _ }
+    }
+  }
+
   _only_reclaim = archive.lock_reclaiming()
   catalog = archive.read_catalog()
   var marks = Marks.new()
@@ -26,7 +37,10 @@ pub fn reclaim(archive: Store) -> Reclaimed {
 
   // Wholly unused packs go first. That makes room on a full disk for rewriting the others.
   var reclaimed = Reclaimed {}
-  for id in archive.list_packs(catalog).sorted_by(id => marks.has_any_in(id)) {
+  ids = archive.list_packs(catalog).sorted_by(id => marks.has_any_in(id))
+  for done, id in ids {
+    invariant every swept in ids[..done] { sweep_pack(id: swept) returned _ }
+
     match sweep_pack(archive, id, edit marks) {
       :removed(count) => reclaimed.sector_count += count
       :damaged => reclaimed.damaged_packs.push(archive.damaged_pack(id))
@@ -42,6 +56,11 @@ fn mark_new_disks(archive: Store, catalog: Catalog, edit marks: Marks) {
     any Store.read_recipe(_, read_id) returned recipe { read_id == id and recipe == references }
   }
 
+  // A deleted disk keeps no sector alive.
+  claim before Marks.mark_disk(_, id, _) {
+    any _, disk in catalog.disks { disk.id == id }
+  }
+
   unmarked = marks.unmarked_disks(catalog)
   for done, id in unmarked {
     invariant every _, disk in catalog.disks {
@@ -53,6 +72,30 @@ fn mark_new_disks(archive: Store, catalog: Catalog, edit marks: Marks) {
 }
 
 fn sweep_pack(archive: Store, id: ImportId, edit marks: Marks) -> Swept {
+  // A pack is only replaced by sectors that it had, in the same slots and with the same bytes.
+  claim before Turn.save_pack(_, swept, kept) {
+    swept == id and every file: List<u8>, contents: Contents {
+      if archive.pack_holds(id, file, contents) {
+        every slot, sector in kept { contents.get(slot) == sector }
+      }
+    }
+  }
+
+  // An undamaged pack ends up with exactly its marked sectors.
+  claim every file: List<u8>, contents: Contents {
+    if succeeds and archive.pack_holds(id, file, contents) and io.open never failed {
+      result is :removed(_)
+        and (every Turn.save_pack(_, _, kept) returned _ {
+          every slot: Size {
+            kept.has(slot) == (contents.has(slot) and marks.has(id, slot))
+          }
+        })
+        and (Turn.save_pack returned _ or every slot, _ in contents { marks.has(id, slot) })
+    }
+  }
+
+  claim Turn.save_pack.calls.size <= 1
+
   opened: Pack? = archive.open_pack(id) catch Damaged(_) { none }
   if opened is some(pack) and marks.slots_to_keep(id, pack.slots()) == pack.slots() {
     return :removed(0)
@@ -85,8 +128,8 @@ fn shrink_pack(turn: Turn, marks: Marks, id: ImportId, pack: Pack) -> Swept {
 // Without its table, a pack can only go whole, and its sectors can't be counted.
 fn discard_damaged_pack(turn: Turn, marks: Marks, id: ImportId) -> Swept {
   proved require marks.covers(turn.catalog)
-  claim before Turn.save_pack(_, swept, _) {
-    swept == id and every slot: Size { not marks.has(id, slot) }
+  claim before Turn.save_pack(_, swept, kept) {
+    swept == id and kept.is_empty() and every slot: Size { not marks.has(id, slot) }
   }
 
   if marks.has_any_in(id) { return :damaged }

@@ -118,6 +118,12 @@ fn read_record(path: Path) -> List<u8> {
 
 // Lists the packs of the imports that `catalog` has committed. A later pack may not be durable.
 pub fn Store.list_packs(self, catalog: Catalog) -> List<ImportId> {
+  claim if succeeds {
+    last list_ids(folder) returned ids
+      and folder == @pack_folder()
+      and every id: ImportId { result.has(id) == (ids.has(id) and id < catalog.next_id) }
+  }
+
   list_ids(@pack_folder()).filter(id => id < catalog.next_id)
 }
 
