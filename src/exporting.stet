@@ -7,8 +7,16 @@ import ./store { Damaged, Store }
 pub fn export_disk(archive: Store, name: DiskName) -> List<u8> {
   claim never uses files except [files.read]
 
+  // What it returns has the hash that the catalog gives for this name.
+  claim if succeeds {
+    last Store.read_catalog returned catalog
+      and catalog.disks.get(name)?.sha256 == sha256.sha256(result)
+  }
+
   var disk = archive.read_catalog().find(name)
   loop {
+    invariant last Store.read_catalog returned catalog and catalog.disks.get(name) == disk
+
     return read_disk(archive, disk) catch Damaged(damage) {
       // If the disk has just been deleted or imported again, a reclaim may rightly have removed
       // the files that we were reading.

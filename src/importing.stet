@@ -1,7 +1,8 @@
 // Importing a dump.
+import io
 import sha256
-import ./catalog { Catalog, Disk, DiskName }
-import ./packs
+import ./catalog { Catalog, Disk, DiskName, ImportId }
+import ./packs { Contents }
 import ./sectors { Reference, Sector, SectorSize }
 import ./store { Damaged, Store, Turn }
 
@@ -78,18 +79,73 @@ pub fn import_disk(
 // Reads each stored sector that may be one of `wanted`, and says where it is. A damaged sector
 // isn't found, so the import stores a good copy.
 fn find_stored(archive: Store, catalog: Catalog, wanted: [Sector]) -> Map<Sector, Reference> {
+  claim never uses files except [files.read]
+
+  // A sector is only reused from a committed pack, and from a slot that has exactly its bytes.
+  claim if succeeds {
+    every _, place in result { place.pack < catalog.next_id }
+  }
+
+  claim if succeeds { are_in_place(archive, result) }
+
+  // No sector of an undamaged pack is overlooked.
+  claim if succeeds and io.open never failed {
+    any Store.list_packs(_, listed) returned ids {
+      identical(listed, catalog) and has_all_found(archive, ids, wanted, result)
+    }
+  }
+
   checksums = Set.of(wanted.map(sector => packs.checksum(sector)))
   var stored = Map<Sector, Reference>()
-  for id in archive.list_packs(catalog) {
+  ids = archive.list_packs(catalog)
+  for done, id in ids {
+    invariant every _, place in stored { place.pack < catalog.next_id }
+    invariant are_in_place(archive, stored)
+    invariant if io.open never failed { has_all_found(archive, ids[..done], wanted, stored) }
+
     pack = archive.open_pack(id) catch Damaged(damage) {
       Log.line("sectors: {damage}, so none of its sectors are reused")
       continue
     }
 
-    for slot, sector in pack.read_intact((_, checksum) => checksums.has(checksum)) {
+    candidates = pack.read_intact((_, checksum) => checksums.has(checksum))
+    spec earlier = stored
+    for slot, sector in candidates {
+      invariant every found, place in stored {
+        earlier.get(found) == place or (place.pack == id and candidates.get(place.slot) == found)
+      }
+
+      invariant every found, _ in earlier { stored.has(found) }
+      invariant every at, found in candidates { _rest.has(at) or stored.has(found) }
+
       stored[sector] = Reference { pack: id, slot }
     }
   }
 
   stored
+}
+
+spec fn are_in_place(archive: Store, stored: Map<Sector, Reference>) -> Bool {
+  every sector, place in stored {
+    every file: List<u8>, contents: Contents {
+      if archive.pack_holds(place.pack, file, contents) { contents.get(place.slot) == sector }
+    }
+  }
+}
+
+spec fn has_all_found(
+  archive: Store,
+  ids: [ImportId],
+  wanted: [Sector],
+  stored: Map<Sector, Reference>,
+) -> Bool {
+  every id in ids {
+    every file: List<u8>, contents: Contents {
+      if archive.pack_holds(id, file, contents) {
+        every _, sector in contents {
+          if wanted.has(sector) { stored.has(sector) }
+        }
+      }
+    }
+  }
 }
