@@ -1,6 +1,8 @@
 // Exporting a disk. It takes no lock and writes nothing, so it also works on read-only media.
+import io
 import sha256
 import ./catalog { Disk, DiskName }
+import ./packs { Contents }
 import ./sectors { Reference, Sector }
 import ./store { Damaged, Store }
 
@@ -29,6 +31,19 @@ pub fn export_disk(archive: Store, name: DiskName) -> List<u8> {
 }
 
 fn read_disk(archive: Store, disk: Disk) -> List<u8> {
+  claim if succeeds { sha256.sha256(result) == disk.sha256 }
+
+  // If the disk's sectors make up a dump with the right hash, that dump is returned.
+  claim before read_sectors(_, wanted) {
+    last Store.read_recipe(_, id) returned references and id == disk.id and wanted == references
+  }
+
+  claim if fails {
+    every read_sectors(_, wanted) returned found {
+      sectors.assemble(wanted, found) is some(dump) and sha256.sha256(dump) != disk.sha256
+    }
+  }
+
   references = archive.read_recipe(disk.id)
   dump = sectors.assemble(references, read_sectors(archive, references))
     else panic("read_sectors finds every sector or fails")
@@ -37,14 +52,66 @@ fn read_disk(archive: Store, disk: Disk) -> List<u8> {
 }
 
 fn read_sectors(archive: Store, references: [Reference]) -> Map<Reference, Sector> {
+  claim never uses files except [files.read]
+  claim if succeeds {
+    every reference in references { result.has(reference) }
+  }
+
+  claim if succeeds { are_read_right(archive, result) }
+
+  // It only reports damage if there's a sector that no undamaged pack has.
+  claim if fails Damaged and io.open never failed {
+    any reference in references {
+      every file: List<u8>, contents: Contents {
+        if archive.pack_holds(reference.pack, file, contents) { not contents.has(reference.slot) }
+      }
+    }
+  }
+
   var found = Map<Reference, Sector>()
-  for id, in_pack in references.group_by(reference => reference.pack) {
+  groups = references.group_by(reference => reference.pack)
+  for id, in_pack in groups {
+    invariant every reference in references { _rest.has(reference.pack) or found.has(reference) }
+    invariant are_read_right(archive, found)
+
     slots = Set.of(in_pack.map(reference => reference.slot))
     contents = archive.open_pack(id).read_intact((slot, _) => slots.has(slot))
+    spec earlier = found
+    prove in_pack.size > 0 and references.has(in_pack[0]) and in_pack[0].pack == id
+    prove every slot in slots { references.has(Reference { pack: id, slot }) }
+    prove every reference in references {
+      if reference.pack == id { slots.has(reference.slot) }
+    }
+
     for slot in slots {
+      invariant every place, sector in found {
+        earlier.get(place) == sector or (place.pack == id and contents.get(place.slot) == sector)
+      }
+
+      invariant every place, _ in earlier { found.has(place) }
+      invariant every wanted in slots {
+        _rest.has(wanted) or found.has(Reference { pack: id, slot: wanted })
+      }
+
+      spec next = Reference { pack: id, slot }
+      prove references.has(next)
+      prove every file: List<u8>, saved: Contents {
+        if archive.pack_holds(next.pack, file, saved) and saved.has(next.slot) {
+          contents.has(slot)
+        }
+      }
+
       found[Reference { pack: id, slot }] = contents.get(slot) else fail archive.damaged_pack(id)
     }
   }
 
   found
+}
+
+spec fn are_read_right(archive: Store, found: Map<Reference, Sector>) -> Bool {
+  every place, sector in found {
+    every file: List<u8>, contents: Contents {
+      if archive.pack_holds(place.pack, file, contents) { contents.get(place.slot) == sector }
+    }
+  }
 }
