@@ -16,6 +16,19 @@ claim never uses store.Turn.save_pack except [importing.import_disk, reclaiming.
 claim never uses store.Turn.save_recipe except [importing.import_disk]
 claim never uses store.Turn.commit except [importing.import_disk, store.Store.delete_disk]
 
+// Nothing else changes a file, and each of these has claims about what it may change.
+claim never uses files except [
+  files.read,
+  store.create,
+  store.Store.lock_reclaiming,
+  store.Store.take_turn,
+  store.Turn.save_pack,
+  store.Turn.save_recipe,
+  store.Turn.commit,
+  store.Turn.remove_leftovers,
+  export_disk,
+]
+
 // Keeps floppy disk dumps in the folder STORE, with each distinct sector stored once.
 data Options { store: cli.File, command: Command }
 
@@ -46,6 +59,14 @@ Command is cli.Cli { import_disk as "import", export_disk as "export" }
 ExportOptions is cli.Cli { out as "-o --out FILE" }
 
 fn import_disk(archive: Store, name: DiskName, source: Path?, sector_size: SectorSize) {
+  // All that was read is stored under this name, before the import is confirmed.
+  claim before importing.import_disk(_, stored_name, dump, _) {
+    stored_name == name and last io.Reader.read_all returned input and dump == input
+  }
+
+  claim before Console.print(_) { importing.import_disk returned _ }
+  claim if succeeds { importing.import_disk returned _ }
+
   // Reading it all first means that a slow drive or pipe holds up no other command.
   dump = io.reader_or_stdin(source).read_all()
   imported = importing.import_disk(archive, name, dump, sector_size)
@@ -54,8 +75,26 @@ fn import_disk(archive: Store, name: DiskName, source: Path?, sector_size: Secto
 }
 
 fn export_disk(archive: Store, name: DiskName, out: Path?) {
+  // It writes only the named disk, once that's been checked, and never to a path in the store.
+  claim before write_dump(to, dump) {
+    to == out
+      and (last exporting.export_disk(_, asked) returned checked
+        and asked == name
+        and dump == checked)
+      and if out is some(path) { Store.contains(path: path) returned false }
+  }
+
+  claim if succeeds { write_dump returned _ }
+  claim never uses files except [files.read, write_dump]
+  claim never uses Stdout except [write_dump]
+
   if out is some(path) and archive.contains(path) { fail OutputInStore {} }
-  dump = exporting.export_disk(archive, name)
+  write_dump(out, exporting.export_disk(archive, name))
+}
+
+fn write_dump(out: Path?, dump: [u8]) {
+  claim if succeeds and out is none { io.printed() == dump }
+
   io.save_or_print(out, add => add(dump))
 }
 
@@ -80,6 +119,16 @@ fn list_disks(archive: Store) {
 }
 
 fn run(options: Options) {
+  claim if succeeds and options.command is :import_disk(name, _, _) {
+    import_disk(name: name) returned _
+  }
+
+  claim if succeeds and options.command is :export_disk(name, _) {
+    export_disk(name: name) returned _
+  }
+
+  claim before Store.delete_disk(_, name) { options.command == :delete(name) }
+
   root = options.store.path()
   match options.command {
     :init => store.create(root)
@@ -96,6 +145,9 @@ fn run(options: Options) {
 }
 
 pub fn main() -> u8 {
+  // Exit code 0 is what confirms an import.
+  claim if run failed _ { result != 0 }
+
   options = cli.read<Options>("sectors") catch e { return cli.report(e) }
   run(options) catch e {
     return io.report(if e is store.Damaged(_) { 3 } else { 1 }, "sectors: {e}")

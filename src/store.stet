@@ -42,6 +42,8 @@ pub type Store { root: Path }
 
 // Makes an empty store. One that's already there is left as it is.
 pub fn create(root: Path) {
+  claim never uses files except [files.read, io.make_folders, io.save_new, io.sync]
+
   store = Store { root }
   if not io.exists(store.catalog_path()) and store.holds_data() {
     // With an empty catalog, reclaiming would erase a store that has only lost its own.
@@ -171,7 +173,11 @@ pub fn Store.damaged_pack(self, id: ImportId) -> Damaged {
 
 // Keeps other reclaims out. Only a reclaim removes or replaces a committed import's files, so the
 // holder can read them without a turn. Take this before any turn.
-pub fn Store.lock_reclaiming(self) -> io.Lock { io.lock("{@root}/reclaim.lock") }
+pub fn Store.lock_reclaiming(self) -> io.Lock {
+  claim never uses files except [io.lock]
+
+  io.lock("{@root}/reclaim.lock")
+}
 
 // The sole right to change the store, which lasts until it's dropped or the process dies.
 // `catalog` is the current one, and is durable.
@@ -189,6 +195,8 @@ pub fn Store.take_turn(self) -> Turn {
       and last Store.read_catalog returned current
       and identical(result.catalog, current)
   }
+
+  claim never uses files except [files.read, io.lock, io.sync]
 
   // Locks aren't granted in order. Whoever is next holds the queue's lock while it waits, so a
   // command that takes many turns can't jump ahead of it.
