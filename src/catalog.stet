@@ -10,6 +10,10 @@ fn is_disk_name(text: Str) -> Bool {
   not text.is_empty() and text.bytes.all(byte => byte >= ' ' and byte != 0x7f)
 }
 
+// A DiskName only rules out ASCII's control characters. It can't be made stricter, since a catalog
+// that already has one of the others would then be unreadable.
+pub type NewDiskName = DiskName where not it.has_controls(), "can't have control characters"
+
 pub data Disk { id: ImportId, size: Size, sha256: [u8; 32] }
 
 pub type Catalog {

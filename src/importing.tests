@@ -68,3 +68,12 @@ test "two imports at once add each sector once, and only one gets a name" {
     check_concurrent(import_command("dos", "aabb"), second, reads: ["s list"])
   })
 }
+
+test "a name can't have a control character from outside ASCII" {
+  with_store(() => {
+    expect import_dump("a\u{9b}b", "aa").exit_code == 2
+    expect run_command("s list").stdout == ""
+
+    store_disk("Spiele-für-DOS", "aa")
+  })
+}

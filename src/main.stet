@@ -2,7 +2,7 @@
 import cli
 import codec
 import io
-import ./catalog { DiskName }
+import ./catalog { DiskName, NewDiskName }
 import ./exporting
 import ./importing
 import ./reclaiming
@@ -34,7 +34,7 @@ data Options { store: cli.File, command: Command }
 
 type Command =
   | init  // make an empty store
-  | import_disk(name: DiskName, dump: cli.FileOrDash, ImportOptions)  // store a raw dump
+  | import_disk(name: NewDiskName, dump: cli.FileOrDash, ImportOptions)  // store a raw dump
   | export_disk(name: DiskName, ExportOptions)  // write a disk's dump, exactly as it arrived
   | delete(name: DiskName)  // forget a disk, whose sectors stay until they're reclaimed
   | reclaim  // remove the sectors that no disk uses
