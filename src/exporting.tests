@@ -1,8 +1,11 @@
+import file_details
 import server/scenarios {
-  CommandResult, check_all_or_nothing, read_file, read_file_bytes, remove_file, run_command,
-  write_file,
+  main_host, CommandResult, check_all_or_nothing, read_file, read_file_bytes, remove_file,
+  run_command, write_file,
 }
-import ./helpers { damage_file, expect_disk, import_command, refusal, store_disk, with_store }
+import ./helpers {
+  damage_file, expect_disk, import_command, refusal, store_disk, stored_files, with_store,
+}
 import ./packs
 
 with scenarios
@@ -54,6 +57,31 @@ test "an export can't overwrite the store" {
     expect run_command("s export dos -o s/../s/catalog")
       == refusal("--out is inside the store, where it could overwrite a disk")
     expect_disk("dos", "aabb")
+  })
+}
+
+test "an export can't write in the store through a link, even to a file that isn't there yet" {
+  with_store(() => {
+    store_disk("dos", "aabb")
+    main_host().run_function(() => {
+      file_details.make_symlink("s/packs/0", "to-pack")
+      file_details.make_symlink("s/packs/1", "to-next-pack")
+      file_details.make_symlink("to-next-pack", "to-link")
+    })
+
+    files = stored_files()
+    exported = run_command("s export dos -o {each("to-pack", "to-next-pack", "to-link")}")
+    expect exported == refusal("--out is inside the store, where it could overwrite a disk")
+    expect stored_files() == files
+  })
+}
+
+test "an export follows a link to a new file outside the store" {
+  with_store(() => {
+    store_disk("dos", "aabb")
+    main_host().run_function(() => file_details.make_symlink("copy", "link"))
+    expect run_command("s export dos -o link") == CommandResult {}
+    expect read_file("copy") == "aabb"
   })
 }
 

@@ -8,6 +8,7 @@
 // A file is never changed in place. It's replaced whole, by a durable rename.
 import bytes { Bytes }
 import file_changes
+import file_details
 import file_trees
 import io
 import ./catalog { Catalog, DiskName, ImportId }
@@ -83,7 +84,12 @@ fn Store.pack_folder(self) -> Path { "{@root}/packs" }
 fn Store.recipe_path(self, id: ImportId) -> Path { "{@root}/disks/{id}" }
 fn Store.pack_path(self, id: ImportId) -> Path { "{@root}/packs/{id}" }
 
-pub fn Store.contains(self, path: Path) -> Bool { io.is_within(path, @root) }
+// Whether saving to `path` would write in the store. A save follows a link to a file that isn't
+// there yet, which `is_within` alone doesn't.
+pub fn Store.contains(self, path: Path) -> Bool {
+  target = if io.stat(path) is none { file_details.resolve_link(path) } else { path }
+  io.is_within(target, @root)
+}
 
 pub fn Store.read_catalog(self) -> Catalog {
   // It gives back what `Turn.commit` saved.

@@ -41,6 +41,10 @@ expect_exit 0 "$PROGRAM" store export game --out copy.img
 cmp game.img copy.img
 "$PROGRAM" store export game | cmp - game.img
 expect_exit 1 "$PROGRAM" store export game --out store/catalog
+ln -s store/packs/9 into-store
+expect_exit 1 "$PROGRAM" store export game --out into-store
+ln -s /dev/stdout to-stdout
+"$PROGRAM" store export game --out to-stdout | cmp - game.img
 expect_exit 1 "$PROGRAM" store export dos
 
 # The largest floppies, LS-240 SuperDisks, hold 240 MB.
