@@ -1,11 +1,13 @@
 // Commands that overlap. Most tests pause one before each of its file operations in turn.
+import io
 import sim
 import tasks
-import server/scenarios { CommandResult, run_command, start_command }
+import server/scenarios { CommandResult, main_host, run_command, start_command }
 import ./helpers {
   delete_disk, expect_disk, import_command, make_unused_sectors, printed, refusal, store_disk,
   stored_sectors, with_store,
 }
+import ./main
 
 with scenarios
 
@@ -18,6 +20,19 @@ fn interrupt_each_operation(command: Str, limit: Int, meanwhile: concurrent fn()
   if operation == limit { expect interruption is none }
   if interruption is none { meanwhile() }
   outcome
+}
+
+test "an init leaves alone a store that's made and used while it looks" {
+  scenarios.run(main.main, autostart: false, () => {
+    if each(false, true) { main_host().run_function(() => io.make_folders("s")) }
+    made = interrupt_each_operation("s init", 60, () => {
+      expect run_command("s init") == CommandResult {}
+      store_disk("dos", "aabb")
+    })
+
+    expect made == CommandResult {}
+    expect_disk("dos", "aabb")
+  })
 }
 
 test "a sweep keeps what an import reuses, wherever the reclaim has got to" {

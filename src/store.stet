@@ -46,7 +46,9 @@ pub fn create(root: Path) {
   claim never uses files except [files.read, io.make_folders, io.save_new, io.sync]
 
   store = Store { root }
-  if not io.exists(store.catalog_path()) and store.holds_data() {
+
+  // The second look finds a catalog that another `create` saved while we listed the folder.
+  if not store.has_catalog() and store.holds_data() and not store.has_catalog() {
     // With an empty catalog, reclaiming would erase a store that has only lost its own.
     fail StoreError.folder_in_use(root.display())
   }
@@ -62,6 +64,8 @@ pub fn create(root: Path) {
   }
 }
 
+fn Store.has_catalog(self) -> Bool { io.exists(@catalog_path()) }
+
 // Whether the folder has more in it than an interrupted `create` leaves.
 fn Store.holds_data(self) -> Bool {
   if not io.exists(@root) { return false }
@@ -73,7 +77,7 @@ fn Store.holds_data(self) -> Bool {
 
 pub fn open(root: Path) -> Store {
   store = Store { root }
-  if not io.exists(store.catalog_path()) { fail StoreError.not_a_store(root.display()) }
+  if not store.has_catalog() { fail StoreError.not_a_store(root.display()) }
   store
 }
 
