@@ -6,6 +6,7 @@ import ./helpers {
   delete_disk, expect_disk, import_command, make_unused_sectors, refusal, store_disk, stored_files,
   stored_sectors, with_store,
 }
+import ./main
 
 with scenarios
 
@@ -79,6 +80,38 @@ test "an import doesn't build on what a killed one left" {
     expect_disk("game", dump)
     _ = expect_whole_or_none("lost", "bbcc")
     expect Set.of(stored_sectors()).size == stored_sectors().size
+  })
+}
+
+test "an import that's repeated after a kill is durable, even if its name was already listed" {
+  with_store(() => {
+    kill_at_each_operation(import_command("dos", "aabb"), 100)
+    store_disk("dos", "aabb")
+    power_loss()
+    expect_disk("dos", "aabb")
+    expect stored_sectors() == ["aa", "bb"]
+  })
+}
+
+test "an import after a killed reclaim is durable, and a power cut brings no second copy back" {
+  with_store(() => {
+    make_unused_sectors()
+    kill_at_each_operation("s reclaim", 150)
+    store_disk("new", "aaccbb")
+    power_loss()
+    expect_disk("new", "aaccbb")
+    expect_disk("kept", "bbee")
+    expect stored_sectors().filter(sector => sector != "dd") == ["aa", "bb", "cc", "ee"]
+  })
+}
+
+test "an import is durable in a store whose first init was killed" {
+  scenarios.run(main.main, autostart: false, () => {
+    kill_at_each_operation("s init", 60)
+    expect run_command("s init") == CommandResult {}
+    store_disk("dos", "aabb")
+    power_loss()
+    expect_disk("dos", "aabb")
   })
 }
 

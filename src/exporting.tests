@@ -51,6 +51,14 @@ test "an import leaves the whole disk or none, whatever fails" {
   })
 }
 
+test "an export replaces its file whole or not at all" {
+  with_store(() => {
+    store_disk("dos", "aabb")
+    write_file("out", "older")
+    check_all_or_nothing("s export dos -o out")
+  })
+}
+
 test "an export can't overwrite the store" {
   with_store(() => {
     store_disk("dos", "aabb")
