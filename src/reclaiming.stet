@@ -17,6 +17,7 @@ type Swept = removed(Size) | damaged
 // Fails if a stored disk's references are damaged, since that disk might use any sector.
 pub fn reclaim(archive: Store) -> Reclaimed {
   claim never uses Turn.save_pack except [shrink_pack, discard_damaged_pack]
+  claim never uses Turn.save_pack except [sweep_pack]
   claim never uses Marks.mark_disk except [mark_new_disks]
 
   // No other reclaim is running while it reads recipes and packs outside a turn.

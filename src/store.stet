@@ -141,6 +141,12 @@ pub fn Store.list_packs(self, catalog: Catalog) -> List<ImportId> {
 
 // Other names, such as those of unfinished saves, are passed over.
 fn list_ids(folder: Path) -> List<ImportId> {
+  claim if succeeds {
+    last io.list_names(listed) returned names and listed == folder and every id: ImportId {
+      result.has(id) == any name in names { name == "{id}" }
+    }
+  }
+
   ids = io.list_names(folder).filter_map(name => {
     id = try ImportId.of(try name.to_int())
     if name == "{id}" { id } else { none }
