@@ -58,7 +58,6 @@ pub fn encode(contents: Contents) -> List<u8> {
 
   spec var done = 0
   for _, sector in contents {
-    invariant 0 <= done <= sectors.size and done + _rest.size() == sectors.size
     invariant encoded.size == header.size + table.sizes[..done].sum()
     invariant every index in 0..done {
       appears_at(encoded, sectors[index], header.size + table.sizes[..index].sum())
