@@ -108,6 +108,7 @@ fn read_sectors(archive: Store, references: [Reference]) -> Map<Reference, Secto
   found
 }
 
+// Whether each sector is the one that's saved in its place, in every pack that was read undamaged.
 spec fn are_read_right(archive: Store, found: Map<Reference, Sector>) -> Bool {
   every place, sector in found {
     every file: List<u8>, contents: Contents {

@@ -125,6 +125,7 @@ fn find_stored(archive: Store, catalog: Catalog, wanted: [Sector]) -> Map<Sector
   stored
 }
 
+// Whether each sector is where `stored` says, in every pack that was read undamaged.
 spec fn are_in_place(archive: Store, stored: Map<Sector, Reference>) -> Bool {
   every sector, place in stored {
     every file: List<u8>, contents: Contents {
@@ -133,6 +134,7 @@ spec fn are_in_place(archive: Store, stored: Map<Sector, Reference>) -> Bool {
   }
 }
 
+// Whether `stored` has each wanted sector of those packs in `ids` that were read undamaged.
 spec fn has_all_found(
   archive: Store,
   ids: [ImportId],

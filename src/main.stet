@@ -16,7 +16,7 @@ claim never uses store.Turn.save_pack except [importing.import_disk, reclaiming.
 claim never uses store.Turn.save_recipe except [importing.import_disk]
 claim never uses store.Turn.commit except [importing.import_disk, store.Store.delete_disk]
 
-// Nothing else changes a file, and each of these has claims about what it may change.
+// Only these change files, and each has claims that limit how.
 claim never uses files except [
   files.read,
   store.create,

@@ -16,17 +16,19 @@ type Swept = removed(Size) | damaged
 
 // Fails if a stored disk's references are damaged, since that disk might use any sector.
 pub fn reclaim(archive: Store) -> Reclaimed {
+  // Every replaced pack has to meet the claims of `sweep_pack`, and those of one of its helpers.
   claim never uses Turn.save_pack except [shrink_pack, discard_damaged_pack]
   claim never uses Turn.save_pack except [sweep_pack]
   claim never uses Marks.mark_disk except [mark_new_disks]
 
-  // No other reclaim is running while it reads recipes and packs outside a turn.
+  // It takes the reclaim lock before it reads any recipe. That it keeps the lock is only tested.
   claim before mark_new_disks(_, _, _) { Store.lock_reclaiming returned _ }
 
-  // No pack is passed over.
+  // No pack of the catalog that it read is passed over.
   claim if succeeds {
-    any Store.list_packs returned ids {
-      every id in ids { sweep_pack(id: id) returned _ }
+    any Store.list_packs(_, listed) returned ids {
+      (any Store.read_catalog returned catalog { listed.next_id == catalog.next_id })
+        and every id in ids { sweep_pack(id: id) returned _ }
     }
   }
 
