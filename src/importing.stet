@@ -40,9 +40,12 @@ pub fn import_disk(
       and sectors.all_lead_to(references, parts, stored, turn.catalog.next_id, new_sectors)
   }
 
-  // The new pack has no sector twice, and none that was found in the store.
+  // The new pack has no sector twice, and only those that were looked for in the store in vain.
   claim before Turn.save_pack(_, _, new_sectors) {
-    last find_stored returned stored and sectors.are_all_new(new_sectors, stored)
+    last find_stored returned stored
+      and sectors.are_all_new(new_sectors, stored)
+      and last sectors.split returned parts
+      and every _, sector in new_sectors { parts.has(sector) }
   }
 
   claim if succeeds { Turn.commit returned _ }

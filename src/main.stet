@@ -147,6 +147,7 @@ fn run(options: Options) {
 pub fn main() -> u8 {
   // Exit code 0 is what confirms an import.
   claim if run failed _ { result != 0 }
+  claim if result == 0 { run returned _ or cli.read failed _ }
 
   options = cli.read<Options>("sectors") catch e { return cli.report(e) }
   run(options) catch e {

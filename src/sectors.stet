@@ -68,6 +68,7 @@ pub fn plan(sectors: [Sector], stored: Map<Sector, Reference>, new_pack: ImportI
 
   // Nothing is stored twice.
   claim are_all_new(result.new_sectors, stored)
+  claim every _, sector in result.new_sectors { sectors.has(sector) }
 
   var references = List<Reference>(), new_sectors = Map<Size, Sector>()
   var new_slots = Map<Sector, Size>()
