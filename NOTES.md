@@ -19,11 +19,13 @@
 
 ## Other rules that a user would notice
 - Only `init` makes a store. It leaves an existing store alone, and refuses any other folder with files in it.
-- A disk's name is any text that isn't empty and has no control characters. Case matters.
+- A disk's name is any text that isn't empty and has no control characters. Case matters. A disk
+  that the first version stored with one of U+0080 to U+009F in its name can still be exported and
+  deleted, but not imported again under that name.
 - A dump may have any size, even 0. A short last sector is kept as it is.
 - A dump from a pipe ends where the pipe does. If its writer died, the shorter dump is what's stored.
 - Deleting or exporting a name that isn't stored is refused.
-- `export --out` replaces its file whole or not at all, and refuses one inside the store.
+- `export --out` replaces its file whole or not at all, and refuses one inside the store, or a link to one.
 - A command waits for its turn with no time limit, and a second reclaim waits for the first.
 - The sectors of a disk that's deleted during a reclaim may stay until the next one.
 - A reclaim also removes what interrupted commands left behind, but doesn't count those sectors.
