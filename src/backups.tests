@@ -25,3 +25,58 @@ test "restoring an old catalog doesn't get the disks that were imported since er
     expect outcome.exit_code == 3
   })
 }
+
+// With so few names and sectors, steps often meet.
+table Name | dump: Str {
+  dos      | "aabb"
+  game     | "bbcc"
+  tools    | "dd"
+}
+
+type Step = import_disk(Name) | delete(Name) | reclaim
+type Steps = List<Step> where it.size <= 5
+
+fn command_for(step: Step) -> Text {
+  match step {
+    :import_disk(name) => import_command(name.name, name.dump)
+    :delete(name) => "s delete {name.name}"
+    :reclaim => "s reclaim"
+  }
+}
+
+// `stored` gives the number of each disk's latest import.
+type Model { stored: Map<Name, Int> = Map(), import_count: Int = 0 }
+
+fn Model.run(edit self, steps: [Step]) {
+  for step in steps {
+    is_refused = step is :delete(name) and @stored.swap_remove(name) is none
+    expect run_command(command_for(step)).exit_code == if is_refused { 1 } else { 0 }
+    if step is :import_disk(name) {
+      @stored[name] = @import_count
+      @import_count += 1
+    }
+  }
+}
+
+test "whatever is done with an old catalog in place, the current one brings the disks back" (
+  before_backup: Steps,
+  after_backup: Steps,
+  with_old_catalog: Steps,
+) {
+  with_store(() => {
+    var model = Model {}
+    model.run(before_backup)
+    (backup, first_after_backup) = (saved_catalog(), model.import_count)
+    model.run(after_backup)
+    current = saved_catalog()
+
+    write_file("s/catalog", backup)
+    for step in with_old_catalog { _ = run_command(command_for(step)) }
+    write_file("s/catalog", current)
+
+    // If the backup only misses the very next import, its files are what a killed import leaves.
+    if model.stored.any((_, number) => number > first_after_backup) {
+      for name, _ in model.stored { expect_disk(name.name, name.dump) }
+    }
+  })
+}

@@ -265,6 +265,13 @@ pub fn Turn.remove_leftovers(self) {
     }
   }
 
+  // An interrupted import has the catalog's next number. No file with a higher one is a leftover.
+  claim before io.remove(path, _) {
+    any id: ImportId {
+      id <= @catalog.next_id and (path == @store.recipe_path(id) or path == @store.pack_path(id))
+    }
+  }
+
   claim never uses files except [files.read, io.remove, io.sync, file_changes.remove_temps]
 
   stored = Set.of(@catalog.disks.values().map(disk => disk.id))
