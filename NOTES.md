@@ -6,6 +6,9 @@
 - **What if a name is imported twice?** Other contents are refused, since replacing a confirmed disk
   would lose it. The same contents are confirmed again, so an interrupted import can be repeated.
 - **Does "killed at any moment" include a power cut?** It's taken to.
+- **What if a restored catalog is just one import behind?** That import's files look like a killed
+  one's, so the next import or reclaim erases them unannounced. Telling them apart would take a second
+  record of each commit, such as a copy of the catalog, which could also replace a damaged one.
 
 ## Rules that must always hold
 1. A disk whose import was confirmed exports byte for byte as it arrived, until I delete it, whatever
@@ -37,4 +40,6 @@
 - If a reclaim meets damage in a pack that's still in use, it leaves that pack alone, sweeps the others
   and exits with 3. It doesn't look for damage in the sectors of packs that it has no need to rewrite.
 - A damaged or missing catalog has to be restored from a backup. No command takes it for an empty one.
+- If the store has a file numbered above the catalog's next import, the catalog is outdated. Imports and
+  reclaims then exit with 3, until a newer one is restored or the later files are moved away.
 - The lock files belong to the user who first changed the store, so other users can only list and export.

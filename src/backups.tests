@@ -1,6 +1,6 @@
 // A catalog that comes from a backup, and so is older than the store's other files.
-import server/scenarios { read_file_bytes, run_command, write_file }
-import ./helpers { expect_disk, import_command, store_disk, with_store }
+import server/scenarios { read_file_bytes, remove_file, run_command, write_file }
+import ./helpers { expect_disk, import_command, printed, store_disk, with_store }
 
 with scenarios
 
@@ -23,6 +23,28 @@ test "restoring an old catalog doesn't get the disks that were imported since er
     expect_disk("game", "bb")
     expect_disk("tools", "cc")
     expect outcome.exit_code == 3
+  })
+}
+
+test "an old catalog still exports, and can be changed once the later files are moved away" {
+  with_store(() => {
+    store_disk("dos", "aa")
+    backup = saved_catalog()
+    store_disk("game", "bb")
+    store_disk("tools", "cc")
+    write_file("s/catalog", backup)
+    expect_disk("dos", "aa")
+
+    for folder in each(["disks", "packs"], ["packs", "disks"]) {
+      refused = run_command("s reclaim")
+      expect refused.exit_code == 3 and refused.stderr.contains("numbered 1 and up")
+      expect run_command(import_command("new", "dd")) == refused
+      for id in 1..=2 { remove_file("s/{folder}/{id}") }
+    }
+
+    store_disk("new", "dd")
+    expect run_command("s reclaim") == printed("reclaimed 0 sectors")
+    expect_disk("dos", "aa")
   })
 }
 

@@ -18,6 +18,7 @@ pub fn import_disk(
   // No stored disk's files are overwritten.
   claim before Turn.save_pack(turn, id, _) { id == turn.catalog.next_id }
   claim before Turn.save_recipe(turn, id, _) { id == turn.catalog.next_id }
+  claim before Turn.save_pack(_, _, _) { Turn.check_catalog_is_current returned _ }
 
   // The catalog gains this dump's size and hash. No stored disk is lost, or takes on other
   // contents.
@@ -67,6 +68,7 @@ pub fn import_disk(
   // One turn lasts from finding a sector to committing the disk that reuses it. So no sweep can
   // come in between, and no other import can add the same sector.
   turn = archive.take_turn()
+  turn.check_catalog_is_current()
   id = turn.catalog.next_id
   var updated = copy turn.catalog
   updated.add(name, dump.size, digest)

@@ -151,7 +151,8 @@ pub fn main() -> u8 {
 
   options = cli.read<Options>("sectors") catch e { return cli.report(e) }
   run(options) catch e {
-    return io.report(if e is store.Damaged(_) { 3 } else { 1 }, "sectors: {e}")
+    is_damage = e is store.Damaged(_) | store.OutdatedCatalog(_)
+    return io.report(if is_damage { 3 } else { 1 }, "sectors: {e}")
   }
 
   0

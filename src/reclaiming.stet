@@ -24,6 +24,9 @@ pub fn reclaim(archive: Store) -> Reclaimed {
   // It takes the reclaim lock before it reads any recipe. That it keeps the lock is only tested.
   claim before mark_new_disks(_, _, _) { Store.lock_reclaiming returned _ }
 
+  // Clearing leftovers fails on an outdated catalog, by which no pack may be swept.
+  claim before sweep_pack(_, _, _) { Turn.remove_leftovers returned _ }
+
   // No pack of the catalog that it read is passed over.
   claim if succeeds {
     any Store.list_packs(_, listed) returned ids {

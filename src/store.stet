@@ -34,6 +34,16 @@ Damaged is Shown {
   fn text(self) -> LogLine { "{@file} is damaged or missing" }
 }
 
+// `file` is from an import that the catalog can't account for, as when only the catalog has been
+// restored from a backup.
+pub data OutdatedCatalog { file: Text, next_id: ImportId }
+
+OutdatedCatalog is Shown {
+  fn text(self) -> LogLine {
+    "the catalog is older than {@file}: restore a newer one, or move the files numbered {@next_id} and up out of disks/ and packs/"
+  }
+}
+
 // What a file in disks/ holds.
 data Recipe { references: List<Reference> }
 
@@ -225,6 +235,31 @@ pub fn Store.take_turn(self) -> Turn {
   Turn { store: self, lock, catalog: @read_catalog() }
 }
 
+// Lists the numbered files in `folder`. An interrupted import has the catalog's next number, so a
+// higher one shows that there are confirmed disks which this catalog lacks.
+fn Turn.list_known_ids(self, folder: Path) -> List<ImportId> {
+  claim if succeeds {
+    last list_ids(listed) returned ids
+      and listed == folder
+      and result == ids
+      and every id in result { id <= @catalog.next_id }
+  }
+
+  ids = list_ids(folder)
+  if ids.last_where(id => id > @catalog.next_id) is some(id) {
+    file: Path = "{folder}/{id}"
+    fail OutdatedCatalog { file: file.display(), next_id: @catalog.next_id }
+  }
+
+  ids
+}
+
+// Fails if there are files that new imports would overwrite, though they aren't leftovers.
+pub fn Turn.check_catalog_is_current(self) {
+  _ = @list_known_ids(@store.recipe_folder())
+  _ = @list_known_ids(@store.pack_folder())
+}
+
 // Replaces a pack. One with no sectors has no file.
 pub fn Turn.save_pack(self, id: ImportId, contents: packs.Contents) {
   claim before io.save(path, file, is_durable) {
@@ -255,7 +290,8 @@ pub fn Turn.save_recipe(self, id: ImportId, take references: List<Reference>) {
   io.save(@store.recipe_path(id), sealed.seal(bytes.encode(Recipe { references })))
 }
 
-// Removes the recipes of deleted disks, and whatever interrupted commands left behind.
+// Removes the recipes of deleted disks, and whatever interrupted commands left behind. Fails if the
+// catalog is outdated.
 pub fn Turn.remove_leftovers(self) {
   // It never removes a stored disk's references, or the pack of a committed import.
   claim before io.remove(path, _) {
@@ -274,12 +310,16 @@ pub fn Turn.remove_leftovers(self) {
 
   claim never uses files except [files.read, io.remove, io.sync, file_changes.remove_temps]
 
+  // Both folders are checked before anything is removed.
+  recipe_ids = @list_known_ids(@store.recipe_folder())
+  pack_ids = @list_known_ids(@store.pack_folder())
+
   stored = Set.of(@catalog.disks.values().map(disk => disk.id))
-  for id in list_ids(@store.recipe_folder()) {
+  for id in recipe_ids {
     if not stored.has(id) { io.remove(@store.recipe_path(id), durable: false) }
   }
 
-  for id in list_ids(@store.pack_folder()) {
+  for id in pack_ids {
     if id >= @catalog.next_id { io.remove(@store.pack_path(id), durable: false) }
   }
 
