@@ -24,6 +24,15 @@ test "init refuses a folder with other files, or a store that lost its catalog" 
   })
 }
 
+test "init doesn't take a folder for a store because it has a file called catalog" with scenarios {
+  with_machine(() => {
+    write_file("s/catalog", "1. DOS 3.3, two disks")
+    write_file("s/disks/1", "precious")
+    expect run_command("s init")
+      == CommandResult { exit_code: 3, stderr: "sectors: \"s/catalog\" is damaged or missing\n" }
+  })
+}
+
 test "init happens completely or not at all" with scenarios {
   with_machine(() => check_all_or_nothing("s init", reads: ["s list"]))
 }
