@@ -1,8 +1,10 @@
 // Making and opening a store, on a simulated machine.
+import file_details
 import server/scenarios {
-  CommandResult, check_all_or_nothing, check_concurrent, read_file, run_command, write_file,
+  CommandResult, check_all_or_nothing, check_concurrent, main_host, read_file, run_command,
+  write_file,
 }
-import ./helpers { refusal }
+import ./helpers { expect_disk, refusal, store_disk }
 
 fn with_machine(scene: fn()) { scenarios.run(main, autostart: false, scene) }
 
@@ -30,6 +32,51 @@ test "init doesn't take a folder for a store because it has a file called catalo
     write_file("s/disks/1", "precious")
     expect run_command("s init")
       == CommandResult { exit_code: 3, stderr: "sectors: \"s/catalog\" is damaged or missing\n" }
+  })
+}
+
+// Someone else's folder, whose entries may have the names that a store uses.
+type EntryName = catalog | disks | packs | letters
+type EntryKind = file | empty_folder | folder_with_file | link_to_disks
+
+fn make_entry(path: Path, kind: EntryKind) {
+  match kind {
+    :file => io.save(path, "precious")
+    :empty_folder => io.make_folders(path)
+    :folder_with_file => {
+      io.make_folders(path)
+      io.save("{path}/0", "precious")
+    }
+    :link_to_disks => file_details.make_symlink("disks", path)
+  }
+}
+
+fn folder_listing() -> List<Text> {
+  main_host().run_function(() => {
+    io.walk("s", enter: _ => true).map(entry => "{entry.name} {entry.stat.size}")
+  })
+}
+
+test "init makes a working store in an unused folder, and no command changes any other" (
+  entries: Map<EntryName, EntryKind>,
+) with scenarios {
+  with_machine(() => {
+    main_host().run_function(() => {
+      io.make_folders("s")
+      for name, kind in entries { make_entry("s/{name.name}", kind) }
+    })
+
+    if entries.all((name, kind) => name is :disks | :packs and kind == :empty_folder) {
+      expect run_command("s init") == CommandResult {}
+      store_disk("dos", "aabb")
+      expect_disk("dos", "aabb")
+    } else {
+      listing = folder_listing()
+      for command in ["s init", "s import dos -", "s delete dos", "s reclaim"] {
+        expect run_command(command).exit_code is 1 | 3
+        expect folder_listing() == listing
+      }
+    }
   })
 }
 
