@@ -22,6 +22,7 @@
 
 ## Other rules that a user would notice
 - Only `init` makes a store. It leaves an existing store alone, and refuses any other folder with files in it.
+  Every command, even `init`, reports a `catalog` that isn't a store's as damaged, and changes nothing.
 - A disk's name is any text that isn't empty and has no control characters. Case matters. A disk
   that the first version stored with one of U+0080 to U+009F in its name can still be exported and
   deleted, but not imported again under that name.

@@ -57,10 +57,11 @@ pub fn create(root: Path) {
 
   store = Store { root }
 
-  // The second look finds a catalog that another `create` saved while we listed the folder.
-  if not store.has_catalog() and store.holds_data() and not store.has_catalog() {
+  // `open` looks again, so it finds a catalog that another `create` saved while we listed the
+  // folder.
+  if store.has_catalog() or store.holds_data() {
     // With an empty catalog, reclaiming would erase a store that has only lost its own.
-    fail StoreError.folder_in_use(root.display())
+    _ = open(root) catch StoreError(_) { fail StoreError.folder_in_use(root.display()) }
   }
 
   io.make_folders(root)
@@ -81,13 +82,15 @@ fn Store.holds_data(self) -> Bool {
   if not io.exists(@root) { return false }
   entries = io.walk(@root, enter: below => below is "disks" | "packs")
   entries.any(entry => {
-    entry.name is not "catalog" | "disks" | "packs" and not file_trees.is_unfinished(entry.name)
+    is_own_folder = entry.name is "disks" | "packs" and entry.stat.kind == :folder
+    not is_own_folder and not file_trees.is_unfinished(entry.name)
   })
 }
 
 pub fn open(root: Path) -> Store {
   store = Store { root }
   if not store.has_catalog() { fail StoreError.not_a_store(root.display()) }
+  _ = store.read_catalog()  // Anyone's folder might have a file of that name.
   store
 }
 
