@@ -47,6 +47,9 @@ ln -s /dev/stdout to-stdout
 "$PROGRAM" store export game --out to-stdout | cmp - game.img
 expect_exit 1 "$PROGRAM" store export dos
 
+# A shell passes --out >(command) as a path in /dev/fd.
+"$PROGRAM" store export game --out /dev/fd/3 3>&1 > out | cmp - game.img
+
 # The largest floppies, LS-240 SuperDisks, hold 240 MB.
 head -c 240000000 /dev/urandom > large.img
 expect_output 'imported large: 468,750 sectors, 468,750 new' "$PROGRAM" store import large large.img
