@@ -47,8 +47,19 @@ ln -s /dev/stdout to-stdout
 "$PROGRAM" store export game --out to-stdout | cmp - game.img
 expect_exit 1 "$PROGRAM" store export dos
 
-# A shell passes --out >(command) as a path in /dev/fd.
-"$PROGRAM" store export game --out /dev/fd/3 3>&1 > out | cmp - game.img
+# A pipe gets the dump, however it's named. A shell passes --out >(command) as a path in /dev/fd.
+ln -s /dev/fd/3 to-descriptor
+for pipe in /dev/fd/3 to-descriptor /dev/stdout /dev/stderr; do
+  "$PROGRAM" store export game --out "$pipe" 2>&1 3>&1 | cmp - game.img
+done
+mkfifo named-pipe
+timeout 60 cmp named-pipe game.img &
+expect_exit 0 "$PROGRAM" store export game --out named-pipe
+wait $!
+
+# A descriptor is no way into the store.
+expect_exit 1 "$PROGRAM" store export game --out /dev/fd/3 3>> store/turn.lock
+test ! -s store/turn.lock
 
 # The largest floppies, LS-240 SuperDisks, hold 240 MB.
 head -c 240000000 /dev/urandom > large.img
