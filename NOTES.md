@@ -30,6 +30,7 @@
 - A dump from a pipe ends where the pipe does. If its writer died, the shorter dump is what's stored.
 - Deleting or exporting a name that isn't stored is refused.
 - `export --out` replaces its file whole or not at all, and refuses one inside the store, or a link to one.
+  It also writes to a pipe.
 - A command waits for its turn with no time limit, and a second reclaim waits for the first.
 - The sectors of a disk that's deleted during a reclaim may stay until the next one.
 - A reclaim also removes what interrupted commands left behind, but doesn't count those sectors.

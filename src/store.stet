@@ -101,11 +101,15 @@ fn Store.pack_folder(self) -> Path { "{@root}/packs" }
 fn Store.recipe_path(self, id: ImportId) -> Path { "{@root}/disks/{id}" }
 fn Store.pack_path(self, id: ImportId) -> Path { "{@root}/packs/{id}" }
 
-// Whether saving to `path` would write in the store. A save follows a link to a file that isn't
-// there yet, which `is_within` alone doesn't.
+// Whether saving to `path` would write in the store.
 pub fn Store.contains(self, path: Path) -> Bool {
-  target = if io.stat(path) is none { file_details.resolve_link(path) } else { path }
-  io.is_within(target, @root)
+  match io.stat(path)?.kind {
+    // A save follows a link to a file that isn't there yet, which `is_within` alone doesn't.
+    none => io.is_within(file_details.resolve_link(path), @root)
+    // A pipe stores nothing, and one from a shell has no path that `is_within` could compare.
+    some(:pipe) => false
+    some(_) => io.is_within(path, @root)
+  }
 }
 
 pub fn Store.read_catalog(self) -> Catalog {
