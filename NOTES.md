@@ -9,6 +9,15 @@
 - **What if a restored catalog is just one import behind?** That import's files look like a killed
   one's, so the next import or reclaim erases them unannounced. Telling them apart would take a second
   record of each commit, such as a copy of the catalog, which could also replace a damaged one.
+- **Should an import be able to check what it's given?** If a pipe's writer dies, the short or empty dump
+  is confirmed, and the right one is refused until it's deleted. An expected size or hash would stop that.
+- **Is a pack that can't be read damaged?** A read error is taken as a passing failure, so one such pack
+  stops imports and reclaims with 1, until it's moved away. Skipping it could store a sector twice.
+- **Should a command check the whole store?** Only exporting each disk finds all damage. A reclaim exits
+  with 0 if a pack in use is missing, and names a damaged file but not the disks that it harms.
+- **Should mending one disk mend the others that share the sector?** They stay damaged, though the store
+  has a good copy again.
+- **Do several users share a store?** It's taken that they don't. See the last line below.
 
 ## Rules that must always hold
 1. A disk whose import was confirmed exports byte for byte as it arrived, until I delete it, whatever
