@@ -1,6 +1,8 @@
 // A catalog that comes from a backup, and so is older than the store's other files.
-import server/scenarios { read_file_bytes, remove_file, run_command, write_file }
-import ./helpers { expect_disk, import_command, printed, store_disk, with_store }
+import server/scenarios { CommandResult, read_file_bytes, remove_file, run_command, write_file }
+import ./helpers {
+  delete_disk, expect_disk, import_command, printed, store_disk, stored_files, with_store,
+}
 
 with scenarios
 
@@ -23,6 +25,58 @@ test "restoring an old catalog doesn't get the disks that were imported since er
     expect_disk("game", "bb")
     expect_disk("tools", "cc")
     expect outcome.exit_code == 3
+  })
+}
+
+// Neither a reclaim nor an import may change anything.
+fn expect_outdated(file: Str, next_id: Int) {
+  stderr = "sectors: the catalog is older than \"{file}\": restore a newer one, "
+    + "or move the files numbered {next_id} and up out of disks/ and packs/\n"
+  files = stored_contents()
+  commands: List<Text> = ["s reclaim", import_command("new", "ff")]
+  for command in commands {
+    expect run_command(command) == CommandResult { exit_code: 3, stderr }
+    expect stored_contents() == files
+  }
+}
+
+fn stored_contents() -> List<(Text, List<u8>?)> {
+  stored_files().map(path => (path, read_file_bytes(path)))
+}
+
+test "a catalog that lacks only the store's first import is refused until the newer one is back" {
+  with_store(() => {
+    backup = saved_catalog()
+    dump = each("aabb", "")
+    store_disk("game", dump)
+    current = saved_catalog()
+
+    write_file("s/catalog", backup)
+    expect_outdated("s/disks/0", 0)
+
+    write_file("s/catalog", current)
+    expect run_command("s reclaim") == printed("reclaimed 0 sectors")
+    expect_disk("game", dump)
+  })
+}
+
+test "a catalog that's one import behind still lists, exports and deletes, and stays refused" {
+  with_store(() => {
+    store_disk("dos", "aa")
+    (backup, listing) = (saved_catalog(), run_command("s list"))
+    dump = each("aabb", "aa")  // The second brings no new sector.
+    store_disk("game", dump)
+    current = saved_catalog()
+
+    write_file("s/catalog", backup)
+    expect_outdated("s/disks/1", 1)
+    expect run_command("s list") == listing
+    expect_disk("dos", "aa")
+    delete_disk("dos")
+    expect_outdated("s/disks/1", 1)
+
+    write_file("s/catalog", current)
+    expect_disk("game", dump)
   })
 }
 
