@@ -1,14 +1,14 @@
 // A catalog that comes from a backup, and so is older than the store's other files.
-import server/scenarios { CommandResult, read_file_bytes, remove_file, run_command, write_file }
+import sim
+import server/scenarios {
+  CommandResult, kill, power_loss, read_file_bytes, remove_file, run_command, write_file,
+}
 import ./helpers {
-  delete_disk, expect_disk, import_command, printed, store_disk, stored_files, with_store,
+  delete_disk, expect_disk, import_command, printed, saved_catalog, store_disk, stored_files,
+  with_store,
 }
 
 with scenarios
-
-fn saved_catalog() -> List<u8> {
-  read_file_bytes("s/catalog") else panic("a store has a catalog")
-}
 
 test "restoring an old catalog doesn't get the disks that were imported since erased" {
   with_store(() => {
@@ -150,9 +150,72 @@ test "whatever is done with an old catalog in place, the current one brings the 
     for step in with_old_catalog { _ = run_command(command_for(step)) }
     write_file("s/catalog", current)
 
-    // If the backup only misses the very next import, its files are what a killed import leaves.
-    if model.stored.any((_, number) => number > first_after_backup) {
+    // A backup that lacks no stored disk may pass for current, and then its deletions count.
+    if model.stored.any((_, number) => number >= first_after_backup) {
       for name, _ in model.stored { expect_disk(name.name, name.dump) }
+    }
+  })
+}
+
+// Does what the refusal says.
+fn move_files_away(refusal: CommandResult) {
+  words = refusal.stderr.words().list()
+  at = words.find("numbered") else panic("it isn't about an outdated catalog")
+  first = words[at + 1].to_int() else panic("a number comes next")
+  for path in stored_files() {
+    if path.split('/').get(2)?.to_int() is some(id) and id >= first { remove_file(path) }
+  }
+}
+
+type Operation = Int where 1 <= it <= 120
+
+type Event =
+  | finished(Step)
+  | killed(Step, before: Operation)
+  | power_cut
+  | start_over(backup: u8)  // Go on from an earlier catalog, and give up all the disks.
+
+type Events = List<Event> where it.size <= 10
+
+test "in any history, no crash makes the catalog outdated, and no earlier one costs a disk" (
+  events: Events,
+) {
+  with_store(() => {
+    var confirmed = Set<Name>(), backups = List<List<u8>>()
+    for event in events {
+      backups.push(saved_catalog())
+      match event {
+        :finished(step) => {
+          outcome = run_command(command_for(step))
+          expect outcome.exit_code == 0 or outcome.stderr.contains("there's no disk named")
+          if step is :import_disk(name) { confirmed.add(name) }
+        }
+        :killed(step, operation) => {
+          command = command_for(step)
+          _ = sim.pause_at_file_operation(operation, 1s, () => run_command(command), _ => kill())
+        }
+        :power_cut => power_loss()
+        :start_over(backup) => {
+          write_file("s/catalog", backups[Int(backup) % backups.size])
+          for name in Name.all { _ = run_command(command_for(:delete(name))) }
+          confirmed = Set()
+          outcome = run_command("s reclaim")
+          if outcome.exit_code != 0 { move_files_away(outcome) }
+        }
+      }
+
+      if event is :finished(:delete(name)) | :killed(:delete(name), _) {
+        _ = confirmed.swap_remove(name)
+      }
+    }
+
+    current = saved_catalog()
+    for backup in backups {
+      write_file("s/catalog", backup)
+      _ = run_command("s reclaim")
+      _ = run_command(import_command("new", "ff"))
+      write_file("s/catalog", current)
+      for name in confirmed { expect_disk(name.name, name.dump) }
     }
   })
 }

@@ -42,6 +42,10 @@ pub fn expect_disk(name: Str, dump: Str) {
   expect run_command("s export {name}") == CommandResult { stdout: dump }
 }
 
+pub fn saved_catalog() -> List<u8> {
+  read_file_bytes("s/catalog") else panic("a store has a catalog")
+}
+
 // Every sector in every pack file, sorted.
 pub fn stored_sectors() -> List<Text> {
   main_host().run_function(() => {

@@ -2,10 +2,10 @@
 import io
 import sim
 import tasks
-import server/scenarios { CommandResult, main_host, run_command, start_command }
+import server/scenarios { CommandResult, main_host, run_command, start_command, write_file }
 import ./helpers {
-  delete_disk, expect_disk, import_command, make_unused_sectors, printed, refusal, store_disk,
-  stored_sectors, with_store,
+  delete_disk, expect_disk, import_command, make_unused_sectors, printed, refusal, saved_catalog,
+  store_disk, stored_sectors, with_store,
 }
 import ./main
 
@@ -98,6 +98,21 @@ test "a sweep keeps the sectors of a disk that takes over a marked disk's name" 
 
     expect reclaimed.exit_code == 0
     expect_disk("kept", "aacc")
+  })
+}
+
+test "a sweep keeps what an import reuses, even if an older catalog is put in place meanwhile" {
+  with_store(() => {
+    make_unused_sectors()
+    backup = saved_catalog()
+    _ = interrupt_each_operation("s reclaim", 150, () => {
+      store_disk("new", "aacc")
+      write_file("newer", saved_catalog())
+      write_file("s/catalog", backup)
+    })
+
+    main_host().run_function(() => io.rename("newer", "s/catalog"))
+    expect_disk("new", "aacc")
   })
 }
 
