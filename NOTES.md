@@ -6,9 +6,6 @@
 - **What if a name is imported twice?** Other contents are refused, since replacing a confirmed disk
   would lose it. The same contents are confirmed again, so an interrupted import can be repeated.
 - **Does "killed at any moment" include a power cut?** It's taken to.
-- **What if a restored catalog is just one import behind?** That import's files look like a killed
-  one's, so the next import or reclaim erases them unannounced. Telling them apart would take a second
-  record of each commit, such as a copy of the catalog, which could also replace a damaged one.
 - **Should an import be able to check what it's given?** If a pipe's writer dies, the short or empty dump
   is confirmed, and the right one is refused until it's deleted. An expected size or hash would stop that.
 - **Is a pack that can't be read damaged?** A read error is taken as a passing failure, so one such pack
@@ -28,6 +25,9 @@
 4. Each distinct sector is kept once, even if two imports bring it at the same time.
 5. Reclaiming removes every sector that was unused when it began and that no import has reused since.
 6. I'm never handed wrong bytes as if they were my disk. Damage is reported.
+7. No import or reclaim erases or overwrites a confirmed disk because an older catalog was put in place,
+   however few imports it lacks. README.md gives the limit for imports that earlier versions made.
+8. A crash alone never makes the catalog count as outdated.
 
 ## Other rules that a user would notice
 - Only `init` makes a store. It leaves an existing store alone, and refuses any other folder with files in it.
@@ -51,6 +51,8 @@
 - If a reclaim meets damage in a pack that's still in use, it leaves that pack alone, sweeps the others
   and exits with 3. It doesn't look for damage in the sectors of packs that it has no need to rewrite.
 - A damaged or missing catalog has to be restored from a backup. No command takes it for an empty one.
-- If the store has a file numbered above the catalog's next import, the catalog is outdated. Imports and
-  reclaims then exit with 3, until a newer one is restored or the later files are moved away.
+- A catalog is outdated if the store has a file of a confirmed import that it lacks. Imports and reclaims
+  then exit with 3 and change nothing, until a newer one is restored or the later files are moved away.
+  A reclaim that's under way stops too. Listing, exporting and deleting still work, and don't end the refusal.
+- A confirmed import's number is never used again, even after its files have been moved away.
 - The lock files belong to the user who first changed the store, so other users can only list and export.

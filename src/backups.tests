@@ -4,8 +4,8 @@ import server/scenarios {
   CommandResult, kill, power_loss, read_file_bytes, remove_file, run_command, write_file,
 }
 import ./helpers {
-  delete_disk, expect_disk, import_command, printed, saved_catalog, store_disk, stored_files,
-  with_store,
+  delete_disk, expect_disk, import_command, kill_at_each_operation, printed, saved_catalog,
+  store_disk, stored_files, with_store,
 }
 
 with scenarios
@@ -30,7 +30,7 @@ test "restoring an old catalog doesn't get the disks that were imported since er
 
 // Neither a reclaim nor an import may change anything.
 fn expect_outdated(file: Str, next_id: Int) {
-  stderr = "sectors: the catalog is older than \"{file}\": restore a newer one, "
+  stderr = "sectors: the catalog is older than {file}: restore a newer one, "
     + "or move the files numbered {next_id} and up out of disks/ and packs/\n"
   files = stored_contents()
   commands: List<Text> = ["s reclaim", import_command("new", "ff")]
@@ -40,8 +40,8 @@ fn expect_outdated(file: Str, next_id: Int) {
   }
 }
 
-fn stored_contents() -> List<(Text, List<u8>?)> {
-  stored_files().map(path => (path, read_file_bytes(path)))
+fn stored_contents() -> List<(Text, List<u8>)> {
+  stored_files().map(path => (path, read_file_bytes(path) else panic("it was just listed")))
 }
 
 test "a catalog that lacks only the store's first import is refused until the newer one is back" {
@@ -85,7 +85,7 @@ test "an old catalog still exports, and can be changed once the later files are 
     store_disk("dos", "aa")
     backup = saved_catalog()
     store_disk("game", "bb")
-    store_disk("tools", "cc")
+    if each(true, false) { store_disk("tools", "cc") }
     write_file("s/catalog", backup)
     expect_disk("dos", "aa")
 
@@ -99,6 +99,86 @@ test "an old catalog still exports, and can be changed once the later files are 
     store_disk("new", "dd")
     expect run_command("s reclaim") == printed("reclaimed 0 sectors")
     expect_disk("dos", "aa")
+  })
+}
+
+test "an old catalog is called outdated, even if it lists a disk that has been reclaimed" {
+  with_store(() => {
+    store_disk("dos", "aa")
+    backup = saved_catalog()
+    store_disk("game", "bb")
+    delete_disk("dos")
+    expect run_command("s reclaim") == printed("reclaimed 1 sector")
+    write_file("s/catalog", backup)
+    expect_outdated("s/disks/1", 1)
+  })
+}
+
+test "a whole backup that's copied over the store is outdated too" {
+  with_store(() => {
+    store_disk("dos", "aa")
+    backup = stored_contents()
+    store_disk("game", "bb")
+    for (path, file) in backup { write_file(path, file) }
+    expect_outdated("s/disks/1", 1)
+  })
+}
+
+test "once the files are moved away, a killed import brings no refusal, and new disks are safe" {
+  with_store(() => {
+    backup = saved_catalog()
+    store_disk("game", "bb")
+    delete_disk("game")
+    abandoned = saved_catalog()
+    write_file("s/catalog", backup)
+    move_files_away(run_command("s reclaim"))
+
+    kill_at_each_operation(import_command("lost", "cc"), 100)
+    if each(false, true) { power_loss() }
+    if each(false, true) {
+      expect run_command("s reclaim") == printed("reclaimed 0 sectors")
+    }
+
+    store_disk("tools", "dd")
+
+    for catalog in [backup, abandoned] {
+      write_file("s/catalog", catalog)
+      expect run_command("s reclaim").stderr.contains("the catalog is older than")
+    }
+  })
+}
+
+test "an old catalog doesn't cost a confirmed disk whose second import was killed" {
+  with_store(() => {
+    store_disk("dos", "aa")
+    backup = saved_catalog()
+    kill_at_each_operation(import_command("dos", "aa"), 100)
+    expect run_command("s reclaim") == printed("reclaimed 0 sectors")
+    current = saved_catalog()
+
+    write_file("s/catalog", backup)
+    _ = run_command(import_command("new", "bb"))
+    write_file("s/catalog", current)
+    expect_disk("dos", "aa")
+  })
+}
+
+test "whatever fails in an import, the catalog isn't outdated, but once it's confirmed the last is" {
+  with_store(() => {
+    id = each(0, 1)
+    if id == 1 { store_disk("dos", "aa") }
+    (backup, command) = (saved_catalog(), import_command("game", "bb"))
+    imported = simulate(() => run_command(command))
+    power_loss()
+
+    if imported.exit_code == 0 {
+      current = saved_catalog()
+      write_file("s/catalog", backup)
+      expect_outdated("s/disks/{id}", id)
+      write_file("s/catalog", current)
+    }
+
+    expect run_command("s reclaim") == printed("reclaimed 0 sectors")
   })
 }
 

@@ -18,7 +18,7 @@ pub data Disk { id: ImportId, size: Size, sha256: [u8; 32] }
 
 pub type Catalog {
   pub readonly disks: Map<DiskName, Disk> = Map(),
-  // Files with this number are left from an interrupted import, or belong to one that's under way.
+  // This catalog knows of no import with this number or a higher one.
   pub readonly next_id: ImportId = 0,
 }
   // So an import never overwrites a stored disk's files.
@@ -50,21 +50,22 @@ pub fn Catalog.find(self, name: DiskName) -> Disk {
   @disks.get(name) else fail Refusal.no_such_disk(name)
 }
 
-// Records the next import. The same contents may take a name again, so an import can be repeated.
-pub fn Catalog.add(edit self, name: DiskName, size: Size, sha256: [u8; 32]) {
-  claim if succeeds {
-    @disks.get(name) == Disk { id: old @next_id, size, sha256 } and @next_id == old @next_id + 1
-  }
-
-  claim fails == ((old @disks).get(name) is some(stored) and stored.sha256 != sha256)
+// Records a new import. The same contents may take a name again, so an import can be repeated.
+pub fn Catalog.add(edit self, name: DiskName, added: Disk) {
+  proved require added.id >= @next_id
+  claim if succeeds { @disks.get(name) == added and @next_id == added.id + 1 }
+  claim fails == ((old @disks).get(name) is some(stored) and stored.sha256 != added.sha256)
 
   // No stored disk is lost, or takes on other contents.
   claim every kept, disk in old @disks { @disks.get(kept)?.sha256 == disk.sha256 }
   claim @changes_only(name, old self)
 
-  if @disks.get(name) is some(stored) and stored.sha256 != sha256 { fail Refusal.name_taken(name) }
-  @disks[name] = Disk { id: @next_id, size, sha256 }
-  @next_id += 1
+  if @disks.get(name) is some(stored) and stored.sha256 != added.sha256 {
+    fail Refusal.name_taken(name)
+  }
+
+  @disks[name] = added
+  @next_id = added.id + 1
 }
 
 pub fn Catalog.remove(edit self, name: DiskName) {

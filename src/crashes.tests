@@ -1,21 +1,13 @@
 // Kills, power cuts and failing disks.
-import sim
 import tasks
-import server/scenarios { CommandResult, kill, power_loss, run_command, set_disk_fault }
+import server/scenarios { CommandResult, power_loss, run_command, set_disk_fault }
 import ./helpers {
-  delete_disk, expect_disk, import_command, make_unused_sectors, refusal, store_disk, stored_files,
-  stored_sectors, with_store,
+  delete_disk, expect_disk, import_command, kill_at_each_operation, make_unused_sectors, refusal,
+  store_disk, stored_files, stored_sectors, with_store,
 }
 import ./main
 
 with scenarios
-
-// Kills the command before each of its file operations in turn. It has to have fewer than `limit`.
-fn kill_at_each_operation(command: Str, limit: Int) {
-  operation = each(1..=limit)
-  (_, killing) = sim.pause_at_file_operation(operation, 1s, () => run_command(command), _ => kill())
-  if operation == limit { expect killing is none }
-}
 
 // Returns whether the disk is there.
 fn expect_whole_or_none(name: Str, dump: Str) -> Bool {
@@ -35,7 +27,7 @@ test "whatever fails in a reclaim, no disk is harmed, and the next one finishes 
     power_loss()
     expect_disk("kept", "bbee")
     expect stored_sectors() == ["bb", "ee"]
-    expect stored_files() == ["s/catalog", "s/disks/2", "s/packs/0", "s/packs/2"]
+    expect stored_files() == ["s/catalog", "s/disks/2", "s/packs/0", "s/packs/2", "s/tally.3"]
   })
 }
 
@@ -63,7 +55,7 @@ test "what a killed import leaves is reclaimed" {
     expect run_command("s reclaim").exit_code == 0
     power_loss()
     if expect_whole_or_none("dos", "aabb") {
-      expect stored_files() == ["s/catalog", "s/disks/0", "s/packs/0"]
+      expect stored_files() == ["s/catalog", "s/disks/0", "s/packs/0", "s/tally.1"]
     } else {
       expect stored_files() == ["s/catalog"]
     }

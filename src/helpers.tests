@@ -1,7 +1,8 @@
 // Steps that the scenes share. Their store is the folder s, and their sectors have two bytes.
 import file_trees
 import io
-import server/scenarios { CommandResult, main_host, read_file_bytes, run_command, write_file }
+import sim
+import server/scenarios { CommandResult, kill, main_host, read_file_bytes, run_command, write_file }
 import ./main
 import ./packs
 
@@ -40,6 +41,13 @@ pub fn make_unused_sectors() {
 
 pub fn expect_disk(name: Str, dump: Str) {
   expect run_command("s export {name}") == CommandResult { stdout: dump }
+}
+
+// Kills the command before each of its file operations in turn. It has to have fewer than `limit`.
+pub fn kill_at_each_operation(command: Str, limit: Int) {
+  operation = each(1..=limit)
+  (_, killing) = sim.pause_at_file_operation(operation, 1s, () => run_command(command), _ => kill())
+  if operation == limit { expect killing is none }
 }
 
 pub fn saved_catalog() -> List<u8> {

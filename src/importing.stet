@@ -15,15 +15,15 @@ pub fn import_disk(
   dump: [u8],
   sector_size: SectorSize,
 ) -> Imported {
-  // No stored disk's files are overwritten.
-  claim before Turn.save_pack(turn, id, _) { id == turn.catalog.next_id }
-  claim before Turn.save_recipe(turn, id, _) { id == turn.catalog.next_id }
+  // No committed import's files are overwritten, even if the catalog lacks it.
+  claim before Turn.save_pack(turn, id, _) { id == turn.free_id() }
+  claim before Turn.save_recipe(turn, id, _) { id == turn.free_id() }
   claim before Turn.save_pack(_, _, _) { Turn.check_catalog_is_current returned _ }
 
   // The catalog gains this dump's size and hash. No stored disk is lost, or takes on other
   // contents.
   claim before Turn.commit(turn, updated) {
-    id = turn.catalog.next_id
+    id = turn.free_id()
     updated.disks.get(name) == Disk { id, size: dump.size, sha256: sha256.sha256(dump) }
       and updated.next_id == id + 1
       and updated.changes_only(name, turn.catalog)
@@ -38,7 +38,7 @@ pub fn import_disk(
       and last Turn.save_recipe(_, _, references) returned _
       and last sectors.split returned parts
       and sectors.joined(parts) == dump
-      and sectors.all_lead_to(references, parts, stored, turn.catalog.next_id, new_sectors)
+      and sectors.all_lead_to(references, parts, stored, turn.free_id(), new_sectors)
   }
 
   // The new pack has no sector twice, and only those that were looked for in the store in vain.
@@ -69,9 +69,9 @@ pub fn import_disk(
   // come in between, and no other import can add the same sector.
   turn = archive.take_turn()
   turn.check_catalog_is_current()
-  id = turn.catalog.next_id
+  id = turn.free_id()
   var updated = copy turn.catalog
-  updated.add(name, dump.size, digest)
+  updated.add(name, Disk { id, size: dump.size, sha256: digest })
   plan = sectors.plan(wanted, find_stored(archive, turn.catalog, wanted), id)
 
   // These replace whatever an interrupted import left under the same number.

@@ -1,8 +1,11 @@
 // A store outlives the program that wrote it. A round trip can't notice a change to a checksum, a
 // file's name or its layout, since the writer changes with the reader. So never regenerate these.
 import codec
-import server/scenarios { run_command, write_file }
-import ./helpers { delete_disk, expect_disk, import_dump, printed, stored_sectors, with_store }
+import server/scenarios { read_file_bytes, run_command, set_disk_fault, write_file }
+import ./helpers {
+  delete_disk, expect_disk, import_dump, printed, saved_catalog, store_disk, stored_sectors,
+  with_store,
+}
 
 with scenarios
 
@@ -58,5 +61,40 @@ test "the sectors in a store from the first version are shared and reclaimed" {
     expect run_command("s reclaim") == printed("reclaimed 4 sectors")
     expect stored_sectors() == ["bb", "gg"]
     expect_disk("game", "bbgg")
+  })
+}
+
+test "what a killed import left in a store from the first version is cleared or replaced" {
+  with_old_store(() => {
+    for folder in ["disks", "packs"] {
+      write_file("s/{folder}/4", read_file_bytes("s/{folder}/3") else panic("it's in `files`"))
+    }
+
+    if each(false, true) { store_disk("game", "bb") }
+    expect run_command("s reclaim") == printed("reclaimed 1 sector")
+    expect stored_sectors() == ["bb", "cc", "dd", "e"]
+  })
+}
+
+test "a store from the first version notices a catalog that lacks a new import" {
+  with_old_store(() => {
+    backup = saved_catalog()
+    store_disk("game", "bb")
+    write_file("s/catalog", backup)
+    expect run_command("s reclaim").stderr.contains("the catalog is older than s/disks/4")
+  })
+}
+
+test "a store from the first version gets its tally from a reclaim or a deletion" {
+  with_old_store(() => {
+    expect run_command(each("s reclaim", "s delete dos")).exit_code == 0
+    expect read_file_bytes("s/tally.4") is not none
+  })
+}
+
+test "a store from the first version is reclaimed on a full disk" {
+  with_old_store(() => {
+    set_disk_fault(:full, optional: true)  // Nothing should need room, not even the new tally.
+    expect run_command("s reclaim") == printed("reclaimed 1 sector")
   })
 }

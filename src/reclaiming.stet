@@ -35,6 +35,10 @@ pub fn reclaim(archive: Store) -> Reclaimed {
     }
   }
 
+  // This comes first because an outdated catalog may list disks whose references are rightly gone,
+  // which marking would report as damage.
+  archive.take_turn().check_catalog_is_current()
+
   _only_reclaim = archive.lock_reclaiming()
   catalog = archive.read_catalog()
   var marks = Marks.new()
@@ -102,12 +106,18 @@ fn sweep_pack(archive: Store, id: ImportId, edit marks: Marks) -> Swept {
 
   claim Turn.save_pack.calls.size <= 1
 
+  // An older catalog may have been put in place since the reclaim began.
+  claim before Turn.save_pack(turn, _, _) {
+    if turn.is_catalog_behind_tally() { Turn.check_catalog_is_current returned _ }
+  }
+
   opened: Pack? = archive.open_pack(id) catch Damaged(_) { none }
   if opened is some(pack) and marks.slots_to_keep(id, pack.slots()) == pack.slots() {
     return :removed(0)
   }
 
   turn = archive.take_turn()
+  if turn.is_catalog_behind_tally() { turn.check_catalog_is_current() }
   mark_new_disks(archive, turn.catalog, edit marks)
   match opened {
     some(pack) => shrink_pack(turn, marks, id, pack)

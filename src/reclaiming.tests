@@ -19,7 +19,7 @@ test "only the sectors that no disk uses are reclaimed" {
 
     delete_disk("game")
     expect run_command("s reclaim") == printed("reclaimed 2 sectors")
-    expect stored_files() == ["s/catalog"]
+    expect stored_files() == ["s/catalog", "s/tally.2"]
   })
 }
 
@@ -70,7 +70,7 @@ test "a damaged pack is left alone while a disk uses it, and the others are stil
 
     delete_disk("game")
     expect run_command("s reclaim").exit_code == 0
-    expect stored_files() == ["s/catalog"]
+    expect stored_files() == ["s/catalog", "s/tally.3"]
   })
 }
 

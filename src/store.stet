@@ -3,9 +3,14 @@
 //     catalog   the stored disks
 //     disks/N   the references that make up the disk of import N
 //     packs/N   the sectors that import N was the first to bring
+//     tally.N   an empty file, whose name says that the numbers below N are used up
 //     *.lock    empty files, which are only ever locked
 //
 // A file is never changed in place. It's replaced whole, by a durable rename.
+//
+// The tally is what tells a confirmed import that the catalog lacks from an interrupted one. It's
+// raised once a commit is durable and before it's confirmed, so no crash puts it ahead of the
+// catalog. It's in a name so that raising it takes no room, and copying in a backup can't lower it.
 import bytes { Bytes }
 import file_changes
 import file_details
@@ -100,6 +105,7 @@ fn Store.recipe_folder(self) -> Path { "{@root}/disks" }
 fn Store.pack_folder(self) -> Path { "{@root}/packs" }
 fn Store.recipe_path(self, id: ImportId) -> Path { "{@root}/disks/{id}" }
 fn Store.pack_path(self, id: ImportId) -> Path { "{@root}/packs/{id}" }
+fn Store.tally_path(self, tally: ImportId) -> Path { "{@root}/tally.{tally}" }
 
 // Whether saving to `path` would write in the store.
 pub fn Store.contains(self, path: Path) -> Bool {
@@ -122,6 +128,12 @@ pub fn Store.read_catalog(self) -> Catalog {
 
   path = @catalog_path()
   bytes.try_decode<Catalog>(read_record(path)) else fail Damaged { file: path.display() }
+}
+
+// A store has no tally until its first import, nor if only earlier versions have changed it.
+fn Store.read_tally(self) -> ImportId {
+  tallies = io.list_names(@root).filter_map(name => parse_id(try name.strip_prefix("tally.")))
+  tallies.max() else 0
 }
 
 pub fn Store.read_recipe(self, id: ImportId) -> List<Reference> {
@@ -164,12 +176,12 @@ fn list_ids(folder: Path) -> List<ImportId> {
     }
   }
 
-  ids = io.list_names(folder).filter_map(name => {
-    id = try ImportId.of(try name.to_int())
-    if name == "{id}" { id } else { none }
-  })
+  io.list_names(folder).filter_map(name => parse_id(name)).sorted()
+}
 
-  ids.sorted()
+fn parse_id(text: Str) -> ImportId? {
+  id = try ImportId.of(try text.to_int())
+  if text == "{id}" { id } else { none }
 }
 
 pub spec fn Store.pack_name(self, id: ImportId) -> Text { @pack_path(id).display() }
@@ -213,8 +225,8 @@ pub fn Store.lock_reclaiming(self) -> io.Lock {
 }
 
 // The sole right to change the store, which lasts until it's dropped or the process dies.
-// `catalog` is the current one, and is durable.
-pub type Turn { store: Store, lock: io.Lock, pub readonly catalog: Catalog }
+// `catalog` and `tally` are the current ones, and are durable.
+pub type Turn { store: Store, lock: io.Lock, pub readonly catalog: Catalog, tally: ImportId }
 
 pub fn Store.take_turn(self) -> Turn {
   // The turn's catalog is read once the lock is held and the last turn's commit is durable.
@@ -223,6 +235,11 @@ pub fn Store.take_turn(self) -> Turn {
   }
 
   claim before Store.read_catalog(store) { store.root == @root and io.sync(@root) returned _ }
+  claim before Store.read_tally(store) { store.root == @root and io.sync(@root) returned _ }
+  claim if succeeds {
+    last Store.read_tally returned tally and result.tally == tally
+  }
+
   claim if succeeds {
     result.store.root == @root
       and last Store.read_catalog returned current
@@ -239,21 +256,34 @@ pub fn Store.take_turn(self) -> Turn {
   // The last turn may have been killed between renaming the catalog and syncing it. If we built on
   // that, a power cut could bring back a deleted disk whose sectors had been swept.
   io.sync(@root)
-  Turn { store: self, lock, catalog: @read_catalog() }
+  Turn { store: self, lock, catalog: @read_catalog(), tally: @read_tally() }
 }
 
-// Lists the numbered files in `folder`. An interrupted import has the catalog's next number, so a
-// higher one shows that there are confirmed disks which this catalog lacks.
+// The next import's number, which an interrupted one may have left files under. A committed number
+// isn't used again even if its files are gone, since an earlier catalog would take the new files
+// for those of a deleted disk.
+pub fn Turn.free_id(self) -> ImportId {
+  claim result >= @catalog.next_id and result >= @tally
+  claim result == @catalog.next_id or result == @tally
+
+  max(@catalog.next_id, @tally)
+}
+
+// Whether the catalog lacks an import. It's only outdated while that import's files are there.
+pub fn Turn.is_catalog_behind_tally(self) -> Bool { @catalog.next_id < @tally }
+
+// Lists the numbered files in `folder`. Each has to be from an import that the catalog knows, or
+// from an interrupted one. Any other shows that the catalog is outdated.
 fn Turn.list_known_ids(self, folder: Path) -> List<ImportId> {
   claim if succeeds {
     last list_ids(listed) returned ids
       and listed == folder
       and result == ids
-      and every id in result { id <= @catalog.next_id }
+      and every id in result { id < @catalog.next_id or id == @free_id() }
   }
 
   ids = list_ids(folder)
-  if ids.last_where(id => id > @catalog.next_id) is some(id) {
+  if ids.last_where(id => id >= @catalog.next_id and id != @free_id()) is some(id) {
     file: Path = "{folder}/{id}"
     fail OutdatedCatalog { file: file.display(), next_id: @catalog.next_id }
   }
@@ -265,6 +295,27 @@ fn Turn.list_known_ids(self, folder: Path) -> List<ImportId> {
 pub fn Turn.check_catalog_is_current(self) {
   _ = @list_known_ids(@store.recipe_folder())
   _ = @list_known_ids(@store.pack_folder())
+}
+
+// Records that the numbers below `next_id` are used up, which a durable catalog has to say already.
+fn Turn.raise_tally(self, next_id: ImportId) {
+  claim before io.save(path, _, is_durable) {
+    next_id > @tally and path == @store.tally_path(next_id) and is_durable
+  }
+
+  claim before io.rename(from, to, is_durable) {
+    next_id > @tally
+      and from == @store.tally_path(@tally)
+      and to == @store.tally_path(next_id)
+      and is_durable
+  }
+
+  claim if succeeds and next_id > @tally { io.save returned _ or io.rename returned _ }
+  claim never uses files except [io.save, io.rename]
+
+  if next_id <= @tally { return }
+  path = @store.tally_path(next_id)
+  if @tally == 0 { io.save(path, "") } else { io.rename(@store.tally_path(@tally), path) }
 }
 
 // Replaces a pack. One with no sectors has no file.
@@ -308,18 +359,33 @@ pub fn Turn.remove_leftovers(self) {
     }
   }
 
-  // An interrupted import has the catalog's next number. No file with a higher one is a leftover.
+  // Of the imports that the catalog doesn't know, only an interrupted one has leftovers.
   claim before io.remove(path, _) {
     any id: ImportId {
-      id <= @catalog.next_id and (path == @store.recipe_path(id) or path == @store.pack_path(id))
+      (id < @catalog.next_id or id == @free_id())
+        and (path == @store.recipe_path(id) or path == @store.pack_path(id))
     }
   }
 
-  claim never uses files except [files.read, io.remove, io.sync, file_changes.remove_temps]
+  claim before Turn.raise_tally(_, next_id) { next_id == @catalog.next_id }
+  claim never uses files except [
+    files.read,
+    io.remove,
+    io.sync,
+    file_changes.remove_temps,
+    Turn.raise_tally,
+  ]
 
   // Both folders are checked before anything is removed.
   recipe_ids = @list_known_ids(@store.recipe_folder())
   pack_ids = @list_known_ids(@store.pack_folder())
+
+  // An import that was killed before it raised the tally may have taken over a confirmed disk's
+  // name, and that disk's earlier references are about to go.
+  @raise_tally(@catalog.next_id) catch e {
+    // A store's first tally is a new file, which mustn't keep a reclaim from making room.
+    if @tally > 0 or e.reason is not :full { fail e }
+  }
 
   stored = Set.of(@catalog.disks.values().map(disk => disk.id))
   for id in recipe_ids {
@@ -338,6 +404,23 @@ pub fn Turn.remove_leftovers(self) {
 
 // Saves the catalog, and ends the turn.
 pub fn Turn.commit(take self, catalog: Catalog) {
+  claim before Turn.save_catalog(turn, saved) {
+    turn.store.root == @store.root and identical(saved, catalog)
+  }
+
+  // The tally never gets ahead of the catalog, and has caught up when the commit is confirmed.
+  claim before Turn.raise_tally(_, next_id) {
+    Turn.save_catalog returned _ and next_id == catalog.next_id
+  }
+
+  claim if succeeds { Turn.save_catalog returned _ and Turn.raise_tally returned _ }
+  claim never uses files except [Turn.save_catalog, Turn.raise_tally]
+
+  @save_catalog(catalog)
+  @raise_tally(catalog.next_id)
+}
+
+fn Turn.save_catalog(self, catalog: Catalog) {
   claim before io.save(path, file, is_durable) {
     path == @store.catalog_path() and sealed.is_record_of(file, catalog) and is_durable
   }
