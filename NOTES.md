@@ -1,24 +1,11 @@
 # Notes
 
 ## Open questions about the spec
-- **How large is a sector?** A raw dump doesn't say. It's 512 bytes unless the archivist gives
-  another size for that import.
-- **What if a name is imported twice?** Other contents are refused, since replacing a confirmed disk
-  would lose it. The same contents are confirmed again, so an interrupted import can be repeated.
-- **Does "killed at any moment" include a power cut?** It's taken to.
-- **Should an import be able to check what it's given?** If a pipe's writer dies, the short or empty dump
-  is confirmed, and the right one is refused until it's deleted. An expected size or hash would stop that.
-- **Is a pack that can't be read damaged?** A read error is taken as a passing failure, so one such pack
-  stops imports and reclaims with 1, until it's moved away. Skipping it could store a sector twice.
-- **Should a command check the whole store?** Only exporting each disk finds all damage. A reclaim exits
-  with 0 if a pack in use is missing, and names a damaged file but not the disks that it harms.
-- **Should mending one disk mend the others that share the sector?** They stay damaged, though the store
-  has a good copy again.
-- **Do several users share a store?** It's taken that they don't. See the last line below.
+None.
 
 ## Rules that must always hold
 1. A disk whose import was confirmed exports byte for byte as it arrived, until I delete it, whatever
-   crashes in between.
+   crashes in between. A power cut counts as a crash.
 2. Reclaiming never removes a sector that a stored disk uses, or that an import is reusing, even if
    it looked unused during marking.
 3. An interrupted import leaves the whole disk or none of it.
@@ -28,6 +15,7 @@
 7. No import or reclaim erases or overwrites a confirmed disk because an older catalog was put in place,
    however few imports it lacks. README.md gives the limit for imports that earlier versions made.
 8. A crash alone never makes the catalog count as outdated.
+9. An import is never confirmed for a dump that differs from the size or SHA-256 that I gave.
 
 ## Other rules that a user would notice
 - Only `init` makes a store. It leaves an existing store alone, and refuses any other folder with files in it.
@@ -35,8 +23,15 @@
 - A disk's name is any text that isn't empty and has no control characters. Case matters. A disk
   that the first version stored with one of U+0080 to U+009F in its name can still be exported and
   deleted, but not imported again under that name.
+- A name is imported again only with the same contents, so an interrupted import can be repeated.
+- A sector is 512 bytes, unless I give another size for that import.
 - A dump may have any size, even 0. A short last sector is kept as it is.
-- A dump from a pipe ends where the pipe does. If its writer died, the shorter dump is what's stored.
+- A dump from a pipe ends where the pipe does. If its writer died, the shorter dump is what's stored,
+  unless I gave `--size` or `--sha256`.
+- A dump that doesn't match those is refused with 1, even if the name already holds it, and the store
+  isn't touched. The message gives the value expected and the one found, for the size if both are wrong.
+- `--size` takes a whole number, 0 or more, and `--sha256` takes 64 hexadecimal digits in either case.
+  Anything else is a wrong command line.
 - Deleting or exporting a name that isn't stored is refused.
 - `export --out` replaces its file whole or not at all, and refuses one inside the store, or a link to one.
   It also writes to a pipe.
@@ -47,6 +42,10 @@
   shrink the others, and a deletion needs room for a copy of the catalog.
 - An import never reuses a damaged sector, and stores a good copy. So importing a damaged disk's dump
   again mends that disk, though not the others that share the sector.
+- A read error is a failed file operation, with exit code 1 and the file's name. It isn't damage, so one
+  such pack stops imports and reclaims until it's readable or moved away.
+- No command checks the whole store, and only exporting each disk finds all damage. That check, and
+  mending the other disks that share a sector, are separate work.
 - If a stored disk's references are damaged, a reclaim stops until that disk is deleted or imported again.
 - If a reclaim meets damage in a pack that's still in use, it leaves that pack alone, sweeps the others
   and exits with 3. It doesn't look for damage in the sectors of packs that it has no need to rewrite.
@@ -55,4 +54,4 @@
   then exit with 3 and change nothing, until a newer one is restored or the later files are moved away.
   A reclaim that's under way stops too. Listing, exporting and deleting still work, and don't end the refusal.
 - A confirmed import's number is never used again, even after its files have been moved away.
-- The lock files belong to the user who first changed the store, so other users can only list and export.
+- One user changes a store. The lock files are that user's, so others can only list and export.
