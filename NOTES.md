@@ -31,7 +31,7 @@ None.
 - A dump that doesn't match those is refused with 1, even if the name already holds it, and the store
   isn't touched. The message gives the value expected and the one found, for the size if both are wrong.
 - `--size` takes a whole number, 0 or more, and `--sha256` takes 64 hexadecimal digits in either case.
-  Anything else is a wrong command line.
+  Anything else is a wrong command line. If an option is repeated, the dump has to match each value.
 - Deleting or exporting a name that isn't stored is refused.
 - `export --out` replaces its file whole or not at all, and refuses one inside the store, or a link to one.
   It also writes to a pipe.

@@ -5,7 +5,7 @@ import server/scenarios {
 }
 import ./helpers {
   delete_disk, expect_disk, import_command, kill_at_each_operation, printed, saved_catalog,
-  store_disk, stored_files, with_store,
+  store_disk, stored_contents, stored_files, with_store,
 }
 
 with scenarios
@@ -38,10 +38,6 @@ fn expect_outdated(file: Str, next_id: Int) {
     expect run_command(command) == CommandResult { exit_code: 3, stderr }
     expect stored_contents() == files
   }
-}
-
-fn stored_contents() -> List<(Text, List<u8>)> {
-  stored_files().map(path => (path, read_file_bytes(path) else panic("it was just listed")))
 }
 
 test "a catalog that lacks only the store's first import is refused until the newer one is back" {

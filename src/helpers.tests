@@ -74,6 +74,10 @@ pub fn stored_files() -> List<Text> {
   paths.filter(path => path.starts_with("s/") and not path.ends_with(".lock")).sorted()
 }
 
+pub fn stored_contents() -> List<(Text, List<u8>)> {
+  stored_files().map(path => (path, read_file_bytes(path) else panic("it was just listed")))
+}
+
 // Changes one bit of a file. A negative position counts from the end.
 pub fn damage_file(path: Str, position: Int) {
   var file = read_file_bytes(path) else panic("there's no such file to damage")

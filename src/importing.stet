@@ -2,6 +2,7 @@
 import io
 import sha256
 import ./catalog { Catalog, Disk, DiskName, ImportId }
+import ./expecting { Digest, Expected, Mismatch }
 import ./packs { Contents }
 import ./sectors { Reference, Sector, SectorSize }
 import ./store { Damaged, Store, Turn }
@@ -14,7 +15,13 @@ pub fn import_disk(
   name: DiskName,
   dump: [u8],
   sector_size: SectorSize,
+  expected: Expected,
 ) -> Imported {
+  // Just the dumps that differ from what's expected are refused for it, and they get no turn to
+  // change the store.
+  claim (fails Mismatch) == not expected.is_met_by(dump)
+  claim before Store.take_turn(_) { expected.is_met_by(dump) }
+
   // No committed import's files are overwritten, even if the catalog lacks it.
   claim before Turn.save_pack(turn, id, _) { id == turn.free_id() }
   claim before Turn.save_recipe(turn, id, _) { id == turn.free_id() }
@@ -63,6 +70,7 @@ pub fn import_disk(
   claim Store.take_turn.calls.size <= 1
 
   digest = sha256.sha256(dump)
+  expected.check(dump.size, Digest { bytes: digest })
   wanted = sectors.split(dump, sector_size)
 
   // One turn lasts from finding a sector to committing the disk that reuses it. So no sweep can

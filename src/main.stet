@@ -1,8 +1,10 @@
 // The `sectors` command. It reads the command line, calls the engine and prints the outcome.
+import big { Nat }
 import cli
 import codec
 import io
 import ./catalog { DiskName, NewDiskName }
+import ./expecting { Digest, Expected }
 import ./exporting
 import ./importing
 import ./reclaiming
@@ -42,6 +44,8 @@ type Command =
 
 data ImportOptions {
   sector_size: SectorSize = 512,  // the dump's bytes per sector
+  sizes: List<Nat>,               // refuse the dump unless it has exactly N bytes
+  digests: List<Digest>,          // refuse the dump unless it has this SHA-256
 }
 
 data ExportOptions {
@@ -56,11 +60,18 @@ OutputInStore is Shown {
 
 Options is cli.Cli { store as "STORE", command as "COMMAND" }
 Command is cli.Cli { import_disk as "import", export_disk as "export" }
+ImportOptions is cli.Cli { sizes as "--size N", digests as "--sha256 HEX" }
 ExportOptions is cli.Cli { out as "-o --out FILE" }
 
-fn import_disk(archive: Store, name: DiskName, source: Path?, sector_size: SectorSize) {
+fn import_disk(archive: Store, name: DiskName, source: Path?, how: ImportOptions) {
+  // What was read has the size and the hash that the command line gave.
+  claim if succeeds {
+    last io.Reader.read_all returned input
+      and Expected { sizes: how.sizes, digests: how.digests }.is_met_by(input)
+  }
+
   // All that was read is stored under this name, before the import is confirmed.
-  claim before importing.import_disk(_, stored_name, dump, _) {
+  claim before importing.import_disk(_, stored_name, dump, _, _) {
     stored_name == name and last io.Reader.read_all returned input and dump == input
   }
 
@@ -69,7 +80,8 @@ fn import_disk(archive: Store, name: DiskName, source: Path?, sector_size: Secto
 
   // Reading it all first means that a slow drive or pipe holds up no other command.
   dump = io.reader_or_stdin(source).read_all()
-  imported = importing.import_disk(archive, name, dump, sector_size)
+  expected = Expected { sizes: how.sizes, digests: how.digests }
+  imported = importing.import_disk(archive, name, dump, how.sector_size, expected)
   sector_count = imported.sector_count.with_noun("sector", "sectors")
   Console.print("imported {name}: {sector_count}, {imported.new_sector_count.with_commas()} new")
 }
@@ -119,8 +131,8 @@ fn list_disks(archive: Store) {
 }
 
 fn run(options: Options) {
-  claim if succeeds and options.command is :import_disk(name, _, _) {
-    import_disk(name: name) returned _
+  claim if succeeds and options.command is :import_disk(name, _, how) {
+    import_disk(name: name, how: how) returned _
   }
 
   claim if succeeds and options.command is :export_disk(name, _) {
@@ -132,8 +144,7 @@ fn run(options: Options) {
   root = options.store.path()
   match options.command {
     :init => store.create(root)
-    :import_disk(name, dump, how) =>
-      import_disk(store.open(root), name, dump.path(), how.sector_size)
+    :import_disk(name, dump, how) => import_disk(store.open(root), name, dump.path(), how)
     :export_disk(name, to) => export_disk(store.open(root), name, to.out?.path())
     :delete(name) => {
       store.open(root).delete_disk(name)

@@ -61,9 +61,25 @@ wait $!
 expect_exit 1 "$PROGRAM" store export game --out /dev/fd/3 3>> store/turn.lock
 test ! -s store/turn.lock
 
+# A catalog that's one import behind gets nothing erased.
+cp store/catalog backup
+printf AAAABBBB | expect_exit 0 "$PROGRAM" store import tools -
+cp store/catalog newer
+cp backup store/catalog
+expect_exit 3 "$PROGRAM" store reclaim
+grep -q older err
+expect_exit 3 "$PROGRAM" store import dos dos.img
+cp newer store/catalog
+expect_output AAAABBBB "$PROGRAM" store export tools
+expect_output 'reclaimed 0 sectors' "$PROGRAM" store reclaim
+
 # The largest floppies, LS-240 SuperDisks, hold 240 MB.
 head -c 240000000 /dev/urandom > large.img
-expect_output 'imported large: 468,750 sectors, 468,750 new' "$PROGRAM" store import large large.img
+hash=$(sha256sum < large.img | cut -c 1-64)
+head -c 239999999 large.img | expect_exit 1 "$PROGRAM" store import large - --size 240000000
+grep -q 'size.*240000000.*239999999' err
+expect_output 'imported large: 468,750 sectors, 468,750 new' \
+  "$PROGRAM" store import large large.img --size 240000000 --sha256 "$hash"
 "$PROGRAM" store export large | cmp - large.img
 expect_output 'deleted large' "$PROGRAM" store delete large
 expect_output 'reclaimed 468,750 sectors' "$PROGRAM" store reclaim
