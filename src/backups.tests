@@ -149,11 +149,15 @@ test "an old catalog doesn't cost a confirmed disk whose second import was kille
     store_disk("dos", "aa")
     backup = saved_catalog()
     kill_at_each_operation(import_command("dos", "aa"), 100)
-    expect run_command("s reclaim") == printed("reclaimed 0 sectors")
+    if each(false, true) {
+      expect run_command("s reclaim") == printed("reclaimed 0 sectors")
+    }
+
     current = saved_catalog()
 
     write_file("s/catalog", backup)
-    _ = run_command(import_command("new", "bb"))
+    command: Text = each("s reclaim", import_command("new", "bb"))
+    _ = run_command(command)
     write_file("s/catalog", current)
     expect_disk("dos", "aa")
   })
