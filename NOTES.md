@@ -50,7 +50,7 @@ None.
 - If a reclaim meets damage in a pack that's still in use, it leaves that pack alone, sweeps the others
   and exits with 3. It doesn't look for damage in the sectors of packs that it has no need to rewrite.
 - A damaged or missing catalog has to be restored from a backup. No command takes it for an empty one.
-- A catalog is outdated if the store has a file of a confirmed import that it lacks. Imports and reclaims
+- A catalog is outdated if the store has a file of a committed import that it lacks. Imports and reclaims
   then exit with 3 and change nothing, until a newer one is restored or the later files are moved away.
   A reclaim that's under way stops too. Listing, exporting and deleting still work, and don't end the refusal.
 - A confirmed import's number is never used again, even after its files have been moved away.

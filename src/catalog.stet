@@ -4,6 +4,12 @@ import bytes { Bytes }
 // Imports are numbered in order, and an import's files are named by its number.
 pub type ImportId = Int where it >= 0
 
+// Reads a number as it's written in a file's name, and in no other spelling.
+pub fn parse_id(text: Str) -> ImportId? {
+  id = try ImportId.of(try text.to_int())
+  if text == "{id}" { id } else { none }
+}
+
 pub type DiskName = Text where is_disk_name(it), "can't be empty or have control characters"
 
 fn is_disk_name(text: Str) -> Bool {

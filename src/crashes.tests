@@ -1,9 +1,9 @@
 // Kills, power cuts and failing disks.
 import tasks
-import server/scenarios { CommandResult, power_loss, run_command, set_disk_fault }
+import server/scenarios { CommandResult, power_loss, run_command, set_disk_fault, write_file }
 import ./helpers {
-  delete_disk, expect_disk, import_command, kill_at_each_operation, make_unused_sectors, refusal,
-  store_disk, stored_files, stored_sectors, with_store,
+  delete_disk, expect_disk, import_command, kill_at_each_operation, make_unused_sectors, printed,
+  refusal, saved_catalog, store_disk, stored_files, stored_sectors, with_store,
 }
 import ./main
 
@@ -72,6 +72,25 @@ test "an import doesn't build on what a killed one left" {
     expect_disk("game", dump)
     _ = expect_whole_or_none("lost", "bbcc")
     expect Set.of(stored_sectors()).size == stored_sectors().size
+  })
+}
+
+test "whatever fails after an import was killed just short of its commit, nothing needs repair" {
+  with_store(() => {
+    if each(false, true) { store_disk("dos", "aa") }
+    earlier = saved_catalog()
+    store_disk("lost", "bbcc")
+
+    // This undoes the import's last rename.
+    tally = stored_files().last() else panic("the tally sorts last")
+    write_file(tally.replace("tally", "pending"), saved_catalog())
+    write_file("s/catalog", earlier)
+
+    command: Text = each("s reclaim", import_command("game", "dd"))
+    _ = simulate(() => run_command(command))
+    expect run_command("s reclaim") == printed("reclaimed 0 sectors")
+    expect not stored_sectors().has("bb")
+    expect not stored_files().any(path => path.contains("pending"))
   })
 }
 

@@ -28,6 +28,7 @@ claim never uses files except [
   store.Turn.save_recipe,
   store.Turn.commit,
   store.Turn.remove_leftovers,
+  store.Turn.settle_tally,
   export_disk,
 ]
 

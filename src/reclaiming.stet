@@ -26,6 +26,7 @@ pub fn reclaim(archive: Store) -> Reclaimed {
 
   // Clearing leftovers fails on an outdated catalog, by which no pack may be swept.
   claim before sweep_pack(_, _, _) { Turn.remove_leftovers returned _ }
+  claim before Turn.settle_tally(_) { Turn.remove_leftovers returned _ }
 
   // No pack of the catalog that it read is passed over.
   claim if succeeds {
@@ -43,7 +44,9 @@ pub fn reclaim(archive: Store) -> Reclaimed {
   catalog = archive.read_catalog()
   var marks = Marks.new()
   mark_new_disks(archive, catalog, edit marks)
-  archive.take_turn().remove_leftovers()
+  turn = archive.take_turn()
+  turn.remove_leftovers()
+  turn.settle_tally()
 
   // Wholly unused packs go first. That makes room on a full disk for rewriting the others.
   var reclaimed = Reclaimed {}

@@ -3,23 +3,21 @@
 //     catalog   the stored disks
 //     disks/N   the references that make up the disk of import N
 //     packs/N   the sectors that import N was the first to bring
-//     tally.N   an empty file, whose name says that the numbers below N are used up
+//     tally.N   an empty file that counts the commits (see tallies.stet)
+//     pending.N a catalog that isn't committed yet
 //     *.lock    empty files, which are only ever locked
 //
 // A file is never changed in place. It's replaced whole, by a durable rename.
-//
-// The tally is what tells a confirmed import that the catalog lacks from an interrupted one. It's
-// raised once a commit is durable and before it's confirmed, so no crash puts it ahead of the
-// catalog. It's in a name so that raising it takes no room, and copying in a backup can't lower it.
 import bytes { Bytes }
 import file_changes
 import file_details
 import file_trees
 import io
-import ./catalog { Catalog, DiskName, ImportId }
+import ./catalog { Catalog, DiskName, ImportId, parse_id }
 import ./packs { Pack }
 import ./sealed
 import ./sectors { Reference }
+import ./tallies { Tally }
 
 pub type StoreError = not_a_store(Text) | folder_in_use(Text)
 
@@ -105,7 +103,8 @@ fn Store.recipe_folder(self) -> Path { "{@root}/disks" }
 fn Store.pack_folder(self) -> Path { "{@root}/packs" }
 fn Store.recipe_path(self, id: ImportId) -> Path { "{@root}/disks/{id}" }
 fn Store.pack_path(self, id: ImportId) -> Path { "{@root}/packs/{id}" }
-fn Store.tally_path(self, tally: ImportId) -> Path { "{@root}/tally.{tally}" }
+fn Store.tally_path(self, number: ImportId) -> Path { "{@root}/tally.{number}" }
+fn Store.pending_path(self, number: ImportId) -> Path { "{@root}/pending.{number}" }
 
 // Whether saving to `path` would write in the store.
 pub fn Store.contains(self, path: Path) -> Bool {
@@ -130,11 +129,7 @@ pub fn Store.read_catalog(self) -> Catalog {
   bytes.try_decode<Catalog>(read_record(path)) else fail Damaged { file: path.display() }
 }
 
-// A store has no tally until its first import, nor if only earlier versions have changed it.
-fn Store.read_tally(self) -> ImportId {
-  tallies = io.list_names(@root).filter_map(name => parse_id(try name.strip_prefix("tally.")))
-  tallies.max() else 0
-}
+fn Store.read_tally(self) -> Tally { Tally.from_names(io.list_names(@root)) }
 
 pub fn Store.read_recipe(self, id: ImportId) -> List<Reference> {
   // It gives back what `Turn.save_recipe` saved.
@@ -179,11 +174,6 @@ fn list_ids(folder: Path) -> List<ImportId> {
   io.list_names(folder).filter_map(name => parse_id(name)).sorted()
 }
 
-fn parse_id(text: Str) -> ImportId? {
-  id = try ImportId.of(try text.to_int())
-  if text == "{id}" { id } else { none }
-}
-
 pub spec fn Store.pack_name(self, id: ImportId) -> Text { @pack_path(id).display() }
 
 // Whether all that's been read of pack `id` agrees with `file`, an undamaged pack of `contents`.
@@ -226,7 +216,7 @@ pub fn Store.lock_reclaiming(self) -> io.Lock {
 
 // The sole right to change the store, which lasts until it's dropped or the process dies.
 // `catalog` and `tally` are the current ones, and are durable.
-pub type Turn { store: Store, lock: io.Lock, pub readonly catalog: Catalog, tally: ImportId }
+pub type Turn { store: Store, lock: io.Lock, pub readonly catalog: Catalog, tally: Tally }
 
 pub fn Store.take_turn(self) -> Turn {
   // The turn's catalog is read once the lock is held and the last turn's commit is durable.
@@ -263,14 +253,13 @@ pub fn Store.take_turn(self) -> Turn {
 // isn't used again even if its files are gone, since an earlier catalog would take the new files
 // for those of a deleted disk.
 pub fn Turn.free_id(self) -> ImportId {
-  claim result >= @catalog.next_id and result >= @tally
-  claim result == @catalog.next_id or result == @tally
+  claim result >= @catalog.next_id and result >= @tally.next_id()
 
-  max(@catalog.next_id, @tally)
+  max(@catalog.next_id, @tally.next_id())
 }
 
 // Whether the catalog lacks an import. It's only outdated while that import's files are there.
-pub fn Turn.is_catalog_behind_tally(self) -> Bool { @catalog.next_id < @tally }
+pub fn Turn.is_catalog_behind_tally(self) -> Bool { @catalog.next_id < @tally.next_id() }
 
 // Lists the numbered files in `folder`. Each has to be from an import that the catalog knows, or
 // from an interrupted one. Any other shows that the catalog is outdated.
@@ -297,25 +286,30 @@ pub fn Turn.check_catalog_is_current(self) {
   _ = @list_known_ids(@store.pack_folder())
 }
 
-// Records that the numbers below `next_id` are used up, which a durable catalog has to say already.
-fn Turn.raise_tally(self, next_id: ImportId) {
-  claim before io.save(path, _, is_durable) {
-    next_id > @tally and path == @store.tally_path(next_id) and is_durable
+// A turn can do this only once. A tally of 0 has no file.
+fn Turn.set_tally(self, number: ImportId) {
+  claim before io.save(path, _, is_durable) { path == @store.tally_path(number) and is_durable }
+  claim before io.remove(path, is_durable) {
+    number == 0 and path == @store.tally_path(@tally.number) and is_durable
   }
 
   claim before io.rename(from, to, is_durable) {
-    next_id > @tally
-      and from == @store.tally_path(@tally)
-      and to == @store.tally_path(next_id)
-      and is_durable
+    from == @store.tally_path(@tally.number) and to == @store.tally_path(number) and is_durable
   }
 
-  claim if succeeds and next_id > @tally { io.save returned _ or io.rename returned _ }
-  claim never uses files except [io.save, io.rename]
+  claim if succeeds and number != @tally.number {
+    io.save returned _ or io.remove returned _ or io.rename returned _
+  }
 
-  if next_id <= @tally { return }
-  path = @store.tally_path(next_id)
-  if @tally == 0 { io.save(path, "") } else { io.rename(@store.tally_path(@tally), path) }
+  claim never uses files except [io.save, io.remove, io.rename]
+
+  if number == @tally.number { return }
+  (current, wanted) = (@store.tally_path(@tally.number), @store.tally_path(number))
+  match (@tally.number, number) {
+    (0, _) => io.save(wanted, "")
+    (_, 0) => io.remove(current)
+    else => io.rename(current, wanted)
+  }
 }
 
 // Replaces a pack. One with no sectors has no file.
@@ -367,25 +361,11 @@ pub fn Turn.remove_leftovers(self) {
     }
   }
 
-  claim before Turn.raise_tally(_, next_id) { next_id == @catalog.next_id }
-  claim never uses files except [
-    files.read,
-    io.remove,
-    io.sync,
-    file_changes.remove_temps,
-    Turn.raise_tally,
-  ]
+  claim never uses files except [files.read, io.remove, io.sync, file_changes.remove_temps]
 
   // Both folders are checked before anything is removed.
   recipe_ids = @list_known_ids(@store.recipe_folder())
   pack_ids = @list_known_ids(@store.pack_folder())
-
-  // An import that was killed before it raised the tally may have taken over a confirmed disk's
-  // name, and that disk's earlier references are about to go.
-  @raise_tally(@catalog.next_id) catch e {
-    // A store's first tally is a new file, which mustn't keep a reclaim from making room.
-    if @tally > 0 or e.reason is not :full { fail e }
-  }
 
   stored = Set.of(@catalog.disks.values().map(disk => disk.id))
   for id in recipe_ids {
@@ -402,22 +382,62 @@ pub fn Turn.remove_leftovers(self) {
   }
 }
 
+// Undoes what an interrupted commit did, gives an earlier version's store its tally, and ends the
+// turn. The interrupted import's files have to be gone, or they might pass for a committed one's.
+pub fn Turn.settle_tally(take self) {
+  claim before Turn.set_tally(_, number) { number == @free_id() }
+  claim before io.remove(path, _) {
+    any number: ImportId {
+      path == @store.pending_path(number) or path == @store.tally_path(number)
+    }
+  }
+
+  claim never uses files except [Turn.set_tally, io.remove]
+
+  // This mustn't keep a reclaim from making room. A tally that stays too high only skips a number.
+  @set_tally(@free_id()) catch io.Error { reason: :full, .. } {}
+  for number in @tally.pending { io.remove(@store.pending_path(number)) }
+}
+
 // Saves the catalog, and ends the turn.
 pub fn Turn.commit(take self, catalog: Catalog) {
+  // A catalog with an import that the tally lacks only gets in by the steps in tallies.stet.
   claim before Turn.save_catalog(turn, saved) {
+    turn.store.root == @store.root
+      and identical(saved, catalog)
+      and catalog.next_id <= @tally.next_id()
+  }
+
+  claim before Turn.save_pending(turn, saved) {
     turn.store.root == @store.root and identical(saved, catalog)
   }
 
-  // The tally never gets ahead of the catalog, and has caught up when the commit is confirmed.
-  claim before Turn.raise_tally(_, next_id) {
-    Turn.save_catalog returned _ and next_id == catalog.next_id
+  claim before Turn.set_tally(_, number) {
+    Turn.save_pending returned _ and number == catalog.next_id and number > @tally.next_id()
   }
 
-  claim if succeeds { Turn.save_catalog returned _ and Turn.raise_tally returned _ }
-  claim never uses files except [Turn.save_catalog, Turn.raise_tally]
+  claim before Turn.commit_pending(turn, number) {
+    turn.store.root == @store.root and Turn.set_tally(number: number) returned _
+  }
 
-  @save_catalog(catalog)
-  @raise_tally(catalog.next_id)
+  claim if succeeds {
+    Turn.save_catalog returned _ or Turn.commit_pending returned _
+  }
+
+  claim never uses files except [
+    Turn.save_catalog,
+    Turn.save_pending,
+    Turn.set_tally,
+    Turn.commit_pending,
+  ]
+
+  if catalog.next_id <= @tally.next_id() {
+    @save_catalog(catalog)
+  } else {
+    @save_pending(catalog)
+    @set_tally(catalog.next_id)
+    @commit_pending(catalog.next_id)
+  }
 }
 
 fn Turn.save_catalog(self, catalog: Catalog) {
@@ -429,6 +449,37 @@ fn Turn.save_catalog(self, catalog: Catalog) {
   claim never uses files except [io.save]
 
   io.save(@store.catalog_path(), sealed.seal(bytes.encode(catalog)))
+}
+
+// Like saving the catalog itself, this keeps its permissions, and is denied if they forbid writing.
+fn Turn.save_pending(self, catalog: Catalog) {
+  claim before io.save(path, file, is_durable) {
+    path == @store.pending_path(catalog.next_id)
+      and sealed.is_record_of(file, catalog)
+      and is_durable
+  }
+
+  claim before io.create_new(path, _) { path == @store.pending_path(catalog.next_id) }
+  claim if succeeds { io.save returned _ }
+  claim never uses files except [io.open_to_write, io.create_new, io.save]
+
+  (current, pending) = (@store.catalog_path(), @store.pending_path(catalog.next_id))
+  _ = io.open_to_write(current, create: false)
+
+  // One that an interrupted import left has to keep its name, or that import would look committed.
+  { _ = io.create_new(pending, replacing: current) } catch io.Error { reason: :exists, .. } {}
+  io.save(pending, sealed.seal(bytes.encode(catalog)))
+}
+
+fn Turn.commit_pending(self, number: ImportId) {
+  claim before io.rename(from, to, is_durable) {
+    from == @store.pending_path(number) and to == @store.catalog_path() and is_durable
+  }
+
+  claim if succeeds { io.rename returned _ }
+  claim never uses files except [io.rename]
+
+  io.rename(@store.pending_path(number), @store.catalog_path())
 }
 
 // The disk's sectors stay until they're reclaimed.
