@@ -1,6 +1,5 @@
 // Checking a dump against what the archivist expects. A pipe whose writer died looks finished, so
 // nothing else shows that a dump was cut short.
-import arrays
 import big { Nat }
 import codec
 import sha256
@@ -18,7 +17,10 @@ pub Digest is FromText {
 
   fn read(text: Str) -> Digest? {
     decoded = try codec.from_hex(text)
-    Digest { bytes: try arrays.from_list<32, u8>(decoded) }
+    var bytes: [u8; 32] = [0; 32]
+    if decoded.size != bytes.size { return none }
+    for index, byte in decoded { bytes[index] = byte }
+    Digest { bytes }
   }
 }
 
