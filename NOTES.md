@@ -1,7 +1,11 @@
 # Notes
 
 ## Open questions about the spec
-None.
+- Earlier versions didn't record a disk's sector size. If every pack of such a disk is gone, several sizes
+  may fit both its dump and the disks that share its sectors, and a wrong one would put wrong bytes in
+  their salvages. A repair then takes the power of two that divides the dump evenly, as a floppy's does.
+  If there's none, it mends just that disk, since never making a disk worse outranks mending the others.
+  Is that assumption safe for your dumps?
 
 ## Rules that must always hold
 1. A disk whose import was confirmed exports byte for byte as it arrived, until I delete it, whatever
@@ -12,10 +16,14 @@ None.
 4. Each distinct sector is kept once, even if two imports bring it at the same time.
 5. Reclaiming removes every sector that was unused when it began and that no import has reused since.
 6. I'm never handed wrong bytes as if they were my disk. Damage is reported.
-7. No import or reclaim erases or overwrites a confirmed disk because an older catalog was put in place,
+7. No import, reclaim or repair erases or overwrites a confirmed disk because an older catalog was put in place,
    however few imports it lacks. README.md gives the limit for imports that earlier versions made.
 8. A crash alone never makes the catalog count as outdated.
 9. An import is never confirmed for a dump that differs from the size or SHA-256 that I gave.
+10. A repair never makes a disk worse, even if it's killed or its source is wrong, and never changes what
+    `list` prints. A disk that it calls mended exports exactly as it arrived.
+11. `verify` calls a disk whole exactly when it would export. Other commands never cause a false alarm.
+12. A salvage exits with 0 only for the true dump.
 
 ## Other rules that a user would notice
 - Only `init` makes a store. It leaves an existing store alone, and refuses any other folder with files in it.
@@ -41,17 +49,25 @@ None.
 - On a full disk, a reclaim removes leftovers and wholly unused packs. It needs room for one pack to
   shrink the others, and a deletion needs room for a copy of the catalog.
 - An import never reuses a damaged sector, and stores a good copy. So importing a damaged disk's dump
-  again mends that disk, though not the others that share the sector.
+  again mends that disk, but it takes a repair to mend the others that share the sector.
 - A read error is a failed file operation, with exit code 1 and the file's name. It isn't damage, so one
-  such pack stops imports and reclaims until it's readable or moved away.
-- No command checks the whole store, and only exporting each disk finds all damage. That check, and
-  mending the other disks that share a sector, are separate work.
-- If a stored disk's references are damaged, a reclaim stops until that disk is deleted or imported again.
+  such pack stops imports, reclaims and repairs until it's readable or moved away.
+- A disk with both damage and a read error counts as unreadable, and its salvage fails with 1.
+- The extent of damage is also unknown if a disk's references are another dump's, or its good sectors
+  have sizes that don't fit it.
+- `--from` may be repeated, and `--dump` may be a pipe, or `-` for standard input.
+- A repair and a reclaim wait for each other, as do two repairs. Imports and deletions go on meanwhile.
+- A repair prints its `mended` lines at the end, so one that's stopped may have mended disks without saying so.
+- A repair never overwrites a sector that passes its checksum. If a disk's references are damaged or lead
+  to wrong sectors, it imports the dump again under the same name, which outdates copies of the catalog.
+- Mending a pack whose table is damaged replaces the file, and so drops the bytes that no command could read.
+- After a repair, a sector may be stored twice until the next reclaim, which counts the spare copy as reclaimed.
+- If a stored disk's references are damaged, a reclaim stops until that disk is deleted, repaired or imported again.
 - If a reclaim meets damage in a pack that's still in use, it leaves that pack alone, sweeps the others
   and exits with 3. It doesn't look for damage in the sectors of packs that it has no need to rewrite.
 - A damaged or missing catalog has to be restored from a backup. No command takes it for an empty one.
-- A catalog is outdated if the store has a file of a committed import that it lacks. Imports and reclaims
-  then exit with 3 and change nothing, until a newer one is restored or the later files are moved away.
-  A reclaim that's under way stops too. Listing, exporting and deleting still work, and don't end the refusal.
+- A catalog is outdated if the store has a file of a committed import that it lacks. Imports, reclaims and
+  repairs then exit with 3 and change nothing, until a newer one is restored or the later files are moved away.
+  One that's under way stops too. Listing, exporting and deleting still work, and don't end the refusal.
 - A confirmed import's number is never used again, even after its files have been moved away.
 - One user changes a store. The lock files are that user's, so others can only list and export.
