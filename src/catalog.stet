@@ -1,5 +1,6 @@
 // The list of stored disks. Saving it is the one step that commits an import or a deletion.
 import bytes { Bytes }
+import ./sectors { SectorSize }
 
 // Imports are numbered in order, and an import's files are named by its number.
 pub type ImportId = Int where it >= 0
@@ -20,7 +21,8 @@ fn is_disk_name(text: Str) -> Bool {
 // that already has one of the others would then be unreadable.
 pub type NewDiskName = DiskName where not it.has_controls(), "can't have control characters"
 
-pub data Disk { id: ImportId, size: Size, sha256: [u8; 32] }
+// Earlier versions didn't record `sector_size`.
+pub data Disk { id: ImportId, size: Size, sha256: [u8; 32], sector_size: SectorSize? = none }
 
 pub type Catalog {
   pub readonly disks: Map<DiskName, Disk> = Map(),

@@ -35,7 +35,7 @@ fn read_disk(archive: Store, disk: Disk) -> List<u8> {
 
   // If the disk's sectors make up a dump with the right hash, that dump is returned.
   claim before read_sectors(_, wanted) {
-    last Store.read_recipe(_, id) returned references and id == disk.id and wanted == references
+    last Store.read_recipe(_, id) returned recipe and id == disk.id and wanted == recipe.references
   }
 
   claim if fails {
@@ -44,7 +44,7 @@ fn read_disk(archive: Store, disk: Disk) -> List<u8> {
     }
   }
 
-  references = archive.read_recipe(disk.id)
+  references = archive.read_recipe(disk.id).references
   dump = sectors.assemble(references, read_sectors(archive, references))
     else panic("read_sectors finds every sector or fails")
   if sha256.sha256(dump) != disk.sha256 { fail archive.damaged_recipe(disk.id) }

@@ -5,7 +5,7 @@ import ./catalog { Catalog, Disk, DiskName, ImportId }
 import ./expecting { Digest, Expected, Mismatch }
 import ./packs { Contents }
 import ./sectors { Reference, Sector, SectorSize }
-import ./store { Damaged, Store, Turn }
+import ./store { Damaged, Recipe, Store, Turn }
 
 pub data Imported { sector_count: Size, new_sector_count: Size }
 
@@ -31,7 +31,8 @@ pub fn import_disk(
   // contents.
   claim before Turn.commit(turn, updated) {
     id = turn.free_id()
-    updated.disks.get(name) == Disk { id, size: dump.size, sha256: sha256.sha256(dump) }
+    updated.disks.get(name)
+        == Disk { id, size: dump.size, sha256: sha256.sha256(dump), sector_size }
       and updated.next_id == id + 1
       and updated.changes_only(name, turn.catalog)
       and every kept, disk in turn.catalog.disks { updated.disks.get(kept)?.sha256 == disk.sha256 }
@@ -42,10 +43,10 @@ pub fn import_disk(
   claim before Turn.commit(turn, _) {
     last find_stored returned stored
       and last Turn.save_pack(_, _, new_sectors) returned _
-      and last Turn.save_recipe(_, _, references) returned _
+      and last Turn.save_recipe(_, _, recipe) returned _
       and last sectors.split returned parts
       and sectors.joined(parts) == dump
-      and sectors.all_lead_to(references, parts, stored, turn.free_id(), new_sectors)
+      and sectors.all_lead_to(recipe.references, parts, stored, turn.free_id(), new_sectors)
   }
 
   // The new pack has no sector twice, and only those that were looked for in the store in vain.
@@ -79,12 +80,12 @@ pub fn import_disk(
   turn.check_catalog_is_current()
   id = turn.free_id()
   var updated = copy turn.catalog
-  updated.add(name, Disk { id, size: dump.size, sha256: digest })
+  updated.add(name, Disk { id, size: dump.size, sha256: digest, sector_size })
   plan = sectors.plan(wanted, find_stored(archive, turn.catalog, wanted), id)
 
   // These replace whatever an interrupted import left under the same number.
   turn.save_pack(id, plan.new_sectors)
-  turn.save_recipe(id, plan.references)
+  turn.save_recipe(id, Recipe { references: plan.references, sha256: digest })
   turn.commit(updated)
   Imported { sector_count: wanted.size, new_sector_count: plan.new_sectors.size }
 }

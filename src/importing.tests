@@ -1,4 +1,4 @@
-import server/scenarios { check_concurrent, read_file, run_command, write_file }
+import server/scenarios { check_concurrent, main_host, read_file, run_command, write_file }
 import ./helpers { import_command, import_dump, printed, refusal, store_disk, with_store }
 
 with scenarios
@@ -75,5 +75,17 @@ test "a name can't have a control character from outside ASCII" {
     expect run_command("s list").stdout == ""
 
     store_disk("Spiele-für-DOS", "aa")
+  })
+}
+
+test "an import records how its dump was cut, and whose references it saves" {
+  with_store(() => {
+    store_disk("dos", "aabbc")
+    main_host().run_function(() => {
+      archive = store.open("s")
+      disk = archive.read_catalog().find("dos")
+      expect disk.sector_size == 2
+      expect archive.read_recipe(disk.id).sha256 == sha256.sha256("aabbc")
+    })
   })
 }

@@ -66,7 +66,9 @@ pub fn reclaim(archive: Store) -> Reclaimed {
 fn mark_new_disks(archive: Store, catalog: Catalog, edit marks: Marks) {
   claim if succeeds { marks.covers(catalog) }
   claim before Marks.mark_disk(_, id, references) {
-    any Store.read_recipe(_, read_id) returned recipe { read_id == id and recipe == references }
+    any Store.read_recipe(_, read_id) returned recipe {
+      read_id == id and recipe.references == references
+    }
   }
 
   // A deleted disk keeps no sector alive.
@@ -80,7 +82,7 @@ fn mark_new_disks(archive: Store, catalog: Catalog, edit marks: Marks) {
       marks.has_disk(disk.id) or unmarked[done..].has(disk.id)
     }
 
-    marks.mark_disk(id, archive.read_recipe(id))
+    marks.mark_disk(id, archive.read_recipe(id).references)
   }
 }
 

@@ -47,10 +47,11 @@ OutdatedCatalog is Shown {
   }
 }
 
-// What a file in disks/ holds.
-data Recipe { references: List<Reference> }
+// What a file in disks/ holds. `sha256` tells whose references these are even if the sectors are
+// gone. Earlier versions didn't record it.
+pub data Recipe { references: List<Reference>, sha256: [u8; 32]? = none }
 
-Recipe is Bytes { is_saved = true }
+pub Recipe is Bytes { is_saved = true }
 
 pub type Store { root: Path }
 
@@ -131,17 +132,16 @@ pub fn Store.read_catalog(self) -> Catalog {
 
 fn Store.read_tally(self) -> Tally { Tally.from_names(io.list_names(@root)) }
 
-pub fn Store.read_recipe(self, id: ImportId) -> List<Reference> {
+pub fn Store.read_recipe(self, id: ImportId) -> Recipe {
   // It gives back what `Turn.save_recipe` saved.
   claim if succeeds {
     last io.read(from, _) returned file and from == @recipe_path(id) and every saved: Recipe {
-      if sealed.is_record_of(file, saved) { result == saved.references }
+      if sealed.is_record_of(file, saved) { result == saved }
     }
   }
 
   record = read_record(@recipe_path(id))
-  recipe = bytes.try_decode<Recipe>(record) else fail @damaged_recipe(id)
-  recipe.references
+  bytes.try_decode<Recipe>(record) else fail @damaged_recipe(id)
 }
 
 fn read_record(path: Path) -> List<u8> {
@@ -329,17 +329,15 @@ pub fn Turn.save_pack(self, id: ImportId, contents: packs.Contents) {
   if contents.is_empty() { io.remove(path) } else { io.save(path, packs.encode(contents)) }
 }
 
-pub fn Turn.save_recipe(self, id: ImportId, take references: List<Reference>) {
+pub fn Turn.save_recipe(self, id: ImportId, recipe: Recipe) {
   claim before io.save(path, file, is_durable) {
-    path == @store.recipe_path(id)
-      and sealed.is_record_of(file, Recipe { references })
-      and is_durable
+    path == @store.recipe_path(id) and sealed.is_record_of(file, recipe) and is_durable
   }
 
   claim if succeeds { io.save returned _ }
   claim never uses files except [io.save]
 
-  io.save(@store.recipe_path(id), sealed.seal(bytes.encode(Recipe { references })))
+  io.save(@store.recipe_path(id), sealed.seal(bytes.encode(recipe)))
 }
 
 // Removes the recipes of deleted disks, and whatever interrupted commands left behind. Fails if the
