@@ -58,6 +58,11 @@ pub fn Catalog.find(self, name: DiskName) -> Disk {
   @disks.get(name) else fail Refusal.no_such_disk(name)
 }
 
+// The disks in the order that commands print them.
+pub fn Catalog.by_name(self) -> List<(DiskName, Disk)> {
+  @disks.map((name, disk) => (name, disk)).sorted_by(((name, _)) => name[..])
+}
+
 // Records a new import. The same contents may take a name again, so an import can be repeated.
 pub fn Catalog.add(edit self, name: DiskName, added: Disk) {
   proved require added.id >= @next_id

@@ -1,10 +1,14 @@
 // Steps that the scenes share. Their store is the folder s, and their sectors have two bytes.
+import bytes
 import file_trees
 import io
 import sim
 import server/scenarios { CommandResult, kill, main_host, read_file_bytes, run_command, write_file }
+import ./catalog { Catalog, Disk }
 import ./main
 import ./packs
+import ./sealed
+import ./store { Recipe }
 
 // Runs a scene on a machine with an empty store.
 pub fn with_store(scene: fn()) {
@@ -83,6 +87,31 @@ pub fn damage_file(path: Str, position: Int) {
   var file = read_file_bytes(path) else panic("there's no such file to damage")
   file[position.floor_mod(file.size)] ^= 1
   write_file(path, file)
+}
+
+pub fn copy_file(from: Str, to: Str) {
+  write_file(to, read_file_bytes(from) else panic("there's no such file to copy"))
+}
+
+pub fn make_unreadable(path: Str) { main_host().edit_disk(disk => disk.denied.push(path)) }
+
+// Leaves the store as an earlier version would have written it.
+pub fn forget_sector_sizes() {
+  main_host().run_function(() => {
+    archive = store.open("s")
+    var earlier = Catalog.new()
+    for (name, disk) in archive.read_catalog().by_name().sorted_by(((_, disk)) => disk.id) {
+      earlier.add(name, Disk { ..disk, sector_size: none })
+      recipe = Recipe { references: archive.read_recipe(disk.id).references }
+      io.save("s/disks/{disk.id}", sealed.seal(bytes.encode(recipe)))
+    }
+
+    io.save("s/catalog", sealed.seal(bytes.encode(earlier)))
+  })
+}
+
+pub fn report(exit_code: Int, lines: [Text]) -> CommandResult {
+  CommandResult { exit_code, stdout: "{lines.join("\n")}\n" }
 }
 
 pub fn printed(line: Str) -> CommandResult { CommandResult { stdout: "{line}\n" } }

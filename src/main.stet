@@ -10,6 +10,7 @@ import ./importing
 import ./reclaiming
 import ./sectors { SectorSize }
 import ./store { Store }
+import ./verifying
 
 // Only the code whose claims guard a pack may replace it.
 claim never uses store.Turn.save_pack except [importing.import_disk, reclaiming.reclaim]
@@ -42,6 +43,7 @@ type Command =
   | delete(name: DiskName)  // forget a disk, whose sectors stay until they're reclaimed
   | reclaim  // remove the sectors that no disk uses
   | list  // print each disk's SHA-256, size and name
+  | verify  // check every disk, and say which bytes are damaged
 
 data ImportOptions {
   sector_size: SectorSize = 512,  // the dump's bytes per sector
@@ -125,13 +127,13 @@ fn reclaim(archive: Store) {
 }
 
 fn list_disks(archive: Store) {
-  catalog = archive.read_catalog()
-  for entry in catalog.disks.entry_list().sorted_by(entry => entry.key[..]) {
-    Console.print("{codec.hex(entry.value.sha256)} {entry.value.size} {entry.key}")
+  for (name, disk) in archive.read_catalog().by_name() {
+    Console.print("{codec.hex(disk.sha256)} {disk.size} {name}")
   }
 }
 
-fn run(options: Options) {
+// Returns the exit code.
+fn run(options: Options) -> u8 {
   claim if succeeds and options.command is :import_disk(name, _, how) {
     import_disk(name: name, how: how) returned _
   }
@@ -153,19 +155,20 @@ fn run(options: Options) {
     }
     :reclaim => reclaim(store.open(root))
     :list => list_disks(store.open(root))
+    :verify => return verifying.verify(store.open(root)).exit_code()
   }
+
+  0
 }
 
 pub fn main() -> u8 {
   // Exit code 0 is what confirms an import.
   claim if run failed _ { result != 0 }
-  claim if result == 0 { run returned _ or cli.read failed _ }
+  claim if result == 0 { run returned 0 or cli.read failed _ }
 
   options = cli.read<Options>("sectors") catch e { return cli.report(e) }
   run(options) catch e {
     is_damage = e is store.Damaged(_) | store.OutdatedCatalog(_)
     return io.report(if is_damage { 3 } else { 1 }, "sectors: {e}")
   }
-
-  0
 }

@@ -174,3 +174,18 @@ test "imports, a deletion and reclaims can all run at once" {
     expect stored_sectors() == ["aa", "bb", "cc", "ff"]
   })
 }
+
+test "deletions, imports and sweeps give a verify no false alarm" {
+  with_store(() => {
+    make_unused_sectors()
+    replacement: Str? = each(none, "bbee", "ff")
+    verified = interrupt_each_operation("s verify", 40, () => {
+      delete_disk("kept")
+      expect run_command("s reclaim").exit_code == 0
+      if replacement is some(dump) { store_disk("kept", dump) }
+    })
+
+    expect verified == printed("1 disk: 1 whole, 0 damaged, 0 unreadable")
+      or (replacement is none and verified == printed("0 disks: 0 whole, 0 damaged, 0 unreadable"))
+  })
+}

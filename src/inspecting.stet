@@ -1,0 +1,42 @@
+// Reading all that's left of a disk. Like an export, it takes no lock and writes nothing.
+import io
+import ./catalog { Disk, DiskName }
+import ./remains { Condition, Remains }
+import ./sectors { Reference, Sector }
+import ./store { Damaged, Store }
+
+pub type Finding = readable(Condition) | unreadable(io.Error)
+
+// `listed` is the disk that the catalog gave for `name`. Returns none if it's since been deleted.
+pub fn inspect(archive: Store, name: DiskName, listed: Disk) -> Finding? {
+  var disk = listed
+  loop {
+    finding = Finding.readable(read_condition(archive, disk)) catch e { Finding.unreadable(e) }
+    if finding is :readable(:whole(_)) { return finding }
+
+    // If the disk has just been deleted or imported again, its files may rightly be gone.
+    current = try archive.read_catalog().disks.get(name)
+    if current.id == disk.id { return finding }
+    disk = current
+  }
+}
+
+fn read_condition(archive: Store, disk: Disk) -> Condition {
+  left = read_remains(archive, disk) else return :extent_unknown
+  left.condition()
+}
+
+// Returns none if the disk's references are damaged.
+fn read_remains(archive: Store, disk: Disk) -> Remains? {
+  recipe = archive.read_recipe(disk.id) catch Damaged(_) { return none }
+  var good = Map<Reference, Sector>()
+  for id, in_pack in recipe.references.group_by(reference => reference.pack) {
+    pack = archive.open_pack(id) catch Damaged(_) { continue }
+    slots = Set.of(in_pack.map(reference => reference.slot))
+    for (slot, sector) in take pack.read_intact((slot, _) => slots.has(slot)).into_list() {
+      good[Reference { pack: id, slot }] = sector
+    }
+  }
+
+  Remains { disk, recipe, good }
+}

@@ -1,0 +1,79 @@
+// What's left of a disk, and what can be made of that.
+import sha256
+import ./catalog { Disk }
+import ./sectors { Reference, Sector, SectorSize }
+import ./store { Recipe }
+
+// `good` has those of the disk's sectors that pass their checksums.
+pub data Remains { disk: Disk, recipe: Recipe, good: Map<Reference, Sector> }
+
+pub type Condition = whole(List<u8>) | partial(Salvage) | extent_unknown
+
+// Both ends are included.
+pub data Range { first: Int, last: Int }
+
+// A dump with zeros in its damaged ranges.
+pub type Salvage { pub readonly dump: List<u8> = [], pub readonly damaged: List<Range> = [] }
+
+fn Salvage.add_sector(edit self, sector: [u8]) { @dump.extend(sector) }
+
+fn Salvage.add_gap(edit self, size: SectorSize) {
+  gap = Range { first: @dump.size, last: @dump.size + size - 1 }
+  @dump.grow_by(size, 0)
+  if @damaged.last()?.last == gap.first - 1 {
+    @damaged[@damaged.size - 1].last = gap.last
+  } else {
+    @damaged.push(gap)
+  }
+}
+
+pub fn Remains.condition(self) -> Condition {
+  if sectors.assemble(@recipe.references, @good) is some(dump) {
+    return if sha256.sha256(dump) == @disk.sha256 { :whole(dump) } else { :extent_unknown }
+  }
+
+  if @has_foreign_references() { return :extent_unknown }
+
+  // If nothing shows the sector size, no sector is good, and any size that fits gives the same gap.
+  sector_size = @sector_size() else @smallest_sector_size()
+  :partial(@salvage(sector_size) else return :extent_unknown)
+}
+
+// Whether the file of references was saved for another dump.
+fn Remains.has_foreign_references(self) -> Bool {
+  @recipe.sha256 is some(digest) and digest != @disk.sha256
+}
+
+// If it wasn't recorded, any good sector shows it.
+fn Remains.sector_size(self) -> SectorSize? {
+  if @disk.sector_size is some(recorded) { return recorded }
+  for index, reference in @recipe.references {
+    sector = @good.get(reference) else continue
+    may_be_short = index > 0 and index == @recipe.references.size - 1
+    return SectorSize.of(
+      if may_be_short { (@disk.size - sector.size) / index } else { sector.size }
+    )
+  }
+
+  none
+}
+
+fn Remains.smallest_sector_size(self) -> SectorSize {
+  if @recipe.references.is_empty() or @disk.size == 0 { return 1 }
+  @disk.size.ceil_div(@recipe.references.size)
+}
+
+// Returns none if the sectors don't fit a disk of this size.
+fn Remains.salvage(self, sector_size: SectorSize) -> Salvage? {
+  var salvage = Salvage {}
+  for reference in @recipe.references {
+    size = try SectorSize.of(min(sector_size, @disk.size - salvage.dump.size))
+    match @good.get(reference) {
+      some(sector) if sector.size == size => salvage.add_sector(sector)
+      some(_) => return none
+      none => salvage.add_gap(size)
+    }
+  }
+
+  if salvage.dump.size == @disk.size { salvage } else { none }
+}
