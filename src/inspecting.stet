@@ -1,11 +1,19 @@
 // Reading all that's left of a disk. Like an export, it takes no lock and writes nothing.
 import io
-import ./catalog { Disk, DiskName }
+import ./catalog { Disk, DiskName, Refusal }
 import ./remains { Condition, Remains }
 import ./sectors { Reference, Sector }
 import ./store { Damaged, Store }
 
 pub type Finding = readable(Condition) | unreadable(io.Error)
+
+pub fn condition_of(archive: Store, name: DiskName) -> Condition {
+  match inspect(archive, name, archive.read_catalog().find(name)) {
+    some(:readable(condition)) => condition
+    some(:unreadable(error)) => fail error
+    none => fail Refusal.no_such_disk(name)
+  }
+}
 
 // `listed` is the disk that the catalog gave for `name`. Returns none if it's since been deleted.
 pub fn inspect(archive: Store, name: DiskName, listed: Disk) -> Finding? {

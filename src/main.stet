@@ -7,6 +7,7 @@ import ./catalog { DiskName, NewDiskName }
 import ./expecting { Digest, Expected }
 import ./exporting
 import ./importing
+import ./inspecting
 import ./reclaiming
 import ./sectors { SectorSize }
 import ./store { Store }
@@ -31,6 +32,7 @@ claim never uses files except [
   store.Turn.remove_leftovers,
   store.Turn.settle_tally,
   export_disk,
+  salvage_disk,
 ]
 
 // Keeps floppy disk dumps in the folder STORE, with each distinct sector stored once.
@@ -53,6 +55,7 @@ data ImportOptions {
 
 data ExportOptions {
   out: cli.File?,  // the file to write, in place of standard output
+  salvage: Bool,   // write a damaged disk too, with zeros for its bad sectors, and exit with 3
 }
 
 type OutputInStore {}
@@ -107,6 +110,27 @@ fn export_disk(archive: Store, name: DiskName, out: Path?) {
   write_dump(out, exporting.export_disk(archive, name))
 }
 
+// Returns the exit code.
+fn salvage_disk(archive: Store, name: DiskName, out: Path?) -> u8 {
+  claim before write_dump(to, _) {
+    to == out and if out is some(path) { Store.contains(path: path) returned false }
+  }
+
+  claim never uses files except [files.read, write_dump]
+  claim never uses Stdout except [write_dump]
+
+  if out is some(path) and archive.contains(path) { fail OutputInStore {} }
+  condition = inspecting.condition_of(archive, name)
+  if verifying.damage_line(name, condition) is some(line) { io.print_error(line) }
+  match condition {
+    :whole(dump) => write_dump(out, dump)
+    :partial(salvage) => write_dump(out, salvage.dump)
+    :extent_unknown => {}
+  }
+
+  if condition is :whole(_) { 0 } else { 3 }
+}
+
 fn write_dump(out: Path?, dump: [u8]) {
   claim if succeeds and out is none { io.printed() == dump }
 
@@ -138,8 +162,12 @@ fn run(options: Options) -> u8 {
     import_disk(name: name, how: how) returned _
   }
 
-  claim if succeeds and options.command is :export_disk(name, _) {
-    export_disk(name: name) returned _
+  claim if succeeds and options.command is :export_disk(name, to) {
+    if to.salvage {
+      last salvage_disk(_, asked, _) returned code and asked == name and result == code
+    } else {
+      export_disk(name: name) returned _
+    }
   }
 
   claim before Store.delete_disk(_, name) { options.command == :delete(name) }
@@ -148,6 +176,9 @@ fn run(options: Options) -> u8 {
   match options.command {
     :init => store.create(root)
     :import_disk(name, dump, how) => import_disk(store.open(root), name, dump.path(), how)
+    :export_disk(name, to) if to.salvage => {
+      return salvage_disk(store.open(root), name, to.out?.path())
+    }
     :export_disk(name, to) => export_disk(store.open(root), name, to.out?.path())
     :delete(name) => {
       store.open(root).delete_disk(name)
