@@ -2,8 +2,9 @@
 import tasks
 import server/scenarios { CommandResult, power_loss, run_command, set_disk_fault, write_file }
 import ./helpers {
-  delete_disk, expect_disk, import_command, kill_at_each_operation, make_unused_sectors, printed,
-  refusal, saved_catalog, store_disk, stored_files, stored_sectors, with_store,
+  delete_disk, expect_disk, import_command, kill_at_each_operation, make_spare_sector,
+  make_unused_sectors, printed, refusal, saved_catalog, store_disk, stored_files, stored_sectors,
+  with_store,
 }
 import ./main
 
@@ -147,5 +148,19 @@ test "on a full disk, an import is refused, and wholly unused packs are still re
     expect stored_sectors() == ["aa", "bb", "ee"]
     expect not expect_whole_or_none("new", "ff")
     expect_disk("kept", "bbee")
+  })
+}
+
+test "whatever fails while copies are merged, no disk is harmed, and the next reclaim finishes" {
+  with_store(() => {
+    make_spare_sector()
+    _ = simulate(() => run_command("s reclaim"))
+    expect_disk("game", "ccaa")
+
+    expect run_command("s reclaim").exit_code == 0
+    power_loss()
+    expect_disk("dos", "aabb")
+    expect_disk("game", "ccaa")
+    expect stored_sectors() == ["aa", "bb", "cc"]
   })
 }

@@ -44,11 +44,21 @@ fn read_disk(archive: Store, disk: Disk) -> List<u8> {
     }
   }
 
-  references = archive.read_recipe(disk.id).references
-  dump = sectors.assemble(references, read_sectors(archive, references))
-    else panic("read_sectors finds every sector or fails")
-  if sha256.sha256(dump) != disk.sha256 { fail archive.damaged_recipe(disk.id) }
-  dump
+  var references = archive.read_recipe(disk.id).references
+  loop {
+    found = read_sectors(archive, references) catch Damaged(damage) {
+      // A reclaim may have pointed the disk at another copy of a sector, and swept this one.
+      current = archive.read_recipe(disk.id).references
+      if current == references { fail damage }
+      references = current
+      continue
+    }
+
+    dump =
+      sectors.assemble(references, found) else panic("read_sectors finds every sector or fails")
+    if sha256.sha256(dump) != disk.sha256 { fail archive.damaged_recipe(disk.id) }
+    return dump
+  }
 }
 
 fn read_sectors(archive: Store, references: [Reference]) -> Map<Reference, Sector> {

@@ -38,6 +38,7 @@ test "sectors with the same checksum aren't confused" {
   with_store(() => {
     expect run_command("s import first -", input: first).exit_code == 0
     expect run_command("s import second -", input: second).exit_code == 0
+    expect run_command("s reclaim").stdout == "reclaimed 0 sectors\n"
     expect_disk("first", first)
     expect_disk("second", second)
   })

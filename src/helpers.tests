@@ -43,6 +43,14 @@ pub fn make_unused_sectors() {
   delete_disk("older")
 }
 
+// Stores aa twice, since its first pack is away while game is imported.
+pub fn make_spare_sector() {
+  store_disk("dos", "aabb")
+  main_host().run_function(() => io.rename("s/packs/0", "away"))
+  store_disk("game", "ccaa")
+  main_host().run_function(() => io.rename("away", "s/packs/0"))
+}
+
 pub fn expect_disk(name: Str, dump: Str) {
   expect run_command("s export {name}") == CommandResult { stdout: dump }
 }

@@ -91,7 +91,8 @@ pub fn import_disk(
 }
 
 // Reads each stored sector that may be one of `wanted`, and says where it is. A damaged sector
-// isn't found, so the import stores a good copy.
+// isn't found, so the import stores a good copy. Of two copies, it gives the one that reclaims
+// keep.
 fn find_stored(archive: Store, catalog: Catalog, wanted: [Sector]) -> Map<Sector, Reference> {
   claim never uses files except [files.read]
 
@@ -132,7 +133,7 @@ fn find_stored(archive: Store, catalog: Catalog, wanted: [Sector]) -> Map<Sector
       invariant every found, _ in earlier { stored.has(found) }
       invariant every at, found in candidates { _rest.has(at) or stored.has(found) }
 
-      stored[sector] = Reference { pack: id, slot }
+      if not stored.has(sector) { stored[sector] = Reference { pack: id, slot } }
     }
   }
 

@@ -30,8 +30,15 @@ pub fn inspect(archive: Store, name: DiskName, listed: Disk) -> Finding? {
 }
 
 fn read_condition(archive: Store, disk: Disk) -> Condition {
-  left = read_remains(archive, disk) else return :extent_unknown
-  left.condition()
+  loop {
+    left = read_remains(archive, disk) else return :extent_unknown
+    condition = left.condition()
+    if condition is :whole(_) { return condition }
+
+    // A reclaim may have pointed the disk at another copy of a sector, and swept this one.
+    current = archive.read_recipe(disk.id) catch Damaged(_) { return :extent_unknown }
+    if current == left.recipe { return condition }
+  }
 }
 
 // Returns none if the disk's references are damaged.

@@ -17,7 +17,7 @@ import ./verifying
 claim never uses store.Turn.save_pack except [importing.import_disk, reclaiming.reclaim]
 
 // Likewise for a disk's references, and for the catalog.
-claim never uses store.Turn.save_recipe except [importing.import_disk]
+claim never uses store.Turn.save_recipe except [importing.import_disk, reclaiming.reclaim]
 claim never uses store.Turn.commit except [importing.import_disk, store.Store.delete_disk]
 
 // Only these change files, and each has claims that limit how.

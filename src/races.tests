@@ -4,8 +4,8 @@ import sim
 import tasks
 import server/scenarios { CommandResult, main_host, run_command, start_command, write_file }
 import ./helpers {
-  delete_disk, expect_disk, import_command, make_unused_sectors, printed, refusal, saved_catalog,
-  store_disk, stored_sectors, with_store,
+  delete_disk, expect_disk, import_command, make_spare_sector, make_unused_sectors, printed,
+  refusal, saved_catalog, store_disk, stored_sectors, with_store,
 }
 import ./main
 
@@ -187,5 +187,28 @@ test "deletions, imports and sweeps give a verify no false alarm" {
 
     expect verified == printed("1 disk: 1 whole, 0 damaged, 0 unreadable")
       or (replacement is none and verified == printed("0 disks: 0 whole, 0 damaged, 0 unreadable"))
+  })
+}
+
+test "readers aren't disturbed by a reclaim that merges two copies of a sector" {
+  with_store(() => {
+    make_spare_sector()
+    command = each("s export game", "s export game --salvage", "s verify")
+    undisturbed = run_command(command)
+    outcome = interrupt_each_operation(command, 60, () => {
+      expect run_command("s reclaim") == printed("reclaimed 1 sector")
+    })
+
+    expect outcome == undisturbed and outcome.exit_code == 0
+  })
+}
+
+test "an import doesn't keep a spare copy alive, wherever the reclaim has got to" {
+  with_store(() => {
+    make_spare_sector()
+    reclaimed = interrupt_each_operation("s reclaim", 300, () => store_disk("new", "aadd"))
+    expect reclaimed == printed("reclaimed 1 sector")
+    expect_disk("new", "aadd")
+    expect stored_sectors() == ["aa", "bb", "cc", "dd"]
   })
 }

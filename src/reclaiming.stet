@@ -5,9 +5,14 @@
 // arrived since. No import is partway through during a turn, so those are all the references.
 import io
 import ./catalog { Catalog, ImportId }
+import ./copies
 import ./marks { Marks }
 import ./packs { Contents, Pack }
-import ./store { Damaged, Store, Turn }
+import ./sectors { Reference }
+import ./store { Damaged, Recipe, Store, Turn }
+
+// How many checksums' sectors are compared in memory at once.
+const merge_batch_size = 16_384
 
 // A damaged pack that a disk still uses is left as it is, for whatever can be rescued from it.
 pub data Reclaimed { sector_count: Int = 0, damaged_packs: List<Damaged> = [] }
@@ -24,6 +29,48 @@ pub fn reclaim(archive: Store) -> Reclaimed {
   // It takes the reclaim lock before it reads any recipe. That it keeps the lock is only tested.
   claim before mark_new_disks(_, _, _) { Store.lock_reclaiming returned _ }
 
+  // Sweeping comes first. It makes room on a full disk, and syncs what a killed repair saved.
+  claim before merge_copies(_) { mark_and_sweep returned _ }
+  claim if succeeds { mark_and_sweep returned _ }
+  claim never uses Turn.save_recipe except [merge_copies]
+
+  // This comes first because an outdated catalog may list disks whose references are rightly gone,
+  // which marking would report as damage.
+  archive.take_turn().check_catalog_is_current()
+
+  _only_reclaim = archive.lock_reclaiming()
+  unused = mark_and_sweep(archive)
+  if not merge_copies(archive) { return unused }
+  spare = mark_and_sweep(archive)
+  Reclaimed { ..spare, sector_count: unused.sector_count + spare.sector_count }
+}
+
+// Points each disk at the earliest copy of any sector that's stored twice, and returns whether
+// there is one. Imports choose that copy too, and no disk comes to need the pack of a later import.
+fn merge_copies(archive: Store) -> Bool {
+  catalog = archive.read_catalog()
+  repeats = copies.find_repeats(archive, catalog)
+  var spares = Map<Reference, Reference>()
+  for batch in repeats.checksums().chunks(merge_batch_size) {
+    for spare, first in copies.find_spares(repeats.read(archive, batch)) { spares[spare] = first }
+  }
+
+  if spares.is_empty() { return false }
+  for _, disk in catalog.disks { redirect_disk(archive, disk.id, spares) }
+  true
+}
+
+fn redirect_disk(archive: Store, id: ImportId, spares: Map<Reference, Reference>) {
+  recipe = archive.read_recipe(id)
+  references = recipe.references.map(reference => spares.get(reference) else reference)
+  if references == recipe.references { return }
+
+  turn = archive.take_turn()
+  if turn.is_catalog_behind_tally() { turn.check_catalog_is_current() }
+  turn.save_recipe(id, Recipe { ..recipe, references })
+}
+
+fn mark_and_sweep(archive: Store) -> Reclaimed {
   // Clearing leftovers fails on an outdated catalog, by which no pack may be swept.
   claim before sweep_pack(_, _, _) { Turn.remove_leftovers returned _ }
   claim before Turn.settle_tally(_) { Turn.remove_leftovers returned _ }
@@ -36,11 +83,6 @@ pub fn reclaim(archive: Store) -> Reclaimed {
     }
   }
 
-  // This comes first because an outdated catalog may list disks whose references are rightly gone,
-  // which marking would report as damage.
-  archive.take_turn().check_catalog_is_current()
-
-  _only_reclaim = archive.lock_reclaiming()
   catalog = archive.read_catalog()
   var marks = Marks.new()
   mark_new_disks(archive, catalog, edit marks)

@@ -1,7 +1,7 @@
 import server/scenarios { CommandResult, read_file_bytes, remove_file, run_command, write_file }
 import ./helpers {
-  damage_file, delete_disk, expect_disk, import_dump, printed, store_disk, stored_files,
-  stored_sectors, with_store,
+  damage_file, delete_disk, expect_disk, import_dump, make_spare_sector, printed, store_disk,
+  stored_files, stored_sectors, with_store,
 }
 
 with scenarios
@@ -80,5 +80,17 @@ test "files that aren't the store's are left alone" {
     files = stored_files()
     expect run_command("s reclaim") == printed("reclaimed 0 sectors")
     expect stored_files() == files
+  })
+}
+
+test "of a sector that's stored twice, a reclaim keeps the earlier copy" {
+  with_store(() => {
+    make_spare_sector()
+    earlier = read_file_bytes("s/packs/0")
+    expect run_command("s reclaim") == printed("reclaimed 1 sector")
+    expect stored_sectors() == ["aa", "bb", "cc"]
+    expect read_file_bytes("s/packs/0") == earlier
+    expect_disk("dos", "aabb")
+    expect_disk("game", "ccaa")
   })
 }
