@@ -156,3 +156,65 @@ pub fn Pack.read_intact(self, is_wanted: fn(Size, u32) -> Bool) -> Contents {
 
   contents
 }
+
+// What the table says of a sector.
+pub data Label { size: Size, checksum: u32 }
+
+pub fn label_of(sector: [u8]) -> Label { Label { size: sector.size, checksum: checksum(sector) } }
+
+pub fn Pack.labels(self) -> Map<Size, Label> {
+  var labels = Map<Size, Label>()
+  for index, slot in @table.slots {
+    labels[slot] = Label { size: @table.sizes[index], checksum: @table.checksums[index] }
+  }
+
+  labels
+}
+
+// A slot as it is in the file, good or not. `bytes` is none if the file ends too soon.
+pub data Entry { label: Label, bytes: List<u8>? }
+pub type Entries = Map<Size, Entry>
+
+pub fn Entry.is_good(self) -> Bool { @bytes is some(sector) and label_of(sector) == @label }
+
+pub fn Pack.read_entries(self) -> Entries {
+  claim never uses files except [files.read]
+
+  var entries = Entries(), at: Int = @sectors_start
+  for slot, label in @labels() {
+    is_cut_off = label.size > @file_size - at
+    entries[slot] = Entry {
+      label,
+      bytes: if is_cut_off { none } else { @file.read_exact(at, label.size) },
+    }
+
+    at = if is_cut_off { @file_size } else { at + label.size }
+  }
+
+  entries
+}
+
+// Puts each sector in its slot, if that's missing, or is damaged and has the sector's label. Other
+// damaged slots keep their labels, by which a later repair may find a good copy.
+pub fn restore(edit entries: Entries, restored: Contents) {
+  for slot, sector in restored {
+    label = label_of(sector)
+    if entries.get(slot) is some(entry) and (entry.is_good() or entry.label != label) { continue }
+    entries[slot] = Entry { label, bytes: sector }
+  }
+}
+
+pub fn encode_entries(entries: Entries) -> List<u8> {
+  // Those that are still cut off go last, where the file ends before them again.
+  slots = entries.keys().sorted_by(slot => entries[slot].bytes is none)
+  table = Table {
+    slots,
+    sizes: slots.map(slot => entries[slot].label.size),
+    checksums: slots.map(slot => entries[slot].label.checksum),
+  }
+
+  var encoded = sealed.seal(bytes.encode(table))
+  for slot in slots { encoded.extend(entries[slot].bytes else break) }
+
+  encoded
+}

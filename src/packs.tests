@@ -44,3 +44,29 @@ test "a pack that's cut short keeps the sectors before the cut" {
   expect read_all(file[..file.size - 1]) == contents_of([(0, "boot"), (4, "fat")])
   expect read_all(file[..each(0, 5, sealed.header_size + 1)]) is none
 }
+
+fn with_restored(file: [u8], restored: Contents) -> List<u8> {
+  var entries = (open_bytes(file) else panic("the table is whole")).read_entries()
+  restore(edit entries, restored)
+  encode_entries(entries)
+}
+
+test "restoring a sector adds just that one, and keeps every label, whatever else is damaged" {
+  var file = encode(sample())
+  file[file.size - each(1, 5, 8)] ^= 1
+  file.truncate(file.size - each(0..=11))
+  var expected = read_all(file) else panic("the table is whole")
+  slot = each(sample().keys())
+  expected[slot] = sample()[slot]
+
+  mended = with_restored(file, sample().filter((other, _) => other == slot))
+  expect read_all(mended) == expected
+  expect open_bytes(mended)?.labels() == open_bytes(file)?.labels()
+}
+
+test "restoring fills a missing slot, but not a good one, or one that's labeled for other bytes" {
+  var file = encode(contents_of([(0, "edknxurb"), (1, "fat")]))
+  file[file.size - 1] ^= 1
+  mended = with_restored(file, contents_of([(0, "vrsvxkqp"), (1, "dir"), (2, "data")]))
+  expect read_all(mended) == contents_of([(0, "edknxurb"), (2, "data")])
+}
