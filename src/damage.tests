@@ -88,8 +88,9 @@ test "a catalog that has a good checksum but can't be read isn't taken for an em
   with_store(() => {
     store_disk("dos", "aa")
     write_file("s/catalog", sealed.seal("nonsense"))
-    expect run_command(each("s list", "s reclaim", "s delete dos", "s import game -", "s verify"))
-      == CommandResult { exit_code: 3, stderr: "sectors: \"s/catalog\" is damaged or missing\n" }
+    expect run_command(
+      each("s list", "s reclaim", "s delete dos", "s import game -", "s verify", "s repair")
+    ) == CommandResult { exit_code: 3, stderr: "sectors: \"s/catalog\" is damaged or missing\n" }
     expect stored_sectors() == ["aa"]
   })
 }

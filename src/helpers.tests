@@ -30,6 +30,12 @@ pub fn import_dump(name: Str, dump: Str) -> CommandResult {
 
 pub fn store_disk(name: Str, dump: Str) { expect import_dump(name, dump).exit_code == 0 }
 
+// Writes the dumps to files, and returns the command that repairs from them.
+pub fn repair_command(dumps: [Text]) -> Text {
+  for dump in dumps { write_file("dump-{dump}", dump) }
+  "s repair{dumps.map(dump => " --dump dump-{dump}").join("")}"
+}
+
 pub fn delete_disk(name: Str) {
   expect run_command("s delete {name}") == printed("deleted {name}")
 }
@@ -120,6 +126,12 @@ pub fn forget_sector_sizes() {
 
 pub fn report(exit_code: Int, lines: [Text]) -> CommandResult {
   CommandResult { exit_code, stdout: "{lines.join("\n")}\n" }
+}
+
+// What a repair prints if it leaves every disk whole.
+pub fn all_mended(names: [Text], disk_count: Int) -> CommandResult {
+  summary = "{disk_count.with_noun("disk", "disks")}: {disk_count} whole, 0 damaged, 0 unreadable"
+  report(0, names.map(name => "mended {name}") + [summary])
 }
 
 pub fn printed(line: Str) -> CommandResult { CommandResult { stdout: "{line}\n" } }

@@ -1,21 +1,23 @@
 // Importing a dump.
 import io
 import sha256
-import ./catalog { Catalog, Disk, DiskName, ImportId }
+import ./catalog { Catalog, Disk, DiskName, ImportId, Refusal }
 import ./expecting { Digest, Expected, Mismatch }
 import ./packs { Contents }
 import ./sectors { Reference, Sector, SectorSize }
 import ./store { Damaged, Recipe, Store, Turn }
 
-pub data Imported { sector_count: Size, new_sector_count: Size }
+pub data Imported { disk: Disk, sector_count: Size, new_sector_count: Size }
 
-// The disk is durable when this returns.
+// The disk is durable when this returns. With `replacing`, it's refused unless the name still
+// stands for that disk.
 pub fn import_disk(
   archive: Store,
   name: DiskName,
   dump: [u8],
   sector_size: SectorSize,
   expected: Expected,
+  replacing: Disk? = none,
 ) -> Imported {
   // Just the dumps that differ from what's expected are refused for it, and they get no turn to
   // change the store.
@@ -78,16 +80,21 @@ pub fn import_disk(
   // come in between, and no other import can add the same sector.
   turn = archive.take_turn()
   turn.check_catalog_is_current()
+  if replacing is not none and turn.catalog.disks.get(name) != replacing {
+    fail Refusal.no_such_disk(name)
+  }
+
   id = turn.free_id()
+  disk = Disk { id, size: dump.size, sha256: digest, sector_size }
   var updated = copy turn.catalog
-  updated.add(name, Disk { id, size: dump.size, sha256: digest, sector_size })
+  updated.add(name, disk)
   plan = sectors.plan(wanted, find_stored(archive, turn.catalog, wanted), id)
 
   // These replace whatever an interrupted import left under the same number.
   turn.save_pack(id, plan.new_sectors)
   turn.save_recipe(id, Recipe { references: plan.references, sha256: digest })
   turn.commit(updated)
-  Imported { sector_count: wanted.size, new_sector_count: plan.new_sectors.size }
+  Imported { disk, sector_count: wanted.size, new_sector_count: plan.new_sectors.size }
 }
 
 // Reads each stored sector that may be one of `wanted`, and says where it is. A damaged sector

@@ -29,7 +29,7 @@ pub fn inspect(archive: Store, name: DiskName, listed: Disk) -> Finding? {
   }
 }
 
-fn read_condition(archive: Store, disk: Disk) -> Condition {
+pub fn read_condition(archive: Store, disk: Disk) -> Condition {
   loop {
     left = read_remains(archive, disk) else return :extent_unknown
     condition = left.condition()
@@ -42,7 +42,7 @@ fn read_condition(archive: Store, disk: Disk) -> Condition {
 }
 
 // Returns none if the disk's references are damaged.
-fn read_remains(archive: Store, disk: Disk) -> Remains? {
+pub fn read_remains(archive: Store, disk: Disk) -> Remains? {
   recipe = archive.read_recipe(disk.id) catch Damaged(_) { return none }
   var good = Map<Reference, Sector>()
   for id, in_pack in recipe.references.group_by(reference => reference.pack) {

@@ -9,12 +9,15 @@ import ./exporting
 import ./importing
 import ./inspecting
 import ./reclaiming
+import ./repairing
 import ./sectors { SectorSize }
+import ./sources { Sources, UnknownDump }
 import ./store { Store }
 import ./verifying
 
 // Only the code whose claims guard a pack may replace it.
 claim never uses store.Turn.save_pack except [importing.import_disk, reclaiming.reclaim]
+claim never uses store.Turn.restore_sectors except [repairing.repair]
 
 // Likewise for a disk's references, and for the catalog.
 claim never uses store.Turn.save_recipe except [importing.import_disk, reclaiming.reclaim]
@@ -24,9 +27,12 @@ claim never uses store.Turn.commit except [importing.import_disk, store.Store.de
 claim never uses files except [
   files.read,
   store.create,
+  store.Store.make_folders,
+  store.Store.sync_packs,
   store.Store.lock_reclaiming,
   store.Store.take_turn,
   store.Turn.save_pack,
+  store.Turn.restore_sectors,
   store.Turn.save_recipe,
   store.Turn.commit,
   store.Turn.remove_leftovers,
@@ -46,16 +52,21 @@ type Command =
   | reclaim  // remove the sectors that no disk uses
   | list  // print each disk's SHA-256, size and name
   | verify  // check every disk, and say which bytes are damaged
+  | repair(RepairOptions)  // mend damaged disks, and then verify
 
 data ImportOptions {
-  sector_size: SectorSize = 512,  // the dump's bytes per sector
-  sizes: List<Nat>,               // refuse the dump unless it has exactly N bytes
-  digests: List<Digest>,          // refuse the dump unless it has this SHA-256
+  sector_size: SectorSize = sectors.usual_size,  // the dump's bytes per sector
+  sizes: List<Nat>,                              // refuse the dump unless it has exactly N bytes
+  digests: List<Digest>,                         // refuse the dump unless it has this SHA-256
 }
 
 data ExportOptions {
   out: cli.File?,  // the file to write, in place of standard output
   salvage: Bool,   // write a damaged disk too, with zeros for its bad sectors, and exit with 3
+}
+
+data RepairOptions {
+  dumps: List<cli.FileOrDash>,  // a stored disk's dump
 }
 
 type OutputInStore {}
@@ -68,6 +79,7 @@ Options is cli.Cli { store as "STORE", command as "COMMAND" }
 Command is cli.Cli { import_disk as "import", export_disk as "export" }
 ImportOptions is cli.Cli { sizes as "--size N", digests as "--sha256 HEX" }
 ExportOptions is cli.Cli { out as "-o --out FILE" }
+RepairOptions is cli.Cli { dumps as "--dump FILE" }
 
 fn import_disk(archive: Store, name: DiskName, source: Path?, how: ImportOptions) {
   // What was read has the size and the hash that the command line gave.
@@ -150,6 +162,21 @@ fn reclaim(archive: Store) {
   fail last
 }
 
+// Returns the exit code.
+fn repair(archive: Store, how: RepairOptions) -> u8 {
+  var given = Sources.new()
+  for dump in how.dumps {
+    given.add_dump(archive, dump.path()) catch UnknownDump(unknown) {
+      archive.take_turn().check_catalog_is_current()  // An outdated one may just lack the disk.
+      fail unknown
+    }
+  }
+
+  for name in repairing.repair(archive, given) { Console.print("mended {name}") }
+
+  verifying.verify(archive).exit_code()
+}
+
 fn list_disks(archive: Store) {
   for (name, disk) in archive.read_catalog().by_name() {
     Console.print("{codec.hex(disk.sha256)} {disk.size} {name}")
@@ -187,6 +214,7 @@ fn run(options: Options) -> u8 {
     :reclaim => reclaim(store.open(root))
     :list => list_disks(store.open(root))
     :verify => return verifying.verify(store.open(root)).exit_code()
+    :repair(how) => return repair(store.open(root), how)
   }
 
   0

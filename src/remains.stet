@@ -45,7 +45,7 @@ fn Remains.has_foreign_references(self) -> Bool {
 }
 
 // If it wasn't recorded, any good sector shows it.
-fn Remains.sector_size(self) -> SectorSize? {
+pub fn Remains.sector_size(self) -> SectorSize? {
   if @disk.sector_size is some(recorded) { return recorded }
   for index, reference in @recipe.references {
     sector = @good.get(reference) else continue
@@ -76,4 +76,17 @@ fn Remains.salvage(self, sector_size: SectorSize) -> Salvage? {
   }
 
   if salvage.dump.size == @disk.size { salvage } else { none }
+}
+
+// The sector of `dump` that each reference stands for. Returns none if they don't fit the dump.
+pub fn Remains.cut(self, dump: [u8], sector_size: SectorSize) -> Map<Reference, Sector>? {
+  parts = sectors.split(dump, sector_size)
+  if parts.size != @recipe.references.size { return none }
+  var placed = Map<Reference, Sector>()
+  for index, reference in @recipe.references {
+    if placed.get(reference) is some(earlier) and earlier != parts[index] { return none }
+    placed[reference] = parts[index]
+  }
+
+  placed
 }

@@ -4,6 +4,8 @@ import ./catalog { ImportId }
 pub type SectorSize = Int where it >= 1, "has to be at least 1"
 pub type Sector = List<u8>
 
+pub const usual_size = 512
+
 // Where a sector is kept. It stays there for as long as it's in the store.
 pub data Reference { pack: ImportId, slot: Size }
 

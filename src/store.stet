@@ -69,14 +69,20 @@ pub fn create(root: Path) {
   }
 
   io.make_folders(root)
-  io.make_folders(store.recipe_folder())
-  io.make_folders(store.pack_folder())
+  store.make_folders()
   io.save_new(
     store.catalog_path(),
     sealed.seal(bytes.encode(Catalog.new())),
   ) catch io.Error { reason: :exists, .. } {
     io.sync(root)
   }
+}
+
+pub fn Store.make_folders(self) {
+  claim never uses files except [io.make_folders]
+
+  io.make_folders(@recipe_folder())
+  io.make_folders(@pack_folder())
 }
 
 fn Store.has_catalog(self) -> Bool { io.exists(@catalog_path()) }
@@ -206,8 +212,15 @@ pub fn Store.damaged_pack(self, id: ImportId) -> Damaged {
   Damaged { file: @pack_path(id).display() }
 }
 
-// Keeps other reclaims out. Only a reclaim removes or replaces a committed import's files, so the
-// holder can read them without a turn. Take this before any turn.
+// A killed repair may have replaced a pack, and not yet made that durable.
+pub fn Store.sync_packs(self) {
+  claim never uses files except [io.sync]
+
+  io.sync(@pack_folder())
+}
+
+// Keeps other reclaims and repairs out. Only they remove or replace a committed import's files, so
+// the holder can read them without a turn. Take this before any turn.
 pub fn Store.lock_reclaiming(self) -> io.Lock {
   claim never uses files except [io.lock]
 
@@ -327,6 +340,17 @@ pub fn Turn.save_pack(self, id: ImportId, contents: packs.Contents) {
 
   path = @store.pack_path(id)
   if contents.is_empty() { io.remove(path) } else { io.save(path, packs.encode(contents)) }
+}
+
+// Puts sectors back in a pack, which may be gone, or have lost its table.
+pub fn Turn.restore_sectors(self, id: ImportId, restored: packs.Contents) {
+  claim before io.save(path, _, is_durable) { path == @store.pack_path(id) and is_durable }
+  claim if succeeds { io.save returned _ }
+  claim never uses files except [files.read, io.save]
+
+  var entries = @store.open_pack(id).read_entries() catch Damaged(_) { packs.Entries() }
+  packs.restore(edit entries, restored)
+  io.save(@store.pack_path(id), packs.encode_entries(entries))
 }
 
 pub fn Turn.save_recipe(self, id: ImportId, recipe: Recipe) {

@@ -1,0 +1,103 @@
+// Mending damaged disks from dumps that have their SHA-256.
+//
+// A dump's sectors go back in the slots that its references name, which mends them in every disk
+// that shares them. A pack only ever gains good sectors, so a repair may stop after any step. A
+// disk that this can't mend is imported again.
+import ./catalog { Disk, DiskName, Refusal }
+import ./expecting { Digest, Expected }
+import ./importing
+import ./inspecting
+import ./sectors { Reference, Sector }
+import ./sources { Sources }
+import ./store { Store }
+
+data DamagedDisk { name: DiskName, disk: Disk }
+
+// `mended` has the disks that have been read back whole.
+type Repair { archive: Store, mended: Map<DiskName, Disk> = Map() }
+
+// Returns the names of the disks that it made whole, in order. They're durable by then.
+pub fn repair(archive: Store, given: Sources) -> List<DiskName> {
+  archive.make_folders()
+  archive.take_turn().check_catalog_is_current()
+
+  // A sweep would write back a pack as it was when it opened it, and so undo our work.
+  _no_reclaim = archive.lock_reclaiming()
+  archive.sync_packs()
+  damaged = find_damaged(archive)
+  var work = Repair { archive }
+
+  // Importing again comes after all that can be put back, so that it stores no more than it has to.
+  offered = damaged.filter(target => given.may_have(target.disk.sha256))
+  for target in offered {
+    if work.needed_dump(target, given) is some(dump) { work.put_back(target, dump) }
+  }
+
+  for target in offered {
+    if work.needed_dump(target, given) is some(dump) { work.import_again(target, dump) }
+  }
+
+  for target in damaged { _ = work.check_mended(target.name, target.disk) }
+
+  // Others may have deleted a disk, or imported it again.
+  listed = archive.take_turn().catalog.by_name()
+  listed.filter(((name, disk)) => work.mended.get(name) == disk).map(((name, _)) => name)
+}
+
+fn find_damaged(archive: Store) -> List<DamagedDisk> {
+  var damaged = List<DamagedDisk>()
+  for (name, disk) in archive.read_catalog().by_name() {
+    if inspecting.read_condition(archive, disk) is :whole(_) { continue }
+    damaged.push(DamagedDisk { name, disk })
+  }
+
+  damaged
+}
+
+fn Repair.check_mended(edit self, name: DiskName, disk: Disk) -> Bool {
+  if not @mended.has(name) and inspecting.read_condition(@archive, disk) is :whole(_) {
+    @mended[name] = disk
+  }
+
+  @mended.has(name)
+}
+
+fn Repair.needed_dump(edit self, target: DamagedDisk, given: Sources) -> List<u8>? {
+  if @check_mended(target.name, target.disk) { none } else { given.read_dump(target.disk.sha256) }
+}
+
+// Restores the dump's damaged sectors, if the disk's references show where they go.
+fn Repair.put_back(self, target: DamagedDisk, dump: [u8]) {
+  left = inspecting.read_remains(@archive, target.disk) else return
+  if left.recipe.sha256 != target.disk.sha256 { return }
+  placed = left.cut(dump, left.sector_size() else return) else return
+  @restore_sectors(placed.filter((place, _) => not left.good.has(place)))
+}
+
+fn Repair.restore_sectors(self, restored: Map<Reference, Sector>) {
+  for id, places in restored.keys().group_by(place => place.pack) {
+    turn = @archive.take_turn()
+    if turn.is_catalog_behind_tally() { turn.check_catalog_is_current() }
+
+    // Only another store's references could name a later pack, which would pass for an import's.
+    if id >= turn.catalog.next_id { continue }
+    turn.restore_sectors(id, Map.of(places, place => (place.slot, restored[place])))
+  }
+}
+
+fn Repair.import_again(edit self, target: DamagedDisk, dump: [u8]) {
+  expected = Expected { sizes: [], digests: [Digest { bytes: target.disk.sha256 }] }
+  sector_size = target.disk.sector_size else sectors.usual_size
+  imported = importing.import_disk(
+    @archive,
+    target.name,
+    dump,
+    sector_size,
+    expected,
+    replacing: target.disk,
+  ) catch Refusal(_) {
+    return
+  }
+
+  _ = @check_mended(target.name, imported.disk)
+}

@@ -1,0 +1,115 @@
+import io
+import server/scenarios { CommandResult, main_host, remove_file, run_command, write_file }
+import ./helpers {
+  all_mended, copy_file, damage_file, expect_disk, make_unreadable, printed, refusal,
+  repair_command, report, saved_catalog, store_disk, stored_contents, stored_sectors, with_store,
+}
+
+with scenarios
+
+test "damage is found, salvaged and mended, and the mended sectors are shared again" {
+  with_store(() => {
+    for (name, dump) in [("dos", "AAAABBBBCC"), ("game", "AAAADDDDBBBBAAAAEE")] {
+      expect run_command("s import {name} - --sector-size 4", input: dump).exit_code == 0
+    }
+
+    write_file("s/packs/0", "rot")
+    expect run_command("s verify") == report(3, [
+      "damaged dos: bytes 0-9",
+      "damaged game: bytes 0-3, 8-15",
+      "2 disks: 0 whole, 2 damaged, 0 unreadable",
+    ])
+
+    expect run_command("s export game --salvage") == CommandResult {
+      exit_code: 3,
+      stdout: "\0\0\0\0DDDD\0\0\0\0\0\0\0\0EE",
+      stderr: "damaged game: bytes 0-3, 8-15\n",
+    }
+
+    expect run_command(repair_command(["AAAABBBBCC"])) == all_mended(["dos", "game"], 2)
+    expect_disk("game", "AAAADDDDBBBBAAAAEE")
+    expect run_command("s import mix - --sector-size 4", input: "BBBBDDDDAAAACC")
+      == printed("imported mix: 4 sectors, 0 new")
+  })
+}
+
+test "repairs add up, even if all the packs are gone" {
+  with_store(() => {
+    store_disk("dos", "aabb")
+    store_disk("game", "ccdd")
+    store_disk("mix", "bbcc")
+    main_host().run_function(() => io.remove_tree("s/packs"))
+    expect run_command(repair_command(["aabb"])) == report(3, [
+      "mended dos",
+      "damaged game: bytes 0-3",
+      "damaged mix: bytes 2-3",
+      "3 disks: 1 whole, 2 damaged, 0 unreadable",
+    ])
+
+    expect run_command("s repair --dump -", input: "ccdd") == all_mended(["game", "mix"], 3)
+    expect_disk("mix", "bbcc")
+  })
+}
+
+test "a dump mends every disk with its hash, even if the references are damaged" {
+  with_store(() => {
+    for name in ["dos", "copy"] { store_disk(name, "aabb") }
+    store_disk("nil", "")
+    listing = run_command("s list")
+    damage_file("s/disks/0", -1)
+    for id in 1..=2 { remove_file("s/disks/{id}") }
+    if each(false, true) { damage_file("s/packs/0", -1) }
+
+    expect run_command(repair_command(["aabb", ""])) == all_mended(["copy", "dos", "nil"], 3)
+    expect run_command("s list") == listing
+    expect run_command("s reclaim").exit_code == 0
+    expect stored_sectors() == ["aa", "bb"]
+  })
+}
+
+test "a dump's sectors don't go where another disk's references lead" {
+  with_store(() => {
+    store_disk("dos", "aabb")
+    store_disk("game", "aacc")
+    copy_file("s/disks/1", "s/disks/0")
+    remove_file("s/packs/1")
+    expect run_command(repair_command(["aabb"])) == report(3, [
+      "mended dos",
+      "damaged game: bytes 2-3",
+      "2 disks: 1 whole, 1 damaged, 0 unreadable",
+    ])
+  })
+}
+
+test "a wrong dump or a read error stops a repair before anything changes" {
+  with_store(() => {
+    store_disk("dos", "aabb")
+    store_disk("game", "cc")
+    damage_file("s/packs/0", -1)
+    files = stored_contents()
+    expect run_command(repair_command(["aabb", "aabc"]))
+      == refusal(`"dump-aabc" doesn't have the SHA-256 of any stored disk`)
+    expect run_command("{repair_command(["aabb"])} --dump nowhere")
+      == refusal(`"nowhere": no such file or folder`)
+
+    make_unreadable("s/packs/1")
+    expect run_command(repair_command(["aabb"])) == refusal(`"s/packs/1": access is denied`)
+    main_host().edit_disk(disk => disk.denied.clear())
+    expect stored_contents() == files
+  })
+}
+
+test "an outdated catalog stops a repair, even with the dump of a disk that it lacks" {
+  with_store(() => {
+    store_disk("dos", "aabb")
+    backup = saved_catalog()
+    store_disk("game", "cc")
+    damage_file("s/packs/0", -1)
+    write_file("s/catalog", backup)
+
+    files = stored_contents()
+    repaired = run_command(repair_command([each("aabb", "cc")]))
+    expect repaired == run_command("s import new -") and repaired.exit_code == 3
+    expect stored_contents() == files
+  })
+}
