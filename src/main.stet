@@ -67,6 +67,7 @@ data ExportOptions {
 
 data RepairOptions {
   dumps: List<cli.FileOrDash>,  // a stored disk's dump
+  stores: List<cli.File>,       // another store, whose disks serve as dumps
 }
 
 type OutputInStore {}
@@ -79,7 +80,7 @@ Options is cli.Cli { store as "STORE", command as "COMMAND" }
 Command is cli.Cli { import_disk as "import", export_disk as "export" }
 ImportOptions is cli.Cli { sizes as "--size N", digests as "--sha256 HEX" }
 ExportOptions is cli.Cli { out as "-o --out FILE" }
-RepairOptions is cli.Cli { dumps as "--dump FILE" }
+RepairOptions is cli.Cli { dumps as "--dump FILE", stores as "--from STORE" }
 
 fn import_disk(archive: Store, name: DiskName, source: Path?, how: ImportOptions) {
   // What was read has the size and the hash that the command line gave.
@@ -165,6 +166,7 @@ fn reclaim(archive: Store) {
 // Returns the exit code.
 fn repair(archive: Store, how: RepairOptions) -> u8 {
   var given = Sources.new()
+  for other in how.stores { given.add_store(store.open(other.path())) }
   for dump in how.dumps {
     given.add_dump(archive, dump.path()) catch UnknownDump(unknown) {
       archive.take_turn().check_catalog_is_current()  // An outdated one may just lack the disk.

@@ -113,3 +113,34 @@ test "an outdated catalog stops a repair, even with the dump of a disk that it l
     expect stored_contents() == files
   })
 }
+
+test "another store's disks serve as dumps, and those that don't export are passed over" {
+  with_store(() => {
+    for (name, dump) in [("dos", "aabb"), ("game", "ccdd"), ("mix", "bbcc")] {
+      store_disk(name, dump)
+    }
+
+    for id in 0..=1 { remove_file("s/packs/{id}") }
+
+    expect run_command("b init").exit_code == 0
+    for size in [1, 2, 4] {
+      expect run_command("b import {size} dump-aabb --sector-size {size}").exit_code == 0
+    }
+
+    damage_file("b/packs/0", -1)
+    make_unreadable("b/packs/1")
+    expect run_command("{repair_command(["ccdd"])} --from b")
+      == all_mended(["dos", "game", "mix"], 3)
+  })
+}
+
+test "another store that won't open fails as it does for list, before anything changes" {
+  with_store(() => {
+    store_disk("dos", "aabb")
+    damage_file("s/packs/0", -1)
+    if each(false, true) { write_file("b/catalog", "rot") }
+    files = stored_contents()
+    expect run_command("{repair_command(["aabb"])} --from b") == run_command("b list")
+    expect stored_contents() == files
+  })
+}

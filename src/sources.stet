@@ -1,6 +1,8 @@
 // The dumps that a repair is given. Each is read when it's needed, so there may be many.
 import io
 import sha256
+import ./catalog { DiskName }
+import ./exporting
 import ./store { Store }
 
 pub data UnknownDump { file: Text }
@@ -10,7 +12,7 @@ pub UnknownDump is Shown {
 }
 
 // A pipe can't be read twice, so its dump is kept.
-type Source = file(Path) | piped(List<u8>)
+type Source = file(Path) | piped(List<u8>) | stored(Store, DiskName)
 
 pub type Sources { by_sha256: Map<[u8; 32], List<Source>> = Map() }
 
@@ -32,6 +34,14 @@ pub fn Sources.add_dump(edit self, archive: Store, path: Path?) {
   )
 }
 
+pub fn Sources.add_store(edit self, other: Store) {
+  claim never uses files except [files.read]
+
+  for name, disk in other.read_catalog().disks {
+    @by_sha256.get_or_insert(disk.sha256, []).push(:stored(other, name))
+  }
+}
+
 pub fn Sources.may_have(self, digest: [u8; 32]) -> Bool { @by_sha256.has(digest) }
 
 pub fn Sources.read_dump(self, digest: [u8; 32]) -> List<u8>? {
@@ -41,6 +51,7 @@ pub fn Sources.read_dump(self, digest: [u8; 32]) -> List<u8>? {
     dump = match source {
       :file(path) => io.read(path)
       :piped(kept) => kept
+      :stored(other, name) => exporting.export_disk(other, name) catch _ { continue }
     }
 
     if sha256.sha256(dump) == digest { return dump }
