@@ -1,6 +1,7 @@
 // Reading all that's left of a disk. Like an export, it takes no lock and writes nothing.
 import io
 import ./catalog { Disk, DiskName, Refusal }
+import ./packs { Label }
 import ./remains { Condition, Remains }
 import ./sectors { Reference, Sector }
 import ./store { Damaged, Store }
@@ -44,14 +45,21 @@ pub fn read_condition(archive: Store, disk: Disk) -> Condition {
 // Returns none if the disk's references are damaged.
 pub fn read_remains(archive: Store, disk: Disk) -> Remains? {
   recipe = archive.read_recipe(disk.id) catch Damaged(_) { return none }
-  var good = Map<Reference, Sector>()
+  var good = Map<Reference, Sector>(), damaged = Map<Reference, Label>()
   for id, in_pack in recipe.references.group_by(reference => reference.pack) {
     pack = archive.open_pack(id) catch Damaged(_) { continue }
     slots = Set.of(in_pack.map(reference => reference.slot))
-    for (slot, sector) in take pack.read_intact((slot, _) => slots.has(slot)).into_list() {
-      good[Reference { pack: id, slot }] = sector
+    intact = pack.read_intact((slot, _) => slots.has(slot))
+    if intact.size < slots.size {
+      for slot, label in pack.labels() {
+        if slots.has(slot) and not intact.has(slot) {
+          damaged[Reference { pack: id, slot }] = label
+        }
+      }
     }
+
+    for (slot, sector) in take intact.into_list() { good[Reference { pack: id, slot }] = sector }
   }
 
-  Remains { disk, recipe, good }
+  Remains { disk, recipe, good, damaged }
 }

@@ -1,11 +1,22 @@
 // What's left of a disk, and what can be made of that.
 import sha256
 import ./catalog { Disk }
+import ./packs { Label }
 import ./sectors { Reference, Sector, SectorSize }
 import ./store { Recipe }
 
-// `good` has those of the disk's sectors that pass their checksums.
-pub data Remains { disk: Disk, recipe: Recipe, good: Map<Reference, Sector> }
+// `good` has those of the disk's sectors that pass their checksums, and `damaged` has the labels
+// that survive of the others.
+pub data Remains {
+  disk: Disk,
+  recipe: Recipe,
+  good: Map<Reference, Sector>,
+  damaged: Map<Reference, Label>,
+}
+
+pub fn Remains.label(self, place: Reference) -> Label? {
+  if @good.get(place) is some(sector) { packs.label_of(sector) } else { @damaged.get(place) }
+}
 
 pub type Condition = whole(List<u8>) | partial(Salvage) | extent_unknown
 

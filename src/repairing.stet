@@ -4,9 +4,11 @@
 // that shares them. A pack only ever gains good sectors, so a repair may stop after any step. A
 // disk that this can't mend is imported again.
 import ./catalog { Disk, DiskName, Refusal }
+import ./copies { Repeats }
 import ./expecting { Digest, Expected }
 import ./importing
 import ./inspecting
+import ./searching
 import ./sectors { Reference, Sector }
 import ./sources { Sources }
 import ./store { Store }
@@ -26,18 +28,8 @@ pub fn repair(archive: Store, given: Sources) -> List<DiskName> {
   archive.sync_packs()
   damaged = find_damaged(archive)
   var work = Repair { archive }
-
-  // Importing again comes after all that can be put back, so that it stores no more than it has to.
-  offered = damaged.filter(target => given.may_have(target.disk.sha256))
-  for target in offered {
-    if work.needed_dump(target, given) is some(dump) { work.put_back(target, dump) }
-  }
-
-  for target in offered {
-    if work.needed_dump(target, given) is some(dump) { work.import_again(target, dump) }
-  }
-
-  for target in damaged { _ = work.check_mended(target.name, target.disk) }
+  work.mend_from_sources(damaged, given)
+  work.mend_from_copies(damaged)
 
   // Others may have deleted a disk, or imported it again.
   listed = archive.take_turn().catalog.by_name()
@@ -52,6 +44,43 @@ fn find_damaged(archive: Store) -> List<DamagedDisk> {
   }
 
   damaged
+}
+
+fn Repair.mend_from_sources(edit self, damaged: [DamagedDisk], given: Sources) {
+  // Importing again comes after all that can be put back, so that it stores no more than it has to.
+  offered = damaged.filter(target => given.may_have(target.disk.sha256))
+  for target in offered {
+    if @needed_dump(target, given) is some(dump) { @put_back(target, dump) }
+  }
+
+  for target in offered {
+    if @needed_dump(target, given) is some(dump) { @import_again(target, dump) }
+  }
+}
+
+fn Repair.mend_from_copies(edit self, damaged: [DamagedDisk]) {
+  rest = damaged.filter(target => not @check_mended(target.name, target.disk))
+  if rest.is_empty() { return }
+  repeats = copies.find_repeats(@archive, @archive.read_catalog())
+
+  // A disk with too many choices has fewer once others are mended.
+  loop {
+    mended_count = @mended.size
+    for target in rest {
+      if @mended.has(target.name) { continue }
+      dump = @dump_from_copies(target, repeats) else continue
+      @put_back(target, dump)
+      if not @check_mended(target.name, target.disk) { @import_again(target, dump) }
+    }
+
+    if @mended.size == mended_count { return }
+  }
+}
+
+fn Repair.dump_from_copies(self, target: DamagedDisk, repeats: Repeats) -> List<u8>? {
+  left = try inspecting.read_remains(@archive, target.disk)
+  found = repeats.read(@archive, try searching.checksums_to_find(left))
+  searching.find_dump(left, found.values())
 }
 
 fn Repair.check_mended(edit self, name: DiskName, disk: Disk) -> Bool {
@@ -70,7 +99,8 @@ fn Repair.needed_dump(edit self, target: DamagedDisk, given: Sources) -> List<u8
 fn Repair.put_back(self, target: DamagedDisk, dump: [u8]) {
   left = inspecting.read_remains(@archive, target.disk) else return
   if left.recipe.sha256 != target.disk.sha256 { return }
-  placed = left.cut(dump, left.sector_size() else return) else return
+  sector_size = left.sector_size() else return
+  placed = left.cut(dump, sector_size) else return
   @restore_sectors(placed.filter((place, _) => not left.good.has(place)))
 }
 
