@@ -100,7 +100,7 @@ pub fn import_disk(
 // Reads each stored sector that may be one of `wanted`, and says where it is. A damaged sector
 // isn't found, so the import stores a good copy. Of two copies, it gives the one that reclaims
 // keep.
-fn find_stored(archive: Store, catalog: Catalog, wanted: [Sector]) -> Map<Sector, Reference> {
+pub fn find_stored(archive: Store, catalog: Catalog, wanted: [Sector]) -> Map<Sector, Reference> {
   claim never uses files except [files.read]
 
   // A sector is only reused from a committed pack, and from a slot that has exactly its bytes.

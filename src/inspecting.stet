@@ -1,6 +1,6 @@
 // Reading all that's left of a disk. Like an export, it takes no lock and writes nothing.
 import io
-import ./catalog { Disk, DiskName, Refusal }
+import ./catalog { Disk, DiskName, ImportId, Refusal }
 import ./packs { Label }
 import ./remains { Condition, Remains }
 import ./sectors { Reference, Sector }
@@ -62,4 +62,37 @@ pub fn read_remains(archive: Store, disk: Disk) -> Remains? {
   }
 
   Remains { disk, recipe, good, damaged }
+}
+
+// `packs` are those that its references name.
+pub data DamagedDisk { name: DiskName, disk: Disk, packs: Set<ImportId> }
+
+// The caller has to keep reclaims out.
+pub fn find_damaged(archive: Store) -> List<DamagedDisk> {
+  var damaged = List<DamagedDisk>()
+  for (name, disk) in archive.read_catalog().by_name() {
+    if read_condition(archive, disk) is :whole(_) { continue }
+    used = Set.of(surviving_references(archive, disk).map(place => place.pack))
+    damaged.push(DamagedDisk { name, disk, packs: used })
+  }
+
+  damaged
+}
+
+// Those of `damaged` that refer to any of `places`.
+pub fn find_users(
+  archive: Store,
+  damaged: [DamagedDisk],
+  places: Set<Reference>,
+) -> List<DamagedDisk> {
+  ids = Set.of(places.map(place => place.pack))
+  damaged.filter(other => {
+    other.packs.has_any(ids)
+      and surviving_references(archive, other.disk).any(place => places.has(place))
+  })
+}
+
+fn surviving_references(archive: Store, disk: Disk) -> List<Reference> {
+  recipe = archive.read_recipe(disk.id) catch Damaged(_) { return [] }
+  recipe.references
 }

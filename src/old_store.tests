@@ -3,8 +3,8 @@
 import codec
 import server/scenarios { read_file_bytes, run_command, set_disk_fault, write_file }
 import ./helpers {
-  delete_disk, expect_disk, import_dump, printed, saved_catalog, store_disk, stored_sectors,
-  with_store,
+  all_mended, delete_disk, expect_disk, import_dump, printed, saved_catalog, store_disk,
+  stored_sectors, with_store,
 }
 
 with scenarios
@@ -96,5 +96,13 @@ test "a store from the first version is reclaimed on a full disk" {
   with_old_store(() => {
     set_disk_fault(:full, optional: true)  // Nothing should need room, not even the new tally.
     expect run_command("s reclaim") == printed("reclaimed 1 sector")
+  })
+}
+
+test "a store from the first version is verified and repaired" {
+  with_old_store(() => {
+    write_file("s/packs/1", "rot")
+    expect run_command("s verify").stdout.lines()[1] == "damaged dos: bytes 2-3, 6-6"
+    expect run_command("s repair --dump -", input: "ccddbbe") == all_mended([odd_name, "dos"], 2)
   })
 }

@@ -99,6 +99,7 @@ pub fn open(take file: io.File) -> Pack? {
 }
 
 pub fn Pack.slots(self) -> [Size] { @table.slots }
+pub fn Pack.sizes(self) -> [Size] { @table.sizes }
 pub fn Pack.checksums(self) -> [u32] { @table.checksums }
 
 // Whether `found` is exactly the sectors that `is_wanted` picks from these slots of `saved`.

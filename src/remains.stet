@@ -51,7 +51,7 @@ pub fn Remains.condition(self) -> Condition {
 }
 
 // Whether the file of references was saved for another dump.
-fn Remains.has_foreign_references(self) -> Bool {
+pub fn Remains.has_foreign_references(self) -> Bool {
   @recipe.sha256 is some(digest) and digest != @disk.sha256
 }
 
@@ -72,6 +72,35 @@ pub fn Remains.sector_size(self) -> SectorSize? {
 fn Remains.smallest_sector_size(self) -> SectorSize {
   if @recipe.references.is_empty() or @disk.size == 0 { return 1 }
   @disk.size.ceil_div(@recipe.references.size)
+}
+
+pub fn Remains.possible_sector_sizes(self) -> List<SectorSize> {
+  if @sector_size() is some(known) { return [known] }
+  var sizes: List<SectorSize> = [@smallest_sector_size()]
+  full_count = @recipe.references.size - 1
+  if full_count > 0 {
+    for size in sizes[0] + 1..=(@disk.size - 1) / full_count { sizes.push(size) }
+  }
+
+  sizes
+}
+
+// How long each of the disk's sectors would be.
+pub fn Remains.lengths(self, sector_size: SectorSize) -> Map<Reference, Int> {
+  var lengths = Map<Reference, Int>()
+  for index, place in @recipe.references {
+    lengths[place] = min(sector_size, @disk.size - index * sector_size)
+  }
+
+  lengths
+}
+
+// What would be left if these sectors were in their places.
+pub fn Remains.with_sectors(self, placed: Map<Reference, Sector>) -> Remains {
+  var changed = copy self
+  for place in @recipe.references { changed.good[place] = placed.get(place) else continue }
+
+  changed
 }
 
 // Returns none if the sectors don't fit a disk of this size.

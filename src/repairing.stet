@@ -7,13 +7,12 @@ import ./catalog { Disk, DiskName, Refusal }
 import ./copies { Repeats }
 import ./expecting { Digest, Expected }
 import ./importing
-import ./inspecting
+import ./inspecting { DamagedDisk }
+import ./placing
 import ./searching
 import ./sectors { Reference, Sector }
 import ./sources { Sources }
 import ./store { Store }
-
-data DamagedDisk { name: DiskName, disk: Disk }
 
 // `mended` has the disks that have been read back whole.
 type Repair { archive: Store, mended: Map<DiskName, Disk> = Map() }
@@ -26,7 +25,7 @@ pub fn repair(archive: Store, given: Sources) -> List<DiskName> {
   // A sweep would write back a pack as it was when it opened it, and so undo our work.
   _no_reclaim = archive.lock_reclaiming()
   archive.sync_packs()
-  damaged = find_damaged(archive)
+  damaged = inspecting.find_damaged(archive)
   var work = Repair { archive }
   work.mend_from_sources(damaged, given)
   work.mend_from_copies(damaged)
@@ -36,25 +35,16 @@ pub fn repair(archive: Store, given: Sources) -> List<DiskName> {
   listed.filter(((name, disk)) => work.mended.get(name) == disk).map(((name, _)) => name)
 }
 
-fn find_damaged(archive: Store) -> List<DamagedDisk> {
-  var damaged = List<DamagedDisk>()
-  for (name, disk) in archive.read_catalog().by_name() {
-    if inspecting.read_condition(archive, disk) is :whole(_) { continue }
-    damaged.push(DamagedDisk { name, disk })
-  }
-
-  damaged
-}
-
 fn Repair.mend_from_sources(edit self, damaged: [DamagedDisk], given: Sources) {
-  // Importing again comes after all that can be put back, so that it stores no more than it has to.
+  // No disk is imported again until each dump has been tried, since one may show how another was
+  // cut.
   offered = damaged.filter(target => given.may_have(target.disk.sha256))
   for target in offered {
-    if @needed_dump(target, given) is some(dump) { @put_back(target, dump) }
+    if @needed_dump(target, given) is some(dump) { @put_back(target, dump, damaged) }
   }
 
   for target in offered {
-    if @needed_dump(target, given) is some(dump) { @import_again(target, dump) }
+    if @needed_dump(target, given) is some(dump) { @mend(target, dump, damaged) }
   }
 }
 
@@ -69,8 +59,7 @@ fn Repair.mend_from_copies(edit self, damaged: [DamagedDisk]) {
     for target in rest {
       if @mended.has(target.name) { continue }
       dump = @dump_from_copies(target, repeats) else continue
-      @put_back(target, dump)
-      if not @check_mended(target.name, target.disk) { @import_again(target, dump) }
+      @mend(target, dump, damaged)
     }
 
     if @mended.size == mended_count { return }
@@ -95,12 +84,16 @@ fn Repair.needed_dump(edit self, target: DamagedDisk, given: Sources) -> List<u8
   if @check_mended(target.name, target.disk) { none } else { given.read_dump(target.disk.sha256) }
 }
 
+fn Repair.mend(edit self, target: DamagedDisk, dump: [u8], damaged: [DamagedDisk]) {
+  @put_back(target, dump, damaged)
+  if @check_mended(target.name, target.disk) { return }
+  @import_again(target, dump)
+}
+
 // Restores the dump's damaged sectors, if the disk's references show where they go.
-fn Repair.put_back(self, target: DamagedDisk, dump: [u8]) {
+fn Repair.put_back(self, target: DamagedDisk, dump: [u8], damaged: [DamagedDisk]) {
   left = inspecting.read_remains(@archive, target.disk) else return
-  if left.recipe.sha256 != target.disk.sha256 { return }
-  sector_size = left.sector_size() else return
-  placed = left.cut(dump, sector_size) else return
+  placed = placing.place(@archive, left, dump, damaged) else return
   @restore_sectors(placed.filter((place, _) => not left.good.has(place)))
 }
 
@@ -117,7 +110,7 @@ fn Repair.restore_sectors(self, restored: Map<Reference, Sector>) {
 
 fn Repair.import_again(edit self, target: DamagedDisk, dump: [u8]) {
   expected = Expected { sizes: [], digests: [Digest { bytes: target.disk.sha256 }] }
-  sector_size = target.disk.sector_size else sectors.usual_size
+  sector_size = target.disk.sector_size else placing.likeliest_sector_size(@archive, dump)
   imported = importing.import_disk(
     @archive,
     target.name,
