@@ -87,7 +87,26 @@ fn Repair.needed_dump(edit self, target: DamagedDisk, given: Sources) -> List<u8
 fn Repair.mend(edit self, target: DamagedDisk, dump: [u8], damaged: [DamagedDisk]) {
   @put_back(target, dump, damaged)
   if @check_mended(target.name, target.disk) { return }
+
+  // The others come first, since importing again forgets which slots this dump vouches for.
+  @mend_sharers(target, dump, damaged)
   @import_again(target, dump)
+}
+
+// Where good sectors differ from the dump's, either they or the references are wrong. So they stay,
+// and a disk that shares them only gets the dump's if those make it match its SHA-256.
+fn Repair.mend_sharers(edit self, target: DamagedDisk, dump: [u8], damaged: [DamagedDisk]) {
+  left = inspecting.read_remains(@archive, target.disk) else return
+  sector_size = left.sector_size() else return
+  placed = left.cut(dump, sector_size) else return
+  disputed = Set.of(placed.keys().filter(place => left.good.get(place) != placed[place]))
+  for other in inspecting.find_users(@archive, damaged, disputed) {
+    if other.name == target.name or @check_mended(other.name, other.disk) { continue }
+    sharer = inspecting.read_remains(@archive, other.disk) else continue
+    if sharer.with_sectors(placed).condition() is :whole(its_dump) {
+      @import_again(other, its_dump)
+    }
+  }
 }
 
 // Restores the dump's damaged sectors, if the disk's references show where they go.

@@ -144,3 +144,13 @@ test "another store that won't open fails as it does for list, before anything c
     expect stored_contents() == files
   })
 }
+
+test "a dump mends the disks that share a pack which another has overwritten" {
+  with_store(() => {
+    store_disk("dos", "aabb")
+    store_disk("game", "bbccdd")
+    copy_file("s/packs/1", "s/packs/0")
+    store_disk("tools", "cc")  // This uses the wrong pack, and needs it to stay as it is.
+    expect run_command(repair_command(["aabb"])) == all_mended(["dos", "game"], 3)
+  })
+}
