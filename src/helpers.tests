@@ -68,6 +68,21 @@ pub fn kill_at_each_operation(command: Str, limit: Int) {
   if operation == limit { expect killing is none }
 }
 
+// The command has to have fewer than `limit` file operations. `meanwhile` runs exactly once, at
+// the latest after the command. If it has to wait for the command's lock, the pause ends.
+pub fn interrupt_each_operation(
+  command: Str,
+  limit: Int,
+  meanwhile: concurrent fn(),
+) -> CommandResult {
+  operation = each(1..=limit)
+  (outcome, interruption) =
+    sim.pause_at_file_operation(operation, 1s, () => run_command(command), _ => meanwhile())
+  if operation == limit { expect interruption is none }
+  if interruption is none { meanwhile() }
+  outcome
+}
+
 pub fn saved_catalog() -> List<u8> {
   read_file_bytes("s/catalog") else panic("a store has a catalog")
 }

@@ -4,23 +4,12 @@ import sim
 import tasks
 import server/scenarios { CommandResult, main_host, run_command, start_command, write_file }
 import ./helpers {
-  delete_disk, expect_disk, import_command, make_spare_sector, make_unused_sectors, printed,
-  refusal, saved_catalog, store_disk, stored_sectors, with_store,
+  delete_disk, expect_disk, import_command, interrupt_each_operation, make_spare_sector,
+  make_unused_sectors, printed, refusal, saved_catalog, store_disk, stored_sectors, with_store,
 }
 import ./main
 
 with scenarios
-
-// The command has to have fewer than `limit` file operations. `meanwhile` runs exactly once, at
-// the latest after the command. If it has to wait for the command's lock, the pause ends.
-fn interrupt_each_operation(command: Str, limit: Int, meanwhile: concurrent fn()) -> CommandResult {
-  operation = each(1..=limit)
-  (outcome, interruption) =
-    sim.pause_at_file_operation(operation, 1s, () => run_command(command), _ => meanwhile())
-  if operation == limit { expect interruption is none }
-  if interruption is none { meanwhile() }
-  outcome
-}
 
 test "an init leaves alone a store that's made and used while it looks" {
   scenarios.run(main.main, autostart: false, () => {
