@@ -56,8 +56,15 @@ pub fn Repeats.read(self, archive: Store, checksums: [u32]) -> Map<Reference, Se
 
 // Gives the first place that has the same bytes, for each later one.
 pub fn find_spares(found: Map<Reference, Sector>) -> Map<Reference, Reference> {
+  claim every spare, first in result { found.has(spare) and found.get(first) == found.get(spare) }
+
   var first_places = Map<Sector, Reference>(), spares = Map<Reference, Reference>()
   for place, sector in found {
+    invariant every seen, first in first_places { found.get(first) == seen }
+    invariant every spare, first in spares {
+      found.has(spare) and found.get(first) == found.get(spare)
+    }
+
     match first_places.get(sector) {
       some(first) => spares[place] = first
       none => first_places[sector] = place

@@ -40,6 +40,11 @@ pub fn import_disk(
       and every kept, disk in turn.catalog.disks { updated.disks.get(kept)?.sha256 == disk.sha256 }
   }
 
+  // So replacing a disk never brings back a deleted one.
+  claim before Turn.commit(turn, _) {
+    replacing is none or turn.catalog.disks.get(name) == replacing
+  }
+
   // A disk enters the catalog only after files that make up the whole dump are saved, and is
   // confirmed only after that. `sectors.a_dump_comes_back` goes on from these conditions.
   claim before Turn.commit(turn, _) {

@@ -1,5 +1,6 @@
 // Reading all that's left of a disk. Like an export, it takes no lock and writes nothing.
 import io
+import sha256
 import ./catalog { Disk, DiskName, ImportId, Refusal }
 import ./packs { Label }
 import ./remains { Condition, Remains }
@@ -9,6 +10,12 @@ import ./store { Damaged, Store }
 pub type Finding = readable(Condition) | unreadable(io.Error)
 
 pub fn condition_of(archive: Store, name: DiskName) -> Condition {
+  claim if succeeds and result is :whole(dump) {
+    any Store.read_catalog returned catalog {
+      catalog.disks.get(name)?.sha256 == sha256.sha256(dump)
+    }
+  }
+
   match inspect(archive, name, archive.read_catalog().find(name)) {
     some(:readable(condition)) => condition
     some(:unreadable(error)) => fail error
@@ -18,8 +25,18 @@ pub fn condition_of(archive: Store, name: DiskName) -> Condition {
 
 // `listed` is the disk that the catalog gave for `name`. Returns none if it's since been deleted.
 pub fn inspect(archive: Store, name: DiskName, listed: Disk) -> Finding? {
+  claim if succeeds and result is some(:readable(:whole(dump))) {
+    sha256.sha256(dump) == listed.sha256
+      or any Store.read_catalog returned catalog {
+        catalog.disks.get(name)?.sha256 == sha256.sha256(dump)
+      }
+  }
+
   var disk = listed
   loop {
+    invariant disk == listed
+      or any Store.read_catalog returned catalog { catalog.disks.get(name) == disk }
+
     finding = Finding.readable(read_condition(archive, disk)) catch e { Finding.unreadable(e) }
     if finding is :readable(:whole(_)) { return finding }
 
@@ -31,6 +48,9 @@ pub fn inspect(archive: Store, name: DiskName, listed: Disk) -> Finding? {
 }
 
 pub fn read_condition(archive: Store, disk: Disk) -> Condition {
+  claim never uses files except [files.read]
+  claim if succeeds and result is :whole(dump) { sha256.sha256(dump) == disk.sha256 }
+
   loop {
     left = read_remains(archive, disk) else return :extent_unknown
     condition = left.condition()
@@ -44,6 +64,8 @@ pub fn read_condition(archive: Store, disk: Disk) -> Condition {
 
 // Returns none if the disk's references are damaged.
 pub fn read_remains(archive: Store, disk: Disk) -> Remains? {
+  claim if succeeds and result is some(left) { left.disk == disk }
+
   recipe = archive.read_recipe(disk.id) catch Damaged(_) { return none }
   var good = Map<Reference, Sector>(), damaged = Map<Reference, Label>()
   for id, in_pack in recipe.references.group_by(reference => reference.pack) {

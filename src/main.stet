@@ -3,6 +3,7 @@ import big { Nat }
 import cli
 import codec
 import io
+import sha256
 import ./catalog { DiskName, NewDiskName }
 import ./expecting { Digest, Expected }
 import ./exporting
@@ -125,6 +126,16 @@ fn export_disk(archive: Store, name: DiskName, out: Path?) {
 
 // Returns the exit code.
 fn salvage_disk(archive: Store, name: DiskName, out: Path?) -> u8 {
+  // Exit code 0 means that the true dump was written, and nothing else.
+  claim if succeeds and result == 0 {
+    last write_dump(_, dump) returned _
+      and any Store.read_catalog returned catalog {
+        catalog.disks.get(name)?.sha256 == sha256.sha256(dump)
+      }
+  }
+
+  claim write_dump.calls.size <= 1
+
   claim before write_dump(to, _) {
     to == out and if out is some(path) { Store.contains(path: path) returned false }
   }

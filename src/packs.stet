@@ -198,6 +198,22 @@ pub fn Pack.read_entries(self) -> Entries {
 // Puts each sector in its slot, if that's missing, or is damaged and has the sector's label. Other
 // damaged slots keep their labels, by which a later repair may find a good copy.
 pub fn restore(edit entries: Entries, restored: Contents) {
+  // No good sector is lost or changed, and no label.
+  claim every slot, earlier in old entries {
+    entries.get(slot) is some(later)
+      and later.label == earlier.label
+      and (later == earlier or not earlier.is_good())
+  }
+
+  // Only the given sectors go in, and each does if its slot was missing or had its label.
+  claim every slot, entry in entries {
+    (old entries).get(slot) == entry or (entry.is_good() and entry.bytes == restored.get(slot))
+  }
+
+  claim every slot, sector in restored {
+    entries.get(slot) is some(entry) and (entry.is_good() or entry.label != label_of(sector))
+  }
+
   for slot, sector in restored {
     label = label_of(sector)
     if entries.get(slot) is some(entry) and (entry.is_good() or entry.label != label) { continue }

@@ -61,6 +61,16 @@ fn merge_copies(archive: Store) -> Bool {
 }
 
 fn redirect_disk(archive: Store, id: ImportId, spares: Map<Reference, Reference>) {
+  claim before Turn.save_recipe(_, saved_id, saved) {
+    saved_id == id
+      and last Store.read_recipe(_, read_id) returned recipe
+      and read_id == id
+      and saved.references.size == recipe.references.size
+      and every index, reference in recipe.references {
+        saved.references[index] == reference or spares.get(reference) == saved.references[index]
+      }
+  }
+
   recipe = archive.read_recipe(id)
   references = recipe.references.map(reference => spares.get(reference) else reference)
   if references == recipe.references { return }

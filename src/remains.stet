@@ -25,6 +25,12 @@ pub data Range { first: Int, last: Int }
 
 // A dump with zeros in its damaged ranges.
 pub type Salvage { pub readonly dump: List<u8> = [], pub readonly damaged: List<Range> = [] }
+  claim every range in @damaged { 0 <= range.first <= range.last < @dump.size }
+  // Ranges ascend, and none touches the next.
+  claim every index in 1..@damaged.size { @damaged[index - 1].last + 1 < @damaged[index].first }
+  claim every range in @damaged {
+    every at in range.first..=range.last { @dump[at] == 0 }
+  }
 
 fn Salvage.add_sector(edit self, sector: [u8]) { @dump.extend(sector) }
 
@@ -39,6 +45,13 @@ fn Salvage.add_gap(edit self, size: SectorSize) {
 }
 
 pub fn Remains.condition(self) -> Condition {
+  // A disk is whole exactly when its sectors make up a dump with its hash, as for an export.
+  claim (result is :whole(_))
+    == (sectors.assemble(@recipe.references, @good) is some(dump)
+      and sha256.sha256(dump) == @disk.sha256)
+  claim if result is :whole(dump) { sha256.sha256(dump) == @disk.sha256 }
+  claim if result is :partial(salvage) { salvage.dump.size == @disk.size }
+
   if sectors.assemble(@recipe.references, @good) is some(dump) {
     return if sha256.sha256(dump) == @disk.sha256 { :whole(dump) } else { :extent_unknown }
   }
@@ -105,8 +118,24 @@ pub fn Remains.with_sectors(self, placed: Map<Reference, Sector>) -> Remains {
 
 // Returns none if the sectors don't fit a disk of this size.
 fn Remains.salvage(self, sector_size: SectorSize) -> Salvage? {
+  // Every good sector is in its place.
+  claim if result is some(salvage) {
+    every index, reference in @recipe.references {
+      if @good.get(reference) is some(sector) {
+        appears_at(salvage.dump, sector, index * sector_size)
+      }
+    }
+  }
+
   var salvage = Salvage {}
-  for reference in @recipe.references {
+  for done, reference in @recipe.references {
+    invariant salvage.dump.size == min(done * sector_size, @disk.size)
+    invariant every index in 0..done {
+      if @good.get(@recipe.references[index]) is some(sector) {
+        appears_at(salvage.dump, sector, index * sector_size)
+      }
+    }
+
     size = try SectorSize.of(min(sector_size, @disk.size - salvage.dump.size))
     match @good.get(reference) {
       some(sector) if sector.size == size => salvage.add_sector(sector)

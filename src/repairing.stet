@@ -3,6 +3,8 @@
 // A dump's sectors go back in the slots that its references name, which mends them in every disk
 // that shares them. A pack only ever gains good sectors, so a repair may stop after any step. A
 // disk that this can't mend is imported again.
+import io
+import sha256
 import ./catalog { Disk, DiskName, Refusal }
 import ./copies { Repeats }
 import ./expecting { Digest, Expected }
@@ -12,13 +14,18 @@ import ./placing
 import ./searching
 import ./sectors { Reference, Sector }
 import ./sources { Sources }
-import ./store { Store }
+import ./store { Store, Turn }
 
 // `mended` has the disks that have been read back whole.
 type Repair { archive: Store, mended: Map<DiskName, Disk> = Map() }
 
 // Returns the names of the disks that it made whole, in order. They're durable by then.
 pub fn repair(archive: Store, given: Sources) -> List<DiskName> {
+  // It changes packs only from a dump with a disk's hash, and the catalog only to replace a disk.
+  claim never uses Turn.restore_sectors except [Repair.put_back]
+  claim never uses Turn.commit except [Repair.import_again]
+  claim never uses Turn.remove_leftovers
+
   archive.make_folders()
   archive.take_turn().check_catalog_is_current()
 
@@ -73,6 +80,10 @@ fn Repair.dump_from_copies(self, target: DamagedDisk, repeats: Repeats) -> List<
 }
 
 fn Repair.check_mended(edit self, name: DiskName, disk: Disk) -> Bool {
+  claim if succeeds and result and not (old @mended).has(name) {
+    @mended.get(name) == disk and inspecting.read_condition(disk: disk) returned :whole(_)
+  }
+
   if not @mended.has(name) and inspecting.read_condition(@archive, disk) is :whole(_) {
     @mended[name] = disk
   }
@@ -85,6 +96,8 @@ fn Repair.needed_dump(edit self, target: DamagedDisk, given: Sources) -> List<u8
 }
 
 fn Repair.mend(edit self, target: DamagedDisk, dump: [u8], damaged: [DamagedDisk]) {
+  proved require sha256.sha256(dump) == target.disk.sha256
+
   @put_back(target, dump, damaged)
   if @check_mended(target.name, target.disk) { return }
 
@@ -111,12 +124,19 @@ fn Repair.mend_sharers(edit self, target: DamagedDisk, dump: [u8], damaged: [Dam
 
 // Restores the dump's damaged sectors, if the disk's references show where they go.
 fn Repair.put_back(self, target: DamagedDisk, dump: [u8], damaged: [DamagedDisk]) {
+  proved require sha256.sha256(dump) == target.disk.sha256
+
   left = inspecting.read_remains(@archive, target.disk) else return
   placed = placing.place(@archive, left, dump, damaged) else return
   @restore_sectors(placed.filter((place, _) => not left.good.has(place)))
 }
 
 fn Repair.restore_sectors(self, restored: Map<Reference, Sector>) {
+  claim before Turn.restore_sectors(turn, id, _) {
+    id < turn.catalog.next_id
+      and if turn.is_catalog_behind_tally() { Turn.check_catalog_is_current returned _ }
+  }
+
   for id, places in restored.keys().group_by(place => place.pack) {
     turn = @archive.take_turn()
     if turn.is_catalog_behind_tally() { turn.check_catalog_is_current() }
@@ -128,6 +148,10 @@ fn Repair.restore_sectors(self, restored: Map<Reference, Sector>) {
 }
 
 fn Repair.import_again(edit self, target: DamagedDisk, dump: [u8]) {
+  claim before importing.import_disk(_, name, _, _, _, replacing) {
+    name == target.name and replacing == target.disk
+  }
+
   expected = Expected { sizes: [], digests: [Digest { bytes: target.disk.sha256 }] }
   sector_size = target.disk.sector_size else placing.likeliest_sector_size(@archive, dump)
   imported = importing.import_disk(

@@ -19,6 +19,8 @@ pub fn checksums_to_find(left: Remains) -> List<u32>? {
 }
 
 pub fn find_dump(left: Remains, copies: [Sector]) -> List<u8>? {
+  claim if result is some(dump) { sha256.sha256(dump) == left.disk.sha256 }
+
   choices = try list_choices(left, copies)
   var found = copy left.good
   for attempt in 0..max_tries {

@@ -45,6 +45,8 @@ pub fn Sources.add_store(edit self, other: Store) {
 pub fn Sources.may_have(self, digest: [u8; 32]) -> Bool { @by_sha256.has(digest) }
 
 pub fn Sources.read_dump(self, digest: [u8; 32]) -> List<u8>? {
+  claim if succeeds and result is some(dump) { sha256.sha256(dump) == digest }
+
   claim never uses files except [files.read]
 
   for source in try @by_sha256.get(digest) {
