@@ -29,7 +29,7 @@ pub fn place(
       sizes = sizes_that_suit(sharer, left, dump, sizes)
     }
 
-    sizes.retain(size => left.cut(dump, size) is some(placed) and fits_labels(left, placed))
+    sizes.retain(size => fits_labels(left, dump, size))
   }
 
   left.cut(dump, try choose_size(sizes, dump.size))
@@ -51,11 +51,21 @@ fn sizes_that_suit(
   })
 }
 
-fn fits_labels(left: Remains, placed: Map<Reference, Sector>) -> Bool {
-  placed.all((place, sector) => {
-    label = left.label(place) else return true
-    label == packs.label_of(sector)
-  })
+fn fits_labels(left: Remains, dump: [u8], size: SectorSize) -> Bool {
+  references = left.recipe.references
+  parts = dump.chunks(size).list()
+  if parts.size != references.size { return false }
+
+  // There may be many sizes to try, so this looks at as few bytes as it can.
+  var first_uses = Map<Reference, Size>()
+  for index, place in references {
+    (part, first) = (parts[index], first_uses.get_or_insert(place, index))
+    if first != index and parts[first] != part { return false }
+    label = left.label(place) else continue
+    if label.size != part.size or label.checksum != packs.checksum(part) { return false }
+  }
+
+  true
 }
 
 // Of several sizes, only one that's like a floppy's is safe to assume.

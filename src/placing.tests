@@ -1,8 +1,8 @@
 // Repairs of disks that earlier versions imported.
 import server/scenarios { remove_file, run_command }
 import ./helpers {
-  all_mended, copy_file, forget_sector_sizes, repair_command, report, store_disk, stored_sectors,
-  with_store,
+  all_mended, copy_file, damage_file, forget_sector_sizes, repair_command, report, store_disk,
+  stored_sectors, with_store,
 }
 
 with scenarios
@@ -64,5 +64,14 @@ test "a disk that has lost its references shares the sectors that it did before"
     remove_file("s/disks/2")
     expect run_command(repair_command(["bbaac"])) == all_mended(["game"], 3)
     expect stored_sectors() == ["aa", "bb", "c", "xyz"]
+  })
+}
+
+test "the lengths that survive in a table show how the dump was cut" {
+  with_store(() => {
+    lose_old_packs("aaaaabbb", "aaaaaccc", 5, 0)
+    for position in [-1, -4] { damage_file("s/packs/0", position) }
+    remove_file("s/packs/1")
+    expect run_command(repair_command(["aaaaabbb"])) == only_dos_mended("5-7")
   })
 }
