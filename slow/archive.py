@@ -25,9 +25,10 @@ def dump_of(number):
 with tempfile.TemporaryDirectory() as folder:
     program = [os.environ["PROGRAM"], f"{folder}/store"]
 
-    def run(*arguments, dump=b"", is_timed=False):
+    def run(*arguments, dump=b"", is_timed=False, exit_code=0):
         start = time.monotonic()
-        done = subprocess.run([*program, *arguments], input=dump, stdout=subprocess.PIPE, check=True)
+        done = subprocess.run([*program, *arguments], input=dump, stdout=subprocess.PIPE)
+        assert done.returncode == exit_code, arguments
         if is_timed:
             print(f"{time.monotonic() - start:7.3f} s  {' '.join(arguments)}", flush=True)
         return done.stdout
@@ -37,6 +38,10 @@ with tempfile.TemporaryDirectory() as folder:
         run("import", str(number), "-", dump=dump_of(number), is_timed=number % 1000 == 999)
     run("list", is_timed=True)
     run("reclaim", is_timed=True)
+    run("verify", is_timed=True)
+    os.remove(f"{folder}/store/packs/0")
+    run("repair", is_timed=True, exit_code=3)
+    run("repair", "--dump", "-", dump=dump_of(0), is_timed=True)
     for number in range(0, DISKS, 2):
         run("delete", str(number), is_timed=number == 0)
 

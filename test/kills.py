@@ -78,6 +78,8 @@ with ThreadPoolExecutor(ARCHIVISTS) as pool:
     while not all(each.done() for each in archivists):
         run_or_kill(reclaim_rng, "reclaim")
         time.sleep(0.005)
+        if reclaim_rng.random() < 0.2:
+            succeed("verify")
     disks = {name: dump for each in archivists for name, dump in each.result().items()}
 
 succeed("reclaim")

@@ -81,6 +81,17 @@ grep -q 'size.*240000000.*239999999' err
 expect_output 'imported large: 468,750 sectors, 468,750 new' \
   "$PROGRAM" store import large large.img --size 240000000 --sha256 "$hash"
 "$PROGRAM" store export large | cmp - large.img
+
+# Its last sector is lost, found missing, and mended from a pipe.
+truncate -s -1 store/packs/3
+expect_exit 3 "$PROGRAM" store verify
+grep -qx 'damaged large: bytes 239999488-239999999' out
+expect_exit 3 "$PROGRAM" store export large --salvage
+{ head -c 239999488 large.img; head -c 512 /dev/zero; } | cmp - out
+cat large.img | expect_exit 0 "$PROGRAM" store repair --dump /dev/fd/3 3<&0
+grep -qx 'mended large' out
+"$PROGRAM" store export large | cmp - large.img
+
 expect_output 'deleted large' "$PROGRAM" store delete large
 expect_output 'reclaimed 468,750 sectors' "$PROGRAM" store reclaim
 rm large.img
