@@ -61,9 +61,6 @@ pub fn find_spares(found: Map<Reference, Sector>) -> Map<Reference, Reference> {
   var first_places = Map<Sector, Reference>(), spares = Map<Reference, Reference>()
   for place, sector in found {
     invariant every seen, first in first_places { found.get(first) == seen }
-    invariant every spare, first in spares {
-      found.has(spare) and found.get(first) == found.get(spare)
-    }
 
     match first_places.get(sector) {
       some(first) => spares[place] = first

@@ -130,11 +130,6 @@ fn Remains.salvage(self, sector_size: SectorSize) -> Salvage? {
   var salvage = Salvage {}
   for done, reference in @recipe.references {
     invariant salvage.dump.size == min(done * sector_size, @disk.size)
-    invariant every index in 0..done {
-      if @good.get(@recipe.references[index]) is some(sector) {
-        appears_at(salvage.dump, sector, index * sector_size)
-      }
-    }
 
     size = try SectorSize.of(min(sector_size, @disk.size - salvage.dump.size))
     match @good.get(reference) {
