@@ -1,20 +1,20 @@
 # Notes
 
 ## Open questions about the spec
-- Earlier versions didn't record a disk's sector size. If every pack of such a disk is gone, several sizes
-  may fit both its dump and the disks that share its sectors, and a wrong one would put wrong bytes in
-  their salvages. A repair then takes the power of two that divides the dump evenly, as a floppy's does.
-  If there's none, it mends just that disk, since never making a disk worse outranks mending the others.
-  Is that assumption safe for your dumps?
+- A disk whose references are damaged may use any sector that was in the store when it was last imported.
+  Rule 2 outranks freeing a deleted disk's space, so a reclaim keeps all of those, and only frees sectors
+  that arrived later. Trial dumps from before that import thus keep their space until the disk is repaired,
+  imported again or deleted. Does that free enough for you?
 
 ## Rules that must always hold
 1. A disk whose import was confirmed exports byte for byte as it arrived, until I delete it, whatever
    crashes in between. A power cut counts as a crash.
 2. Reclaiming never removes a sector that a stored disk uses, or that an import is reusing, even if
-   it looked unused during marking.
+   it looked unused during marking, or the disk's references are damaged.
 3. An interrupted import leaves the whole disk or none of it.
 4. Each distinct sector is kept once, even if two imports bring it at the same time.
-5. Reclaiming removes every sector that was unused when it began and that no import has reused since.
+5. Reclaiming removes every sector that was unused when it began and that no import has reused since,
+   except those that a disk with damaged references may use.
 6. I'm never handed wrong bytes as if they were my disk. Damage is reported.
 7. No import, reclaim or repair erases or overwrites a confirmed disk because an older catalog was put in place,
    however few imports it lacks. README.md gives the limit for imports that earlier versions made.
@@ -24,6 +24,10 @@
     `list` prints. A disk that it calls mended exports exactly as it arrived.
 11. `verify` calls a disk whole exactly when it would export. Other commands never cause a false alarm.
 12. A salvage exits with 0 only for the true dump.
+13. A reclaim that finishes names every disk whose references it found damaged, and never exits with 0 if
+    there was one.
+14. A reclaim never changes what `list` prints.
+15. No disk refers to the pack of a later import. Rule 2 rests on this once its references are damaged.
 
 ## Other rules that a user would notice
 - Only `init` makes a store. It leaves an existing store alone, and refuses any other folder with files in it.
@@ -60,9 +64,13 @@
 - A repair prints its `mended` lines at the end, so one that's stopped may have mended disks without saying so.
 - A repair never overwrites a sector that passes its checksum. If a disk's references are damaged or lead
   to wrong sectors, it imports the dump again under the same name, which outdates copies of the catalog.
+- If nothing shows the sector size of a disk that an earlier version imported, a repair assumes the power of
+  two that divides the dump evenly. If there's none, it mends just that disk.
 - Mending a pack whose table is damaged replaces the file, and so drops the bytes that no command could read.
 - After a repair, a sector may be stored twice until the next reclaim, which counts the spare copy as reclaimed.
-- If a stored disk's references are damaged, a reclaim stops until that disk is deleted, repaired or imported again.
+- If a stored disk's references are damaged, missing or another dump's, a reclaim leaves them as they are,
+  carries on and exits with 3. It names each such disk once, in `list`'s order, before any damaged pack.
+  A pack that such a disk may use counts as in use, and keeps its spare copies too.
 - If a reclaim meets damage in a pack that's still in use, it leaves that pack alone, sweeps the others
   and exits with 3. It doesn't look for damage in the sectors of packs that it has no need to rewrite.
 - A damaged or missing catalog has to be restored from a backup. No command takes it for an empty one.
