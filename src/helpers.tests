@@ -154,3 +154,12 @@ pub fn printed(line: Str) -> CommandResult { CommandResult { stdout: "{line}\n" 
 pub fn refusal(message: Str) -> CommandResult {
   CommandResult { exit_code: 1, stderr: "sectors: {message}\n" }
 }
+
+// What a reclaim prints if the references of these disks are all that's damaged.
+pub fn reclaimed_past(names: [Text], sector_count: Int) -> CommandResult {
+  CommandResult {
+    exit_code: if names.is_empty() { 0 } else { 3 },
+    stdout: "reclaimed {sector_count.with_noun("sector", "sectors")}\n",
+    stderr: names.map(name => "sectors: damaged references: {name}\n").join(""),
+  }
+}

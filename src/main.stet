@@ -161,17 +161,19 @@ fn write_dump(out: Path?, dump: [u8]) {
   io.save_or_print(out, add => add(dump))
 }
 
-fn reclaim(archive: Store) {
+// Returns the exit code.
+fn reclaim(archive: Store) -> u8 {
   reclaimed = reclaiming.reclaim(archive)
   Console.print("reclaimed {reclaimed.sector_count.with_noun("sector", "sectors")}")
 
-  // Each gets a line, and the last one also sets the exit code.
-  last = reclaimed.damaged_packs.last() else return
-  for damage in reclaimed.damaged_packs[..reclaimed.damaged_packs.size - 1] {
-    Log.line("sectors: {damage}")
+  // A name is written as `list` prints it, where the log would quote, escape or shorten it.
+  for name in reclaimed.damaged_disks.keys().sorted() {
+    _ = Stderr.write("sectors: damaged references: {name}\n")
   }
 
-  fail last
+  for damage in reclaimed.damaged_packs { Log.line("sectors: {damage}") }
+
+  if reclaimed.damaged_disks.is_empty() and reclaimed.damaged_packs.is_empty() { 0 } else { 3 }
 }
 
 // Returns the exit code.
@@ -224,7 +226,7 @@ fn run(options: Options) -> u8 {
       store.open(root).delete_disk(name)
       Console.print("deleted {name}")
     }
-    :reclaim => reclaim(store.open(root))
+    :reclaim => return reclaim(store.open(root))
     :list => list_disks(store.open(root))
     :verify => return verifying.verify(store.open(root)).exit_code()
     :repair(how) => return repair(store.open(root), how)

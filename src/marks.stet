@@ -1,12 +1,16 @@
 // The two halves of mark and sweep, as decisions about plain values.
-import ./catalog { Catalog, ImportId }
+import ./catalog { Catalog, Disk, DiskName, ImportId }
 import ./sectors { Reference }
 
-// The sectors that some disks refer to. A mark is never taken back.
+// The sectors that some disks refer to, or may. A mark is never taken back.
 pub type Marks {
   disks: Set<ImportId> = Set(),
   // A flag for each slot of a pack takes far less memory than a set of references.
   flags: Map<ImportId, List<Bool>> = Map(),
+  // Every slot of the packs before this one is marked.
+  first_sweepable: ImportId = 0,
+  // The disks whose references were damaged.
+  pub readonly damaged_disks: Set<DiskName> = Set(),
 }
   claim every method {
     every pack: ImportId, slot: Size {
@@ -17,13 +21,13 @@ pub type Marks {
 pub fn Marks.new() -> Marks { Marks {} }
 
 pub fn Marks.has(self, pack: ImportId, slot: Size) -> Bool {
-  @flags.get(pack) is some(flags) and slot < flags.size and flags[slot]
+  pack < @first_sweepable or (@flags.get(pack) is some(flags) and slot < flags.size and flags[slot])
 }
 
 pub fn Marks.has_any_in(self, pack: ImportId) -> Bool {
   claim result or every slot: Size { not @has(pack, slot) }
 
-  @flags.has(pack)
+  pack < @first_sweepable or @flags.has(pack)
 }
 
 pub spec fn Marks.has_disk(self, id: ImportId) -> Bool { @disks.has(id) }
@@ -33,13 +37,11 @@ pub spec fn Marks.covers(self, catalog: Catalog) -> Bool {
 }
 
 // The disks in `catalog` that haven't been marked yet.
-pub fn Marks.unmarked_disks(self, catalog: Catalog) -> List<ImportId> {
-  claim every _, disk in catalog.disks { @has_disk(disk.id) or result.has(disk.id) }
-  claim every id in result {
-    any _, disk in catalog.disks { disk.id == id }
-  }
+pub fn Marks.unmarked_disks(self, catalog: Catalog) -> Map<DiskName, Disk> {
+  claim every name, disk in catalog.disks { @has_disk(disk.id) or result.get(name) == disk }
+  claim every name, disk in result { catalog.disks.get(name) == disk }
 
-  catalog.disks.values().map(disk => disk.id).filter(id => not @disks.has(id))
+  catalog.disks.filter((_, disk) => not @disks.has(disk.id))
 }
 
 pub fn Marks.mark_disk(edit self, id: ImportId, references: [Reference]) {
@@ -51,6 +53,20 @@ pub fn Marks.mark_disk(edit self, id: ImportId, references: [Reference]) {
 
   for reference in references { @mark(reference) }
 
+  @disks.add(id)
+}
+
+// A disk whose references are damaged may use any sector of its own pack or an earlier one. It
+// can't use a later pack's, since references only ever change to earlier copies.
+pub fn Marks.mark_damaged_disk(edit self, name: DiskName, id: ImportId) {
+  claim every pack: ImportId, slot: Size {
+    @has(pack, slot) == ((old self).has(pack, slot) or pack <= id)
+  }
+
+  claim every disk: ImportId { @has_disk(disk) == (disk == id or (old self).has_disk(disk)) }
+
+  @first_sweepable = max(@first_sweepable, id + 1)
+  @damaged_disks.add(name)
   @disks.add(id)
 }
 

@@ -20,11 +20,11 @@ test "exactly the referenced sectors are kept" (disks: List<List<(Small, Small)>
 test "a disk that takes over a marked disk's name still has to be marked" {
   var disks = Catalog.new(), marks = Marks.new()
   disks.add("dos", Disk { id: disks.next_id, size: 0, sha256: [0; 32] })
-  expect marks.unmarked_disks(disks) == [0]
+  expect marks.unmarked_disks(disks).map((_, disk) => disk.id) == [0]
   marks.mark_disk(0, [])
   expect marks.unmarked_disks(disks).is_empty()
 
   disks.remove("dos")
   disks.add("dos", Disk { id: disks.next_id, size: 0, sha256: [1; 32] })
-  expect marks.unmarked_disks(disks) == [1]
+  expect marks.unmarked_disks(disks).map((_, disk) => disk.id) == [1]
 }

@@ -4,7 +4,7 @@
 // therefore takes a turn for each pack that it would shrink, and first marks the disks that have
 // arrived since. No import is partway through during a turn, so those are all the references.
 import io
-import ./catalog { Catalog, ImportId }
+import ./catalog { Catalog, Disk, DiskName, ImportId }
 import ./copies
 import ./marks { Marks }
 import ./packs { Contents, Pack }
@@ -15,11 +15,16 @@ import ./store { Damaged, Recipe, Store, Turn }
 const merge_batch_size = 16_384
 
 // A damaged pack that a disk still uses is left as it is, for whatever can be rescued from it.
-pub data Reclaimed { sector_count: Int = 0, damaged_packs: List<Damaged> = [] }
+// `damaged_disks` are those whose references were found damaged.
+pub data Reclaimed {
+  sector_count: Int = 0,
+  damaged_disks: Set<DiskName> = Set(),
+  damaged_packs: List<Damaged> = [],
+}
 
 type Swept = removed(Size) | damaged
 
-// Fails if a stored disk's references are damaged, since that disk might use any sector.
+// If a stored disk's references are damaged, it keeps every sector that the disk may use.
 pub fn reclaim(archive: Store) -> Reclaimed {
   // Every replaced pack has to meet the claims of `sweep_pack`, and those of one of its helpers.
   claim never uses Turn.save_pack except [shrink_pack, discard_damaged_pack]
@@ -30,7 +35,7 @@ pub fn reclaim(archive: Store) -> Reclaimed {
   claim before mark_new_disks(_, _, _) { Store.lock_reclaiming returned _ }
 
   // Sweeping comes first. It makes room on a full disk, and syncs what a killed repair saved.
-  claim before merge_copies(_) { mark_and_sweep returned _ }
+  claim before merge_copies(_, _) { mark_and_sweep returned _ }
   claim if succeeds { mark_and_sweep returned _ }
   claim never uses Turn.save_recipe except [merge_copies]
 
@@ -39,15 +44,24 @@ pub fn reclaim(archive: Store) -> Reclaimed {
   archive.take_turn().check_catalog_is_current()
 
   _only_reclaim = archive.lock_reclaiming()
-  unused = mark_and_sweep(archive)
-  if not merge_copies(archive) { return unused }
+  var unused = mark_and_sweep(archive)
+  if not merge_copies(archive, edit unused.damaged_disks) { return unused }
   spare = mark_and_sweep(archive)
-  Reclaimed { ..spare, sector_count: unused.sector_count + spare.sector_count }
+  Reclaimed {
+    ..spare,
+    sector_count: unused.sector_count + spare.sector_count,
+    damaged_disks: unused.damaged_disks.union(spare.damaged_disks),
+  }
+}
+
+// Returns none if the disk's references are damaged or missing.
+fn read_intact_recipe(archive: Store, disk: Disk) -> Recipe? {
+  archive.read_recipe(disk.id) catch Damaged(_) { none }
 }
 
 // Points each disk at the earliest copy of any sector that's stored twice, and returns whether
 // there is one. Imports choose that copy too, and no disk comes to need the pack of a later import.
-fn merge_copies(archive: Store) -> Bool {
+fn merge_copies(archive: Store, edit damaged_disks: Set<DiskName>) -> Bool {
   catalog = archive.read_catalog()
   repeats = copies.find_repeats(archive, catalog)
   var spares = Map<Reference, Reference>()
@@ -56,28 +70,33 @@ fn merge_copies(archive: Store) -> Bool {
   }
 
   if spares.is_empty() { return false }
-  for _, disk in catalog.disks { redirect_disk(archive, disk.id, spares) }
+  for name, disk in catalog.disks {
+    if not redirect_disk(archive, disk, spares) { damaged_disks.add(name) }
+  }
+
   true
 }
 
-fn redirect_disk(archive: Store, id: ImportId, spares: Map<Reference, Reference>) {
+// Returns false if the disk's references are damaged, and leaves them as they are.
+fn redirect_disk(archive: Store, disk: Disk, spares: Map<Reference, Reference>) -> Bool {
   claim before Turn.save_recipe(_, saved_id, saved) {
-    saved_id == id
+    saved_id == disk.id
       and last Store.read_recipe(_, read_id) returned recipe
-      and read_id == id
+      and read_id == disk.id
       and saved.references.size == recipe.references.size
       and every index, reference in recipe.references {
         saved.references[index] == reference or spares.get(reference) == saved.references[index]
       }
   }
 
-  recipe = archive.read_recipe(id)
+  recipe = read_intact_recipe(archive, disk) else return false
   references = recipe.references.map(reference => spares.get(reference) else reference)
-  if references == recipe.references { return }
+  if references == recipe.references { return true }
 
   turn = archive.take_turn()
   if turn.is_catalog_behind_tally() { turn.check_catalog_is_current() }
-  turn.save_recipe(id, Recipe { ..recipe, references })
+  turn.save_recipe(disk.id, Recipe { ..recipe, references })
+  true
 }
 
 fn mark_and_sweep(archive: Store) -> Reclaimed {
@@ -112,7 +131,7 @@ fn mark_and_sweep(archive: Store) -> Reclaimed {
     }
   }
 
-  reclaimed
+  Reclaimed { ..reclaimed, damaged_disks: marks.damaged_disks }
 }
 
 fn mark_new_disks(archive: Store, catalog: Catalog, edit marks: Marks) {
@@ -128,13 +147,13 @@ fn mark_new_disks(archive: Store, catalog: Catalog, edit marks: Marks) {
     any _, disk in catalog.disks { disk.id == id }
   }
 
-  unmarked = marks.unmarked_disks(catalog)
-  for done, id in unmarked {
-    invariant every _, disk in catalog.disks {
-      marks.has_disk(disk.id) or unmarked[done..].has(disk.id)
-    }
+  claim before Marks.mark_damaged_disk(_, name, id) { catalog.disks.get(name)?.id == id }
 
-    marks.mark_disk(id, archive.read_recipe(id).references)
+  for name, disk in marks.unmarked_disks(catalog) {
+    match read_intact_recipe(archive, disk) {
+      some(recipe) => marks.mark_disk(disk.id, recipe.references)
+      none => marks.mark_damaged_disk(name, disk.id)
+    }
   }
 }
 

@@ -1,7 +1,8 @@
 import server/scenarios { CommandResult, read_file_bytes, remove_file, run_command, write_file }
 import ./helpers {
-  damage_file, delete_disk, expect_disk, import_dump, make_spare_sector, printed, store_disk,
-  stored_files, stored_sectors, with_store,
+  all_mended, copy_file, damage_file, delete_disk, expect_disk, import_dump, make_spare_sector,
+  make_unreadable, printed, reclaimed_past, refusal, store_disk, stored_files, stored_sectors,
+  with_store,
 }
 
 with scenarios
@@ -34,17 +35,16 @@ test "an unused sector is reused until it's reclaimed, and stored again after th
   })
 }
 
-test "nothing is reclaimed while a disk's references or the catalog can't be read" {
+test "nothing is reclaimed while the catalog can't be read" {
   with_store(() => {
     store_disk("dos", "aabb")
     store_disk("game", "cc")
     delete_disk("game")
-    file = each("s/disks/0", "s/catalog")
     is_lost = each(true, false)
-    if is_lost { remove_file(file) } else { damage_file(file, -1) }
+    if is_lost { remove_file("s/catalog") } else { damage_file("s/catalog", -1) }
 
     files = stored_files()
-    expect run_command("s reclaim").exit_code == if is_lost and file == "s/catalog" { 1 } else { 3 }
+    expect run_command("s reclaim").exit_code == if is_lost { 1 } else { 3 }
     expect stored_files() == files
     expect stored_sectors() == ["aa", "bb", "cc"]
   })
@@ -90,6 +90,96 @@ test "of a sector that's stored twice, a reclaim keeps the earlier copy" {
     expect run_command("s reclaim") == printed("reclaimed 1 sector")
     expect stored_sectors() == ["aa", "bb", "cc"]
     expect read_file_bytes("s/packs/0") == earlier
+    expect_disk("dos", "aabb")
+    expect_disk("game", "ccaa")
+  })
+}
+
+test "a reclaim carries on past damaged references, and exits with 0 once they're repaired" {
+  with_store(() => {
+    for (name, dump, counts) in [
+      ("boot", "AAAABBBB", "2 sectors, 2 new"),
+      ("flipside", "BBBBAAAA", "2 sectors, 0 new"),
+      ("trial", "AAAACCCCDDDDEE", "4 sectors, 3 new"),
+    ] {
+      expect run_command("s import {name} - --sector-size 4", input: dump)
+        == printed("imported {name}: {counts}")
+    }
+
+    delete_disk("trial")
+    write_file("s/disks/1", "junk")
+    expect run_command("s reclaim") == reclaimed_past(["flipside"], 3)
+    expect run_command("s repair --dump -", input: "BBBBAAAA") == all_mended(["flipside"], 2)
+    expect run_command("s reclaim") == printed("reclaimed 0 sectors")
+  })
+}
+
+test "a disk with damaged references keeps each sector that it may use, and the rest is cleared" {
+  with_store(() => {
+    for (name, dump) in [("old", "aabb"), ("dos", "bbcc"), ("trial", "ccdd")] {
+      store_disk(name, dump)
+    }
+
+    for name in ["old", "trial"] { delete_disk(name) }
+    for leftover in ["s/disks/3", "s/packs/3", "s/pending.4"] { write_file(leftover, "x") }
+    copy_file("s/disks/1", "backup")
+    if each(true, false) { remove_file("s/disks/1") } else { damage_file("s/disks/1", -1) }
+    (listing, damaged) = (run_command("s list"), read_file_bytes("s/disks/1"))
+
+    for count in [1, 0] {
+      expect run_command("s reclaim") == reclaimed_past(["dos"], count)
+    }
+
+    expect run_command("s list") == listing
+    expect read_file_bytes("s/disks/1") == damaged
+
+    copy_file("backup", "s/disks/1")
+    expect stored_files() == ["s/catalog", "s/disks/1", "s/packs/0", "s/packs/1", "s/tally.3"]
+    expect run_command("s reclaim") == printed("reclaimed 1 sector")
+    expect_disk("dos", "bbcc")
+  })
+}
+
+test "disks with damaged references are named as list names them, before any damaged pack" {
+  with_store(() => {
+    names: List<Text> = ["Z", "a\u{a0}b\u{200f}", "b=c", "x".repeat(1100)]
+    for id, name in names.reversed() {
+      store_disk(name, "aa")
+      remove_file("s/disks/{id}")
+    }
+
+    write_file("s/packs/0", "rot")
+    expect run_command("s list").stdout.lines().map(line => "{line[67..]}") == names
+    named = reclaimed_past(names, 0)
+    expect run_command("s reclaim") == CommandResult {
+      ..named,
+      stderr: named.stderr + "sectors: \"s/packs/0\" is damaged or missing\n",
+    }
+
+    expect read_file_bytes("s/packs/0") is not none
+  })
+}
+
+test "references that can't be read stop a reclaim, even after damaged ones" {
+  with_store(() => {
+    for (name, dump) in [("dos", "aa"), ("game", "bb"), ("trial", "cc")] { store_disk(name, dump) }
+    delete_disk("trial")
+    remove_file("s/disks/0")
+    make_unreadable("s/disks/1")
+    expect run_command("s reclaim") == refusal(`"s/disks/1": access is denied`)
+    expect stored_sectors() == ["aa", "bb", "cc"]
+  })
+}
+
+test "a spare copy stays only if a disk with damaged references may use it" {
+  with_store(() => {
+    make_spare_sector()
+    (name, path, count) = each(("dos", "s/disks/0", 1), ("game", "s/disks/1", 0))
+    copy_file(path, "backup")
+    damage_file(path, -1)
+    expect run_command("s reclaim") == reclaimed_past([name], count)
+
+    copy_file("backup", path)
     expect_disk("dos", "aabb")
     expect_disk("game", "ccaa")
   })
