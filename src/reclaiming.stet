@@ -6,6 +6,7 @@
 import io
 import ./catalog { Catalog, Disk, DiskName, ImportId }
 import ./copies
+import ./inspecting
 import ./marks { Marks }
 import ./packs { Contents, Pack }
 import ./sectors { Reference }
@@ -54,9 +55,13 @@ pub fn reclaim(archive: Store) -> Reclaimed {
   }
 }
 
-// Returns none if the disk's references are damaged or missing.
+// Returns none if the disk's references are damaged, missing or another dump's.
 fn read_intact_recipe(archive: Store, disk: Disk) -> Recipe? {
-  archive.read_recipe(disk.id) catch Damaged(_) { none }
+  recipe = archive.read_recipe(disk.id) catch Damaged(_) { return none }
+  if not recipe.is_foreign_to(disk) { return recipe }
+
+  // Another store's may happen to name the right slots, and then there's nothing to repair.
+  if inspecting.read_condition(archive, disk) is :whole(_) { recipe } else { none }
 }
 
 // Points each disk at the earliest copy of any sector that's stored twice, and returns whether

@@ -184,3 +184,24 @@ test "a spare copy stays only if a disk with damaged references may use it" {
     expect_disk("game", "ccaa")
   })
 }
+
+test "another dump's references count as damaged, so the disk's own sectors stay" {
+  with_store(() => {
+    for (name, dump) in [("dos", "aa"), ("game", "bb"), ("trial", "cc")] { store_disk(name, dump) }
+    delete_disk("trial")
+    copy_file(each("s/disks/0", "s/disks/2"), "s/disks/1")
+    expect run_command("s reclaim") == reclaimed_past(["game"], 1)
+    expect stored_sectors() == ["aa", "bb"]
+  })
+}
+
+test "another store's references aren't damage if they make the disk whole" {
+  with_store(() => {
+    store_disk("dos", "aa")
+    expect run_command("b init").exit_code == 0
+    expect run_command("b import game -", input: "bb").exit_code == 0
+    copy_file("b/disks/0", "s/disks/0")
+    expect run_command("s reclaim") == printed("reclaimed 0 sectors")
+    expect_disk("dos", "aa")
+  })
+}

@@ -64,9 +64,7 @@ pub fn Remains.condition(self) -> Condition {
 }
 
 // Whether the file of references was saved for another dump.
-pub fn Remains.has_foreign_references(self) -> Bool {
-  @recipe.sha256 is some(digest) and digest != @disk.sha256
-}
+pub fn Remains.has_foreign_references(self) -> Bool { @recipe.is_foreign_to(@disk) }
 
 // If it wasn't recorded, any good sector shows it.
 pub fn Remains.sector_size(self) -> SectorSize? {

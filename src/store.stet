@@ -13,7 +13,7 @@ import file_changes
 import file_details
 import file_trees
 import io
-import ./catalog { Catalog, DiskName, ImportId, parse_id }
+import ./catalog { Catalog, Disk, DiskName, ImportId, parse_id }
 import ./packs { Pack }
 import ./sealed
 import ./sectors { Reference }
@@ -52,6 +52,11 @@ OutdatedCatalog is Shown {
 pub data Recipe { references: List<Reference>, sha256: [u8; 32]? = none }
 
 pub Recipe is Bytes { is_saved = true }
+
+// Whether it says that it was saved for another dump than the disk's.
+pub fn Recipe.is_foreign_to(self, disk: Disk) -> Bool {
+  @sha256 is some(digest) and digest != disk.sha256
+}
 
 pub type Store { root: Path }
 
