@@ -71,6 +71,7 @@
 - If a stored disk's references are damaged, missing or another dump's, a reclaim leaves them as they are,
   carries on and exits with 3. It names each such disk once, in `list`'s order, before any damaged pack.
   A pack that such a disk may use counts as in use, and keeps its spare copies too.
+- If the folder disks/ is missing, a reclaim makes it again, and counts every disk's references as missing.
 - If a reclaim meets damage in a pack that's still in use, it leaves that pack alone, sweeps the others
   and exits with 3. It doesn't look for damage in the sectors of packs that it has no need to rewrite.
 - A damaged or missing catalog has to be restored from a backup. No command takes it for an empty one.

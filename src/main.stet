@@ -29,6 +29,7 @@ claim never uses files except [
   files.read,
   store.create,
   store.Store.make_folders,
+  store.Store.restore_recipe_folder,
   store.Store.sync_packs,
   store.Store.lock_reclaiming,
   store.Store.take_turn,

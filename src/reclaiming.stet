@@ -40,6 +40,8 @@ pub fn reclaim(archive: Store) -> Reclaimed {
   claim if succeeds { mark_and_sweep returned _ }
   claim never uses Turn.save_recipe except [merge_copies]
 
+  archive.restore_recipe_folder()
+
   // This comes first because an outdated catalog may list disks whose references are rightly gone,
   // which marking would report as damage.
   archive.take_turn().check_catalog_is_current()

@@ -1,4 +1,7 @@
-import server/scenarios { CommandResult, read_file_bytes, remove_file, run_command, write_file }
+import io
+import server/scenarios {
+  CommandResult, main_host, read_file_bytes, remove_file, run_command, write_file,
+}
 import ./helpers {
   all_mended, copy_file, damage_file, delete_disk, expect_disk, import_dump, make_spare_sector,
   make_unreadable, printed, reclaimed_past, refusal, store_disk, stored_files, stored_sectors,
@@ -203,5 +206,15 @@ test "another store's references aren't damage if they make the disk whole" {
     copy_file("b/disks/0", "s/disks/0")
     expect run_command("s reclaim") == printed("reclaimed 0 sectors")
     expect_disk("dos", "aa")
+  })
+}
+
+test "a reclaim carries on if the whole folder of references is missing" {
+  with_store(() => {
+    for (name, dump) in [("dos", "aa"), ("game", "bb"), ("trial", "cc")] { store_disk(name, dump) }
+    delete_disk("trial")
+    main_host().run_function(() => io.remove_tree("s/disks"))
+    expect run_command("s reclaim") == reclaimed_past(["dos", "game"], 1)
+    expect stored_sectors() == ["aa", "bb"]
   })
 }

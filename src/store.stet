@@ -90,6 +90,13 @@ pub fn Store.make_folders(self) {
   io.make_folders(@pack_folder())
 }
 
+// Makes disks/ again if it's been lost, with every disk's references. Otherwise it syncs nothing.
+pub fn Store.restore_recipe_folder(self) {
+  claim never uses files except [files.read, io.make_folders]
+
+  if not io.exists(@recipe_folder()) { io.make_folders(@recipe_folder()) }
+}
+
 fn Store.has_catalog(self) -> Bool { io.exists(@catalog_path()) }
 
 // Whether the folder has more in it than an interrupted `create` leaves.
