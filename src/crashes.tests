@@ -2,7 +2,7 @@
 import tasks
 import server/scenarios { CommandResult, power_loss, run_command, set_disk_fault, write_file }
 import ./helpers {
-  delete_disk, expect_disk, import_command, kill_at_each_operation, make_spare_sector,
+  copy_file, delete_disk, expect_disk, import_command, kill_at_each_operation, make_spare_sector,
   make_unused_sectors, printed, refusal, saved_catalog, store_disk, stored_files, stored_sectors,
   with_store,
 }
@@ -162,5 +162,26 @@ test "whatever fails while copies are merged, no disk is harmed, and the next re
     expect_disk("dos", "aabb")
     expect_disk("game", "ccaa")
     expect stored_sectors() == ["aa", "bb", "cc"]
+  })
+}
+
+test "whatever fails in a reclaim, a disk with damaged references keeps its sectors" {
+  with_store(() => {
+    for (name, dump) in [("old", "aa"), ("dos", "aabb"), ("trial", "ccdd"), ("game", "dd")] {
+      store_disk(name, dump)
+    }
+
+    for name in ["old", "trial"] { delete_disk(name) }
+    copy_file("s/disks/1", "backup")
+    write_file("s/disks/1", "rot")
+    listing = run_command("s list")
+    expect simulate(() => run_command("s reclaim")).exit_code != 0
+
+    expect run_command("s reclaim").exit_code == 3
+    power_loss()
+    expect run_command("s list") == listing
+    expect stored_sectors() == ["aa", "bb", "dd"]
+    copy_file("backup", "s/disks/1")
+    expect_disk("dos", "aabb")
   })
 }

@@ -2,10 +2,13 @@
 import io
 import sim
 import tasks
-import server/scenarios { CommandResult, main_host, run_command, start_command, write_file }
+import server/scenarios {
+  CommandResult, main_host, read_file_bytes, run_command, start_command, write_file,
+}
 import ./helpers {
-  delete_disk, expect_disk, import_command, interrupt_each_operation, make_spare_sector,
-  make_unused_sectors, printed, refusal, saved_catalog, store_disk, stored_sectors, with_store,
+  copy_file, delete_disk, expect_disk, import_command, interrupt_each_operation, make_spare_sector,
+  make_unused_sectors, printed, reclaimed_past, refusal, saved_catalog, store_disk, stored_sectors,
+  with_store,
 }
 import ./main
 
@@ -199,5 +202,60 @@ test "an import doesn't keep a spare copy alive, wherever the reclaim has got to
     expect reclaimed == printed("reclaimed 1 sector")
     expect_disk("new", "aadd")
     expect stored_sectors() == ["aa", "bb", "cc", "dd"]
+  })
+}
+
+test "a sweep keeps what a disk reuses, even if its references are damaged before they're marked" {
+  with_store(() => {
+    make_unused_sectors()
+    reclaimed = interrupt_each_operation("s reclaim", 150, () => {
+      store_disk("new", "aacc")
+      copy_file("s/disks/3", "backup")
+      write_file("s/disks/3", "rot")
+    })
+
+    // It may have finished without seeing the disk.
+    names: List<Text> = if reclaimed.exit_code == 0 { [] } else { ["new"] }
+    expect reclaimed == CommandResult { ..reclaimed_past(names, 0), stdout: reclaimed.stdout }
+    expect reclaimed.exit_code == 3 or not stored_sectors().has("dd")
+    copy_file("backup", "s/disks/3")
+    expect_disk("new", "aacc")
+  })
+}
+
+test "references that are damaged or restored while copies are merged cost no sector" {
+  with_store(() => {
+    make_spare_sector()
+    copy_file("s/disks/1", "good")
+    write_file("bad", "rot")
+    (first, second) = each(("good", "bad"), ("bad", "good"))
+    copy_file(first, "s/disks/1")
+    reclaimed = interrupt_each_operation("s reclaim", 300, () => {
+      copy_file("s/disks/1", first)
+      copy_file(second, "s/disks/1")
+    })
+
+    expect [reclaimed_past([], 1), reclaimed_past(["game"], 0), reclaimed_past(["game"], 1)].has(
+      reclaimed
+    )
+    if read_file_bytes("s/disks/1") == read_file_bytes("bad") { copy_file("good", "s/disks/1") }
+    expect_disk("game", "ccaa")
+  })
+}
+
+test "a disk with damaged references can be deleted or imported again during a reclaim" {
+  with_store(() => {
+    for (name, dump) in [("dos", "aa"), ("trial", "bb")] { store_disk(name, dump) }
+    delete_disk("trial")
+    write_file("s/disks/0", "rot")
+    is_deleted = each(false, true)
+    reclaimed = interrupt_each_operation("s reclaim", 150, () => {
+      if is_deleted { delete_disk("dos") } else { store_disk("dos", "aa") }
+    })
+
+    expect reclaimed == reclaimed_past(["dos"], 1)
+      or reclaimed == reclaimed_past([], if is_deleted { 2 } else { 1 })
+    expect run_command("s reclaim").exit_code == 0
+    if is_deleted { expect stored_sectors().is_empty() } else { expect_disk("dos", "aa") }
   })
 }

@@ -92,6 +92,18 @@ cat large.img | expect_exit 0 "$PROGRAM" store repair --dump /dev/fd/3 3<&0
 grep -qx 'mended large' out
 "$PROGRAM" store export large | cmp - large.img
 
+# Its references are lost too, which doesn't keep a later trial's space from being freed.
+mv store/disks/3 references
+expect_output 'imported my trial: 2,880 sectors, 80 new' "$PROGRAM" store import 'my trial' dos.img
+echo rot > store/disks/4
+expect_exit 3 "$PROGRAM" store reclaim
+printf 'sectors: damaged references: %s\n' large 'my trial' | cmp - err
+expect_output 'deleted my trial' "$PROGRAM" store delete 'my trial'
+expect_exit 3 "$PROGRAM" store reclaim
+grep -qx 'reclaimed 80 sectors' out
+mv references store/disks/3
+"$PROGRAM" store export large | cmp - large.img
+
 expect_output 'deleted large' "$PROGRAM" store delete large
 expect_output 'reclaimed 468,750 sectors' "$PROGRAM" store reclaim
 rm large.img
