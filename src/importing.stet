@@ -29,6 +29,11 @@ pub fn import_disk(
   claim before Turn.save_recipe(turn, id, _) { id == turn.free_id() }
   claim before Turn.save_pack(_, _, _) { Turn.check_catalog_is_current returned _ }
 
+  // A disk refers to no later pack, which a reclaim relies on if its references are damaged.
+  claim before Turn.save_recipe(_, id, recipe) {
+    every reference in recipe.references { reference.pack <= id }
+  }
+
   // The catalog gains this dump's size and hash. No stored disk is lost, or takes on other
   // contents.
   claim before Turn.commit(turn, updated) {

@@ -164,17 +164,23 @@ fn write_dump(out: Path?, dump: [u8]) {
 
 // Returns the exit code.
 fn reclaim(archive: Store) -> u8 {
-  reclaimed = reclaiming.reclaim(archive)
-  Console.print("reclaimed {reclaimed.sector_count.with_noun("sector", "sectors")}")
-
-  // A name is written as `list` prints it, where the log would quote, escape or shorten it.
-  for name in reclaimed.damaged_disks.keys().sorted() {
-    _ = Stderr.write("sectors: damaged references: {name}\n")
+  claim if succeeds {
+    last reclaiming.reclaim returned found
+      and (every name in found.damaged_disks { report_damaged_references(name) called })
+      and result == if found.damaged_disks.size + found.damaged_packs.size > 0 { 3 } else { 0 }
   }
 
+  reclaimed = reclaiming.reclaim(archive)
+  Console.print("reclaimed {reclaimed.sector_count.with_noun("sector", "sectors")}")
+  for name in reclaimed.damaged_disks.keys().sorted() { report_damaged_references(name) }
   for damage in reclaimed.damaged_packs { Log.line("sectors: {damage}") }
 
   if reclaimed.damaged_disks.is_empty() and reclaimed.damaged_packs.is_empty() { 0 } else { 3 }
+}
+
+// The name is written as `list` prints it, where the log would quote, escape or shorten it.
+fn report_damaged_references(name: DiskName) {
+  _ = Stderr.write("sectors: damaged references: {name}\n")
 }
 
 // Returns the exit code.
@@ -211,6 +217,10 @@ fn run(options: Options) -> u8 {
     } else {
       export_disk(name: name) returned _
     }
+  }
+
+  claim if succeeds and options.command is :reclaim {
+    last reclaim returned code and result == code
   }
 
   claim before Store.delete_disk(_, name) { options.command == :delete(name) }

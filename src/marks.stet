@@ -8,7 +8,7 @@ pub type Marks {
   // A flag for each slot of a pack takes far less memory than a set of references.
   flags: Map<ImportId, List<Bool>> = Map(),
   // Every slot of the packs before this one is marked.
-  first_sweepable: ImportId = 0,
+  pub readonly first_sweepable: ImportId = 0,
   // The disks whose references were damaged.
   pub readonly damaged_disks: Set<DiskName> = Set(),
 }
@@ -17,6 +17,10 @@ pub type Marks {
       if (old self).has(pack, slot) { @has(pack, slot) }
     }
   }
+  claim every method {
+    every name in old @damaged_disks { @damaged_disks.has(name) }
+  }
+  claim every method { @first_sweepable >= old @first_sweepable }
 
 pub fn Marks.new() -> Marks { Marks {} }
 
@@ -26,6 +30,7 @@ pub fn Marks.has(self, pack: ImportId, slot: Size) -> Bool {
 
 pub fn Marks.has_any_in(self, pack: ImportId) -> Bool {
   claim result or every slot: Size { not @has(pack, slot) }
+  claim result or pack >= @first_sweepable
 
   pack < @first_sweepable or @flags.has(pack)
 }

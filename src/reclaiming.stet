@@ -31,6 +31,7 @@ pub fn reclaim(archive: Store) -> Reclaimed {
   claim never uses Turn.save_pack except [shrink_pack, discard_damaged_pack]
   claim never uses Turn.save_pack except [sweep_pack]
   claim never uses Marks.mark_disk except [mark_new_disks]
+  claim never uses Marks.mark_damaged_disk except [mark_new_disks]
 
   // It takes the reclaim lock before it reads any recipe. That it keeps the lock is only tested.
   claim before mark_new_disks(_, _, _) { Store.lock_reclaiming returned _ }
@@ -39,6 +40,11 @@ pub fn reclaim(archive: Store) -> Reclaimed {
   claim before merge_copies(_, _) { mark_and_sweep returned _ }
   claim if succeeds { mark_and_sweep returned _ }
   claim never uses Turn.save_recipe except [merge_copies]
+
+  // No damage goes unreported, and no catalog is committed.
+  claim if succeeds { names_each_damaged_disk(result.damaged_disks) }
+  claim never uses Store.read_recipe except [read_intact_recipe]
+  claim never uses Turn.commit
 
   archive.restore_recipe_folder()
 
@@ -57,8 +63,36 @@ pub fn reclaim(archive: Store) -> Reclaimed {
   }
 }
 
-// Returns none if the disk's references are damaged, missing or another dump's.
-fn read_intact_recipe(archive: Store, disk: Disk) -> Recipe? {
+// Whether `names` has each disk whose references were found damaged.
+spec fn names_each_damaged_disk(names: Set<DiskName>) -> Bool {
+  every read_intact_recipe(_, name, _) returned recipe { recipe is not none or names.has(name) }
+}
+
+// Whether `pack` came after each of those disks, so that none of them can use it.
+spec fn is_later_than_damaged_disks(pack: ImportId) -> Bool {
+  every read_intact_recipe(_, _, disk) returned recipe { recipe is not none or pack > disk.id }
+}
+
+spec fn records_damage(marks: Marks) -> Bool {
+  names_each_damaged_disk(marks.damaged_disks)
+    and is_later_than_damaged_disks(marks.first_sweepable)
+}
+
+// Returns none if the disk's references are damaged, missing or another dump's. Only claims read
+// its name.
+fn read_intact_recipe(archive: Store, _name: DiskName, disk: Disk) -> Recipe? {
+  claim if succeeds and result is some(intact) {
+    any Store.read_recipe(_, id) returned saved { id == disk.id and saved == intact }
+  }
+
+  // Good references aren't called damaged, and nor are those that can't be read.
+  claim if succeeds and result is none {
+    Store.read_recipe failed Damaged
+      or any Store.read_recipe returned saved {
+        saved.sha256 is some(digest) and digest != disk.sha256
+      }
+  }
+
   recipe = archive.read_recipe(disk.id) catch Damaged(_) { return none }
   if not recipe.is_foreign_to(disk) { return recipe }
 
@@ -69,6 +103,9 @@ fn read_intact_recipe(archive: Store, disk: Disk) -> Recipe? {
 // Points each disk at the earliest copy of any sector that's stored twice, and returns whether
 // there is one. Imports choose that copy too, and no disk comes to need the pack of a later import.
 fn merge_copies(archive: Store, edit damaged_disks: Set<DiskName>) -> Bool {
+  claim if succeeds { names_each_damaged_disk(damaged_disks) }
+  claim every name in old damaged_disks { damaged_disks.has(name) }
+
   catalog = archive.read_catalog()
   repeats = copies.find_repeats(archive, catalog)
   var spares = Map<Reference, Reference>()
@@ -78,25 +115,30 @@ fn merge_copies(archive: Store, edit damaged_disks: Set<DiskName>) -> Bool {
 
   if spares.is_empty() { return false }
   for name, disk in catalog.disks {
-    if not redirect_disk(archive, disk, spares) { damaged_disks.add(name) }
+    if not redirect_disk(archive, name, disk, spares) { damaged_disks.add(name) }
   }
 
   true
 }
 
 // Returns false if the disk's references are damaged, and leaves them as they are.
-fn redirect_disk(archive: Store, disk: Disk, spares: Map<Reference, Reference>) -> Bool {
+fn redirect_disk(
+  archive: Store,
+  name: DiskName,
+  disk: Disk,
+  spares: Map<Reference, Reference>,
+) -> Bool {
   claim before Turn.save_recipe(_, saved_id, saved) {
     saved_id == disk.id
-      and last Store.read_recipe(_, read_id) returned recipe
-      and read_id == disk.id
+      and last read_intact_recipe(_, _, read_disk) returned some(recipe)
+      and read_disk == disk
       and saved.references.size == recipe.references.size
       and every index, reference in recipe.references {
         saved.references[index] == reference or spares.get(reference) == saved.references[index]
       }
   }
 
-  recipe = read_intact_recipe(archive, disk) else return false
+  recipe = read_intact_recipe(archive, name, disk) else return false
   references = recipe.references.map(reference => spares.get(reference) else reference)
   if references == recipe.references { return true }
 
@@ -110,6 +152,10 @@ fn mark_and_sweep(archive: Store) -> Reclaimed {
   // Clearing leftovers fails on an outdated catalog, by which no pack may be swept.
   claim before sweep_pack(_, _, _) { Turn.remove_leftovers returned _ }
   claim before Turn.settle_tally(_) { Turn.remove_leftovers returned _ }
+
+  // Once a disk's references are found damaged, no pack that it may use is touched.
+  claim before Turn.save_pack(_, id, _) { is_later_than_damaged_disks(id) }
+  claim if succeeds { names_each_damaged_disk(result.damaged_disks) }
 
   // No pack of the catalog that it read is passed over.
   claim if succeeds {
@@ -131,6 +177,7 @@ fn mark_and_sweep(archive: Store) -> Reclaimed {
   ids = archive.list_packs(catalog).sorted_by(id => marks.has_any_in(id))
   for done, id in ids {
     invariant every swept in ids[..done] { sweep_pack(id: swept) returned _ }
+    invariant records_damage(marks)
 
     match sweep_pack(archive, id, edit marks) {
       :removed(count) => reclaimed.sector_count += count
@@ -154,10 +201,18 @@ fn mark_new_disks(archive: Store, catalog: Catalog, edit marks: Marks) {
     any _, disk in catalog.disks { disk.id == id }
   }
 
-  claim before Marks.mark_damaged_disk(_, name, id) { catalog.disks.get(name)?.id == id }
+  claim before Marks.mark_damaged_disk(_, name, id) {
+    last read_intact_recipe(_, _, disk) returned none
+      and catalog.disks.get(name) == disk
+      and disk.id == id
+  }
+
+  // A disk with damaged references is named, and keeps every slot of its own and earlier packs.
+  claim if succeeds { records_damage(marks) }
+  claim marks.first_sweepable >= (old marks).first_sweepable
 
   for name, disk in marks.unmarked_disks(catalog) {
-    match read_intact_recipe(archive, disk) {
+    match read_intact_recipe(archive, name, disk) {
       some(recipe) => marks.mark_disk(disk.id, recipe.references)
       none => marks.mark_damaged_disk(name, disk.id)
     }
@@ -188,6 +243,15 @@ fn sweep_pack(archive: Store, id: ImportId, edit marks: Marks) -> Swept {
   }
 
   claim Turn.save_pack.calls.size <= 1
+
+  // It leaves alone a pack that a disk with damaged references may use, and forgets no such disk.
+  claim before Turn.save_pack(_, swept, _) {
+    is_later_than_damaged_disks(swept) and swept >= (old marks).first_sweepable
+  }
+
+  claim if succeeds { records_damage(marks) }
+  claim marks.first_sweepable >= (old marks).first_sweepable
+  claim every name in (old marks).damaged_disks { marks.damaged_disks.has(name) }
 
   // An older catalog may have been put in place since the reclaim began.
   claim before Turn.save_pack(turn, _, _) {
