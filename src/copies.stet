@@ -38,15 +38,31 @@ fn read_checksums(archive: Store, id: ImportId) -> List<u32> {
 
 pub fn Repeats.checksums(self) -> List<u32> { @packs.keys() }
 
+spec fn is_in_pack_order(places: [Reference]) -> Bool {
+  every later in 0..places.size {
+    every earlier in 0..later { places[earlier].pack <= places[later].pack }
+  }
+}
+
 // Reads the good sectors that have those of `checksums` that are repeated, earliest pack first.
 pub fn Repeats.read(self, archive: Store, checksums: [u32]) -> Map<Reference, Sector> {
   claim never uses files except [files.read]
+  claim if succeeds { is_in_pack_order(result.keys()) }
 
   wanted = Set.of(checksums)
   var ids = Set<ImportId>(), found = Map<Reference, Sector>()
   for checksum in wanted { ids.extend(@packs.get(checksum) else continue) }
-  for id in ids.keys().sorted() {
+  ordered = ids.keys().sorted()
+  for done, id in ordered {
+    invariant is_in_pack_order(found.keys())
+    invariant every place, _ in found {
+      every later in ordered[done..] { place.pack <= later }
+    }
+
     for slot, sector in archive.open_pack(id).read_intact((_, checksum) => wanted.has(checksum)) {
+      invariant is_in_pack_order(found.keys())
+      invariant every place, _ in found { place.pack <= id }
+
       found[Reference { pack: id, slot }] = sector
     }
   }
@@ -57,10 +73,18 @@ pub fn Repeats.read(self, archive: Store, checksums: [u32]) -> Map<Reference, Se
 // Gives the first place that has the same bytes, for each later one.
 pub fn find_spares(found: Map<Reference, Sector>) -> Map<Reference, Reference> {
   claim every spare, first in result { found.has(spare) and found.get(first) == found.get(spare) }
+  claim if is_in_pack_order(found.keys()) {
+    every spare, first in result { first.pack <= spare.pack }
+  }
 
   var first_places = Map<Sector, Reference>(), spares = Map<Reference, Reference>()
   for place, sector in found {
     invariant every seen, first in first_places { found.get(first) == seen }
+    invariant if is_in_pack_order(found.keys()) {
+      every _, first in first_places {
+        every later, _ in _rest { first.pack <= later.pack }
+      }
+    }
 
     match first_places.get(sector) {
       some(first) => spares[place] = first

@@ -103,6 +103,10 @@ fn read_intact_recipe(archive: Store, _name: DiskName, disk: Disk) -> Recipe? {
 // Points each disk at the earliest copy of any sector that's stored twice, and returns whether
 // there is one. Imports choose that copy too, and no disk comes to need the pack of a later import.
 fn merge_copies(archive: Store, edit damaged_disks: Set<DiskName>) -> Bool {
+  claim before redirect_disk(_, _, _, moves) {
+    every spare, first in moves { first.pack <= spare.pack }
+  }
+
   claim if succeeds { names_each_damaged_disk(damaged_disks) }
   claim every name in old damaged_disks { damaged_disks.has(name) }
 
