@@ -1,5 +1,94 @@
 # Reviews
 
+## 2027-01-07, at cebac27
+Four more bugs: one loses a confirmed disk, two make a repair slow, and one is about names. The code is as it
+was for the review below, whose bugs and gaps aren't repeated here.
+
+**Tried, with no fault found**
+- 2,528 runs of every command but `list`, each with one system call failed (read error, full disk, failed
+  sync, no locks) or killed, on sound, damaged and upgraded stores. None cost a disk or exited with 0 wrongly,
+  and running it again finished the job. The full disks were injected errors. Power cuts still weren't tried.
+- 600 random histories with kills, mixed sector sizes and colliding checksums, half of them begun by the
+  version at 0f98070. No disk got worse, no salvage was wrong, and a repeated repair never mended more.
+- About 93,000 overlapping commands, 1,700 of them killed, with two repairs at a time on a damaged store.
+- Signals, late and non-blocking pipes, sockets, `/dev/stdin` as a dump, file names that aren't UTF-8, zeroed
+  files, hard-linked backups, the largest sector size, and a disk with 46,000 damaged ranges.
+
+### Bugs
+Each starts in an empty folder, after:
+
+    put() { printf %s "$3" | sectors "$1" import "$2" - --sector-size 4; }
+    sectors s init
+
+**1. If a backup was taken after a failed import, copying it over the store gets a confirmed disk erased.**
+
+    for i in $(seq 30); do put s disk$i AAAA; done
+    (ulimit -f 1; put s b BBBB)                  # fails with 1, as on a full disk
+    cp -r s backup                               # no command is running
+    put s b BBBB                                 # confirmed
+    cp s/catalog good; cp -r backup/. s
+    sectors s reclaim
+    cp good s/catalog; sectors s verify
+
+- Right: the reclaim stops with 3, and `b` is whole once its catalog is back (NOTES.md, rule 7). That's what
+  happens with no failed import. README.md advises restoring to a new folder, but its only limit on rule 7 is
+  for earlier versions, and src/backups.tests has "a whole backup that's copied over the store is outdated too".
+- Seen: `reclaimed 0 sectors`, no warning, and exit code 0. Then `damaged b: extent unknown`.
+- It's the same after a full disk at that step. `b` is also lost if its first import was killed just before
+  its commit, and the command after the restore is an import.
+
+**2. A repair of one 240 MB disk works for 20 minutes, and mends nothing.**
+
+    head -c 240000000 /dev/urandom > big.img
+    sectors s import big big.img; truncate -s 100M s/packs/0
+    sectors s import copy big.img
+    sectors s repair
+
+- Right: an answer in seconds. `repair --dump big.img` mends this store in 5 s. README.md allows a repair to
+  give up after 4,096 combinations, but its longest time for one is two minutes, on 5,000 damaged disks.
+- Seen: 19 min 45 s on one core with nothing printed, then `damaged big: bytes 100169728-239999999` and exit
+  code 3. Meanwhile a reclaim and the repair with the dump both wait for it. The dump is plain random data,
+  so a disk of this size reaches the limit with no crafted checksums, even though `copy` is whole.
+
+**3. `repair --from` takes minutes where seconds would do, in two kinds of store.** Both end up whole.
+- Disks from an earlier version. With the build at 0f98070, import 2,000 floppies of 1.44 MB, each made of 100
+  files of 14 KB drawn from the same 2,000, and padded. Back up, remove packs/*, and repair from the backup.
+  It took 240 s. If this version imported the same disks, it takes 19 s.
+- A large disk that holds smaller ones. Import 160 random floppies joined together as `superdisk`, and then
+  each as `floppy000` to `floppy159`. Back up, remove packs/0, and repair from the backup. It took 71 s.
+  With just the dump of `superdisk`, which that backup holds too, it takes 6 s.
+
+**4. `list` can print a name that `export` and `delete` refuse.**
+
+    put s "$(printf 'caf\351')" AAAA             # a Latin-1 name, as from an old file's
+    name=$(sectors s list | cut -d' ' -f3-)
+    sectors s export "$name"; sectors s delete "$name"
+
+- Right: the listed name works, or the import is refused. Otherwise a script that exports all that `list`
+  prints can't get this disk.
+- Seen: the import is confirmed, and `list` prints the byte e9 as f4 8f bb a9. Both commands then say
+  `there's no disk named …` and exit with 1. Only the original bytes work, and `list` doesn't show them.
+
+### Gaps for the owner to decide
+Each was tried. The first four aren't named in README.md or NOTES.md.
+- A pack under the wrong number can cost a disk, after a reclaim that exits with 0. Import `a` and `b`, copy
+  packs/1 over packs/0, and reclaim. Putting the true packs/0 back then mends `a` but destroys `b`, which was
+  whole until then. If packs/1 was moved there instead, the reclaim itself sweeps those of `b`'s sectors that
+  lie beyond `a`'s count.
+- With disks/ missing, importing a dump again fails with 1, until a reclaim or a repair has run. With packs/
+  missing, a reclaim fails with 1 too. A missing catalog gives 1 and suggests `init`, where a damaged one gives 3.
+- A reclaim exits with 0 if a pack that's in use is missing altogether.
+- A salvage's line on standard error escapes some characters of a name, such as U+200F, so it differs from
+  the line that `verify` prints.
+- A reclaim removes a deleted disk's good copy of a sector that's damaged in a stored disk, and exits with 0.
+  Just before it, a plain `repair` would have mended that disk. Afterwards it can't.
+- One unreadable sector on the drive makes a salvage write nothing, though the disk's other sectors can be read.
+  An unreadable pack also stops every import and reclaim. A read error in a `--from` store's disk isn't
+  reported at all, so the backup just seems to lack that disk.
+- On a drive that's completely full, `delete` fails, so a reclaim may have nothing to free.
+- Repeating an import, and then reclaiming, makes an earlier catalog useless for that disk, though it lists
+  the same name and hash. If that catalog is the only one left, doing as the message says gives the disk up.
+
 ## 2027-01-06, at 41b3190
 Four bugs. The first three need a sound file restored to the wrong place, or from the wrong time. The
 fourth needs only one lost pack.
