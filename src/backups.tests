@@ -4,8 +4,8 @@ import server/scenarios {
   CommandResult, kill, power_loss, read_file_bytes, remove_file, run_command, write_file,
 }
 import ./helpers {
-  delete_disk, expect_disk, import_command, kill_at_each_operation, printed, saved_catalog,
-  store_disk, stored_contents, stored_files, with_store,
+  delete_disk, expect_disk, expect_refused, import_command, kill_at_each_operation, printed,
+  saved_catalog, store_disk, stored_contents, stored_files, with_store, write_files,
 }
 
 with scenarios
@@ -115,8 +115,27 @@ test "a whole backup that's copied over the store is outdated too" {
     store_disk("dos", "aa")
     backup = stored_contents()
     store_disk("game", "bb")
-    for (path, file) in backup { write_file(path, file) }
+    write_files(backup)
     expect_outdated("s/disks/1", 1)
+  })
+}
+
+test "a backup that holds an interrupted import is outdated too, once a disk has been confirmed" {
+  with_store(() => {
+    store_disk("dos", "aa")
+    kill_at_each_operation(import_command("game", "bb"), 100)
+    (backup, listing) = (stored_contents(), run_command("s list"))
+    (name, dump) = each(("game", "bb"), ("tools", "cc"))
+    if name == "tools" { expect run_command("s reclaim").exit_code == 0 }
+    store_disk(name, dump)
+    current = saved_catalog()
+
+    write_files(backup)
+    expect run_command("s list") == listing
+    expect_refused("the catalog is older than")
+    write_file("s/catalog", current)
+    expect run_command("s reclaim").exit_code == 0
+    expect_disk(name, dump)
   })
 }
 

@@ -111,6 +111,21 @@ pub fn stored_contents() -> List<(Text, List<u8>)> {
   stored_files().map(path => (path, read_file_bytes(path) else panic("it was just listed")))
 }
 
+pub fn write_files(files: [(Text, List<u8>)]) {
+  for (path, file) in files { write_file(path, file) }
+}
+
+// A reclaim, an import and a repair each have to stop with 3, and change nothing.
+pub fn expect_refused(reason: Str) {
+  files = stored_contents()
+  commands: List<Text> = ["s reclaim", import_command("new", "ff"), "s repair"]
+  for command in commands {
+    outcome = run_command(command)
+    expect outcome.exit_code == 3 and outcome.stdout == "" and outcome.stderr.contains(reason)
+    expect stored_contents() == files
+  }
+}
+
 // Changes one bit of a file. A negative position counts from the end.
 pub fn damage_file(path: Str, position: Int) {
   var file = read_file_bytes(path) else panic("there's no such file to damage")

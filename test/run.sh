@@ -73,6 +73,18 @@ cp newer store/catalog
 expect_output AAAABBBB "$PROGRAM" store export tools
 expect_output 'reclaimed 0 sectors' "$PROGRAM" store reclaim
 
+# Nor does a whole backup from just after an import failed, here for a limit on a file's size.
+"$PROGRAM" limited init
+for number in $(seq 30); do printf AAAA | "$PROGRAM" limited import "disk$number" - > out; done
+(ulimit -f 1; printf BBBB | expect_exit 1 "$PROGRAM" limited import b -)
+cp -r limited limited-backup
+printf BBBB | expect_exit 0 "$PROGRAM" limited import b -
+cp limited/catalog newer
+cp -r limited-backup/. limited
+expect_exit 3 "$PROGRAM" limited reclaim
+cp newer limited/catalog
+expect_output BBBB "$PROGRAM" limited export b
+
 # The largest floppies, LS-240 SuperDisks, hold 240 MB.
 head -c 240000000 /dev/urandom > large.img
 hash=$(sha256sum < large.img | cut -c 1-64)
