@@ -318,3 +318,42 @@ test "in any history, no crash makes the catalog outdated, and no earlier one co
     }
   })
 }
+
+// A step is killed before each of these operations in turn, and then runs to its end.
+type Kills = List<Operation> where it.size <= 4
+type Attempts = List<(Step, Kills)> where it.size <= 4
+
+test "no backup that's copied over the store costs a disk, whatever was interrupted before it" (
+  attempts: Attempts,
+) {
+  with_store(() => {
+    // `confirmed` gives the number of backups that were taken before each disk's import.
+    var confirmed = Map<Name, Int>(), backups = List<List<(Text, List<u8>)>>()
+    for (step, kills) in attempts {
+      command = command_for(step)
+      for operation in kills {
+        _ = sim.pause_at_file_operation(operation, 1s, () => run_command(command), _ => kill())
+        backups.push(stored_contents())
+      }
+
+      outcome = run_command(command)
+      expect outcome.exit_code == 0 or outcome.stderr.contains("there's no disk named")
+      if step is :import_disk(name) { confirmed[name] = backups.size }
+      if step is :delete(name) { _ = confirmed.swap_remove(name) }
+    }
+
+    current = saved_catalog()
+    for index, backup in reverse backups {
+      write_files(backup)
+      if confirmed.any((_, count) => count > index) {
+        expect_refused("the catalog is older than")
+      } else {
+        _ = run_command("s reclaim")
+      }
+
+      write_file("s/catalog", current)
+      expect run_command("s reclaim").exit_code == 0
+      for name, _ in confirmed { expect_disk(name.name, name.dump) }
+    }
+  })
+}

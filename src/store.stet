@@ -313,6 +313,8 @@ pub fn Turn.check_catalog_is_current(self) {
 
 // A turn can do this only once. A tally of 0 has no file.
 fn Turn.set_tally(self, number: ImportId) {
+  // A backup may hold files of any number that the tally has passed, so none is free again.
+  proved require number >= @tally.number
   claim before io.save(path, _, is_durable) { path == @store.tally_path(number) and is_durable }
   claim before io.remove(path, is_durable) {
     number == 0 and path == @store.tally_path(@tally.number) and is_durable
