@@ -17,7 +17,7 @@
    except those that a disk with damaged references may use.
 6. I'm never handed wrong bytes as if they were my disk. Damage is reported.
 7. No import, reclaim or repair erases or overwrites a confirmed disk because an older catalog was put in place,
-   however few imports it lacks. README.md gives the limit for imports that earlier versions made.
+   alone or with a whole backup, however few imports it lacks. README.md gives the limits for earlier versions.
 8. A crash alone never makes the catalog count as outdated.
 9. An import is never confirmed for a dump that differs from the size or SHA-256 that I gave.
 10. A repair never makes a disk worse, even if it's killed or its source is wrong, and never changes what
@@ -78,5 +78,6 @@
 - A catalog is outdated if the store has a file of a committed import that it lacks. Imports, reclaims and
   repairs then exit with 3 and change nothing, until a newer one is restored or the later files are moved away.
   One that's under way stops too. Listing, exporting and deleting still work, and don't end the refusal.
-- A confirmed import's number is never used again, even after its files have been moved away.
+- An import's number is never used again, even if it was interrupted, or its files have been moved away.
+  So if a backup brings an interrupted import's files back once they're cleared, the catalog may count as outdated.
 - One user changes a store. The lock files are that user's, so others can only list and export.

@@ -53,12 +53,14 @@ test "whatever fails while imports and a reclaim overlap, every confirmed disk i
 test "what a killed import leaves is reclaimed" {
   with_store(() => {
     kill_at_each_operation(import_command("dos", "aabb"), 100)
+    has_left_files = stored_files().has("s/packs/0")
     expect run_command("s reclaim").exit_code == 0
     power_loss()
     if expect_whole_or_none("dos", "aabb") {
       expect stored_files() == ["s/catalog", "s/disks/0", "s/packs/0", "s/tally.1"]
     } else {
-      expect stored_files() == ["s/catalog"]
+      expect stored_files()
+        == if has_left_files { ["s/catalog", "s/tally.1"] } else { ["s/catalog"] }
     }
   })
 }

@@ -27,7 +27,8 @@ pub fn import_disk(
   // No committed import's files are overwritten, even if the catalog lacks it.
   claim before Turn.save_pack(turn, id, _) { id == turn.free_id() }
   claim before Turn.save_recipe(turn, id, _) { id == turn.free_id() }
-  claim before Turn.save_pack(_, _, _) { Turn.check_catalog_is_current returned _ }
+  claim before Turn.save_pack(_, _, _) { Turn.retire_interrupted_import returned _ }
+  claim before Turn.retire_interrupted_import(_) { Turn.check_catalog_is_current returned _ }
 
   // A disk refers to no later pack, which a reclaim relies on if its references are damaged.
   claim before Turn.save_recipe(_, id, recipe) {
@@ -88,19 +89,19 @@ pub fn import_disk(
 
   // One turn lasts from finding a sector to committing the disk that reuses it. So no sweep can
   // come in between, and no other import can add the same sector.
-  turn = archive.take_turn()
+  var turn = archive.take_turn()
   turn.check_catalog_is_current()
   if replacing is not none and turn.catalog.disks.get(name) != replacing {
     fail Refusal.no_such_disk(name)
   }
 
+  turn.retire_interrupted_import()
   id = turn.free_id()
   disk = Disk { id, size: dump.size, sha256: digest, sector_size }
   var updated = copy turn.catalog
   updated.add(name, disk)
   plan = sectors.plan(wanted, find_stored(archive, turn.catalog, wanted), id)
 
-  // These replace whatever an interrupted import left under the same number.
   turn.save_pack(id, plan.new_sectors)
   turn.save_recipe(id, Recipe { references: plan.references, sha256: digest })
   turn.commit(updated)

@@ -38,6 +38,7 @@ claim never uses files except [
   store.Turn.save_recipe,
   store.Turn.commit,
   store.Turn.remove_leftovers,
+  store.Turn.retire_interrupted_import,
   store.Turn.settle_tally,
   export_disk,
   salvage_disk,

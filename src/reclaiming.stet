@@ -147,7 +147,7 @@ fn redirect_disk(
   if references == recipe.references { return true }
 
   turn = archive.take_turn()
-  if turn.is_catalog_behind_tally() { turn.check_catalog_is_current() }
+  turn.recheck_catalog()
   turn.save_recipe(disk.id, Recipe { ..recipe, references })
   true
 }
@@ -258,9 +258,7 @@ fn sweep_pack(archive: Store, id: ImportId, edit marks: Marks) -> Swept {
   claim every name in (old marks).damaged_disks { marks.damaged_disks.has(name) }
 
   // An older catalog may have been put in place since the reclaim began.
-  claim before Turn.save_pack(turn, _, _) {
-    if turn.is_catalog_behind_tally() { Turn.check_catalog_is_current returned _ }
-  }
+  claim before Turn.save_pack(_, _, _) { Turn.recheck_catalog returned _ }
 
   opened: Pack? = archive.open_pack(id) catch Damaged(_) { none }
   if opened is some(pack) and marks.slots_to_keep(id, pack.slots()) == pack.slots() {
@@ -268,7 +266,7 @@ fn sweep_pack(archive: Store, id: ImportId, edit marks: Marks) -> Swept {
   }
 
   turn = archive.take_turn()
-  if turn.is_catalog_behind_tally() { turn.check_catalog_is_current() }
+  turn.recheck_catalog()
   mark_new_disks(archive, turn.catalog, edit marks)
   match opened {
     some(pack) => shrink_pack(turn, marks, id, pack)

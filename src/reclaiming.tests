@@ -137,7 +137,7 @@ test "a disk with damaged references keeps each sector that it may use, and the 
     expect read_file_bytes("s/disks/1") == damaged
 
     copy_file("backup", "s/disks/1")
-    expect stored_files() == ["s/catalog", "s/disks/1", "s/packs/0", "s/packs/1", "s/tally.3"]
+    expect stored_files() == ["s/catalog", "s/disks/1", "s/packs/0", "s/packs/1", "s/tally.4"]
     expect run_command("s reclaim") == printed("reclaimed 1 sector")
     expect_disk("dos", "bbcc")
   })

@@ -133,13 +133,12 @@ fn Repair.put_back(self, target: DamagedDisk, dump: [u8], damaged: [DamagedDisk]
 
 fn Repair.restore_sectors(self, restored: Map<Reference, Sector>) {
   claim before Turn.restore_sectors(turn, id, _) {
-    id < turn.catalog.next_id
-      and if turn.is_catalog_behind_tally() { Turn.check_catalog_is_current returned _ }
+    id < turn.catalog.next_id and Turn.recheck_catalog returned _
   }
 
   for id, places in restored.keys().group_by(place => place.pack) {
     turn = @archive.take_turn()
-    if turn.is_catalog_behind_tally() { turn.check_catalog_is_current() }
+    turn.recheck_catalog()
 
     // Only another store's references could name a later pack, which would pass for an import's.
     if id >= turn.catalog.next_id { continue }

@@ -3,7 +3,7 @@
 //     catalog   the stored disks
 //     disks/N   the references that make up the disk of import N
 //     packs/N   the sectors that import N was the first to bring
-//     tally.N   an empty file that counts the commits (see tallies.stet)
+//     tally.N   an empty file that counts the numbers used (see tallies.stet)
 //     pending.N a catalog that isn't committed yet
 //     *.lock    empty files, which are only ever locked
 //
@@ -274,17 +274,18 @@ pub fn Store.take_turn(self) -> Turn {
   Turn { store: self, lock, catalog: @read_catalog(), tally: @read_tally() }
 }
 
-// The next import's number, which an interrupted one may have left files under. A committed number
-// isn't used again even if its files are gone, since an earlier catalog would take the new files
-// for those of a deleted disk.
+// The first number that's neither committed nor retired, which an interrupted import may have left
+// files under. A committed number isn't used again even if its files are gone, since an earlier
+// catalog would take the new files for those of a deleted disk.
 pub fn Turn.free_id(self) -> ImportId {
   claim result >= @catalog.next_id and result >= @tally.next_id()
 
   max(@catalog.next_id, @tally.next_id())
 }
 
-// Whether the catalog lacks an import. It's only outdated while that import's files are there.
-pub fn Turn.is_catalog_behind_tally(self) -> Bool { @catalog.next_id < @tally.next_id() }
+fn Store.has_files_of(self, id: ImportId) -> Bool {
+  io.exists(@recipe_path(id)) or io.exists(@pack_path(id))
+}
 
 // Lists the numbered files in `folder`. Each has to be from an import that the catalog knows, or
 // from an interrupted one. Any other shows that the catalog is outdated.
@@ -311,32 +312,36 @@ pub fn Turn.check_catalog_is_current(self) {
   _ = @list_known_ids(@store.pack_folder())
 }
 
-// A turn can do this only once. A tally of 0 has no file.
+// Notices a catalog that's been put in place since that check. A command may take a turn for each
+// pack, so this only lists the folders if the tally shows an import that the catalog lacks.
+pub fn Turn.recheck_catalog(self) {
+  claim if succeeds {
+    Turn.check_catalog_is_current returned _ or every id in @catalog.next_id..@tally.next_id() {
+      Store.has_files_of(id: id) returned false
+    }
+  }
+
+  for id in @catalog.next_id..@tally.next_id() {
+    if @store.has_files_of(id) { return @check_catalog_is_current() }
+  }
+}
+
+// A tally of 0 has no file. This leaves `tally` as it was read.
 fn Turn.set_tally(self, number: ImportId) {
   // A backup may hold files of any number that the tally has passed, so none is free again.
   proved require number >= @tally.number
   claim before io.save(path, _, is_durable) { path == @store.tally_path(number) and is_durable }
-  claim before io.remove(path, is_durable) {
-    number == 0 and path == @store.tally_path(@tally.number) and is_durable
-  }
-
   claim before io.rename(from, to, is_durable) {
     from == @store.tally_path(@tally.number) and to == @store.tally_path(number) and is_durable
   }
 
-  claim if succeeds and number != @tally.number {
-    io.save returned _ or io.remove returned _ or io.rename returned _
-  }
+  claim if succeeds and number != @tally.number { io.save returned _ or io.rename returned _ }
 
-  claim never uses files except [io.save, io.remove, io.rename]
+  claim never uses files except [io.save, io.rename]
 
   if number == @tally.number { return }
   (current, wanted) = (@store.tally_path(@tally.number), @store.tally_path(number))
-  match (@tally.number, number) {
-    (0, _) => io.save(wanted, "")
-    (_, 0) => io.remove(current)
-    else => io.rename(current, wanted)
-  }
+  if @tally.number == 0 { io.save(wanted, "") } else { io.rename(current, wanted) }
 }
 
 // Replaces a pack. One with no sectors has no file.
@@ -378,38 +383,28 @@ pub fn Turn.save_recipe(self, id: ImportId, recipe: Recipe) {
   io.save(@store.recipe_path(id), sealed.seal(bytes.encode(recipe)))
 }
 
-// Removes the recipes of deleted disks, and whatever interrupted commands left behind. Fails if the
-// catalog is outdated.
+// Removes the recipes of deleted disks, and unfinished saves. Fails if the catalog is outdated.
 pub fn Turn.remove_leftovers(self) {
-  // It never removes a stored disk's references, or the pack of a committed import.
+  // It never removes a pack, a stored disk's references, or those of an import that the catalog
+  // doesn't know.
   claim before io.remove(path, _) {
     any id: ImportId {
-      (path == @store.recipe_path(id) and every _, disk in @catalog.disks { disk.id != id })
-        or (path == @store.pack_path(id) and id >= @catalog.next_id)
+      path == @store.recipe_path(id)
+        and id < @catalog.next_id
+        and every _, disk in @catalog.disks { disk.id != id }
     }
   }
 
-  // Of the imports that the catalog doesn't know, only an interrupted one has leftovers.
-  claim before io.remove(path, _) {
-    any id: ImportId {
-      (id < @catalog.next_id or id == @free_id())
-        and (path == @store.recipe_path(id) or path == @store.pack_path(id))
-    }
-  }
-
+  claim before io.remove(_, _) { Turn.check_catalog_is_current returned _ }
+  claim if succeeds { Turn.check_catalog_is_current returned _ }
   claim never uses files except [files.read, io.remove, io.sync, file_changes.remove_temps]
 
-  // Both folders are checked before anything is removed.
-  recipe_ids = @list_known_ids(@store.recipe_folder())
-  pack_ids = @list_known_ids(@store.pack_folder())
-
+  @check_catalog_is_current()
   stored = Set.of(@catalog.disks.values().map(disk => disk.id))
-  for id in recipe_ids {
-    if not stored.has(id) { io.remove(@store.recipe_path(id), durable: false) }
-  }
-
-  for id in pack_ids {
-    if id >= @catalog.next_id { io.remove(@store.pack_path(id), durable: false) }
+  for id in list_ids(@store.recipe_folder()) {
+    if id < @catalog.next_id and not stored.has(id) {
+      io.remove(@store.recipe_path(id), durable: false)
+    }
   }
 
   for folder in [@store.root, @store.recipe_folder(), @store.pack_folder()] {
@@ -418,20 +413,51 @@ pub fn Turn.remove_leftovers(self) {
   }
 }
 
-// Undoes what an interrupted commit did, gives an earlier version's store its tally, and ends the
-// turn. The interrupted import's files have to be gone, or they might pass for a committed one's.
-pub fn Turn.settle_tally(take self) {
-  claim before Turn.set_tally(_, number) { number == @free_id() }
+// Removes what an interrupted import left, if there was one, and uses its number up. A backup may
+// have those files, which would otherwise overwrite a later import's, or make it look interrupted.
+pub fn Turn.retire_interrupted_import(edit self) {
+  // Of the imports that the catalog doesn't know, only the one that would come next is cleared.
   claim before io.remove(path, _) {
-    any number: ImportId {
-      path == @store.pending_path(number) or path == @store.tally_path(number)
-    }
+    (archive, id) = (old @store, (old self).free_id())
+    path == archive.recipe_path(id)
+      or path == archive.pack_path(id)
+      or (path == archive.pending_path(id + 1) and Turn.set_tally(number: id + 1) returned _)
   }
 
-  claim never uses files except [Turn.set_tally, io.remove]
+  claim if succeeds { @free_id() >= @tally.number }
+  claim never uses files except [files.read, io.remove, Turn.set_tally]
 
-  // This mustn't keep a reclaim from making room. A tally that stays too high only skips a number.
-  @set_tally(@free_id()) catch io.Error { reason: :full, .. } {}
+  id = @free_id()
+  if not @tally.pending.has(id + 1) and not @store.has_files_of(id) { return }
+
+  // The files go first, or a crash would leave them to pass for a committed import's.
+  io.remove(@store.recipe_path(id))
+  io.remove(@store.pack_path(id))
+  @set_tally(id + 1)
+  io.remove(@store.pending_path(id + 1))
+  @tally = Tally { number: id + 1, pending: @tally.pending.filter(number => number != id + 1) }
+}
+
+// Clears up after interrupted commits, gives an earlier version's store its tally, and ends the
+// turn.
+pub fn Turn.settle_tally(take self) {
+  claim before io.remove(path, _) {
+    (archive, id) = (old @store, (old self).free_id())
+    path == archive.recipe_path(id)
+      or path == archive.pack_path(id)
+      or any number: ImportId { path == archive.pending_path(number) }
+  }
+
+  claim never uses files except [Turn.retire_interrupted_import, Turn.set_tally, io.remove]
+
+  // A first tally needs room, which mustn't keep a reclaim from making some.
+  {
+    @retire_interrupted_import()
+    @set_tally(@free_id())
+  } catch io.Error { reason: :full, .. } {
+    return
+  }
+
   for number in @tally.pending { io.remove(@store.pending_path(number)) }
 }
 

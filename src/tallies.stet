@@ -6,6 +6,7 @@
 // has, so no crash can come in between.
 //
 // The number is in a name, so changing it takes no room, and copying in a backup can't lower it.
+// An interrupted import's number is retired, so a backup's `pending.7` can't undo a later commit.
 import ./catalog { ImportId, parse_id }
 
 // `number` is 0 if there's no tally, as in a new store or one that only earlier versions changed.
@@ -22,7 +23,7 @@ fn numbers_after(prefix: Str, names: [Text]) -> List<ImportId> {
   names.filter_map(name => parse_id(try name.strip_prefix(prefix)))
 }
 
-// The number after that of the last import that was committed.
+// The number after that of the last import that was committed or retired.
 pub fn Tally.next_id(self) -> ImportId {
   if @number > 0 and @pending.has(@number) { @number - 1 } else { @number }
 }
