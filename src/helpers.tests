@@ -30,6 +30,10 @@ pub fn import_dump(name: Str, dump: Str) -> CommandResult {
 
 pub fn store_disk(name: Str, dump: Str) { expect import_dump(name, dump).exit_code == 0 }
 
+pub fn store_disk_in(folder: Str, name: Str, dump: Str) {
+  expect run_command("{folder} import {name} - --sector-size 2", input: dump).exit_code == 0
+}
+
 // Writes the dumps to files, and returns the command that repairs from them.
 pub fn repair_command(dumps: [Text]) -> Text {
   for dump in dumps { write_file("dump-{dump}", dump) }
