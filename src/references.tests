@@ -1,8 +1,8 @@
 // References that were saved for the right dump, but by another store or at another time.
-import server/scenarios { CommandResult, remove_file, run_command }
+import server/scenarios { CommandResult, remove_file, run_command, write_file }
 import ./helpers {
   all_mended, copy_file, damage_file, delete_disk, expect_disk, printed, reclaimed_past, report,
-  store_disk, store_disk_in, with_store,
+  store_disk, store_disk_in, stored_contents, with_store, write_files,
 }
 
 with scenarios
@@ -59,5 +59,75 @@ test "references from before a reclaim merged two copies don't get the remaining
     expect run_command("s verify").stdout.starts_with("damaged b: extent unknown\n")
     copy_file("good", "s/disks/1")
     expect_disk("b", dump)
+  })
+}
+
+// These have the same sectors in different orders, so wrong references often lead somewhere.
+table Name | dump: Str {
+  dos      | "aabb"
+  game     | "bbaa"
+  tools    | "bbcc"
+}
+
+type Step =
+  | import_disk(Name, has_small_sectors: Bool)
+  | import_without_sharing(Name)
+  | delete(Name)
+  | reclaim
+
+type Steps = List<Step> where it.size <= 5
+
+// Returns every file of references that s has had.
+fn run_steps(steps: [Step]) -> List<List<u8>> {
+  var seen = List<List<u8>>()
+  for step in steps {
+    match step {
+      :import_disk(name, has_small_sectors) => {
+        command = "s import {name.name} - --sector-size {if has_small_sectors { 1 } else { 2 }}"
+        expect run_command(command, input: name.dump).exit_code == 0
+      }
+      :import_without_sharing(name) => {
+        packs = files_in("s/packs/")
+        for (path, _) in packs { remove_file(path) }
+        store_disk(name.name, name.dump)
+        write_files(packs)
+      }
+      :delete(name) => _ = run_command("s delete {name.name}")
+      :reclaim => expect run_command("s reclaim").exit_code == 0
+    }
+
+    for (_, file) in files_in("s/disks/") { seen.push_unique(file) }
+  }
+
+  seen
+}
+
+fn files_in(folder: Str) -> List<(Text, List<u8>)> {
+  stored_contents().filter(((path, _)) => path.starts_with(folder))
+}
+
+test "whichever references are restored, a reclaim names the disk, and its own make it whole" (
+  elsewhere: Steps,
+  here: Steps,
+) {
+  with_store(() => {
+    empty = stored_contents()
+    foreign = run_steps(elsewhere)
+    for (path, _) in stored_contents() { remove_file(path) }
+    write_files(empty)
+    own = run_steps(here)
+    expect run_command("s reclaim").exit_code == 0
+
+    for (path, right) in files_in("s/disks/") {
+      for wrong in foreign + own {
+        write_file(path, wrong)
+        verified = run_command("s verify").stdout
+        names = Name.all.map(name => "{name.name}")
+        damaged = names.filter(name => verified.contains("damaged {name}: extent unknown"))
+        expect run_command("s reclaim") == reclaimed_past(damaged, 0)
+        write_file(path, right)
+        expect run_command("s verify").exit_code == 0
+      }
+    }
   })
 }
