@@ -1,20 +1,17 @@
 # Notes
 
 ## Open questions about the spec
-- A disk whose references are damaged may use any sector that was in the store when it was last imported.
-  Rule 2 outranks freeing a deleted disk's space, so a reclaim keeps all of those, and only frees sectors
-  that arrived later. Trial dumps from before that import thus keep their space until the disk is repaired,
-  imported again or deleted. Does that free enough for you?
+None.
 
 ## Rules that must always hold
 1. A disk whose import was confirmed exports byte for byte as it arrived, until I delete it, whatever
    crashes in between. A power cut counts as a crash.
 2. Reclaiming never removes a sector that a stored disk uses, or that an import is reusing, even if
-   it looked unused during marking, or the disk's references are damaged.
+   it looked unused during marking, or the disk's references are damaged, another store's or out of date.
 3. An interrupted import leaves the whole disk or none of it.
 4. Each distinct sector is kept once, even if two imports bring it at the same time.
 5. Reclaiming removes every sector that was unused when it began and that no import has reused since,
-   except those that a disk with damaged references may use.
+   except those that a disk may use whose references are damaged or aren't its own.
 6. I'm never handed wrong bytes as if they were my disk. Damage is reported.
 7. No import, reclaim or repair erases or overwrites a confirmed disk because an older catalog was put in place,
    alone or with a whole backup, however few imports it lacks. README.md gives the limits for earlier versions.
@@ -51,13 +48,13 @@
 - The sectors of a disk that's deleted during a reclaim may stay until the next one.
 - A reclaim also removes what interrupted commands left behind, but doesn't count those sectors.
 - On a full disk, a reclaim removes leftovers and wholly unused packs. It needs room for one pack to
-  shrink the others, and a deletion needs room for a copy of the catalog.
+  shrink the others, and a deletion needs room for a copy of the catalog. It then leaves the ledger as it was.
 - An import never reuses a damaged sector, and stores a good copy. So importing a damaged disk's dump
   again mends that disk, but it takes a repair to mend the others that share the sector.
 - A read error is a failed file operation, with exit code 1 and the file's name. It isn't damage, so one
   such pack stops imports, reclaims and repairs until it's readable or moved away.
 - A disk with both damage and a read error counts as unreadable, and its salvage fails with 1.
-- The extent of damage is also unknown if a disk's references are another dump's, or its good sectors
+- The extent of damage is also unknown if a disk's references aren't its own, or its good sectors
   have sizes that don't fit it.
 - `--from` may be repeated, and `--dump` may be a pipe, or `-` for standard input.
 - A repair and a reclaim wait for each other, as do two repairs. Imports and deletions go on meanwhile.
@@ -68,9 +65,10 @@
   two that divides the dump evenly. If there's none, it mends just that disk.
 - Mending a pack whose table is damaged replaces the file, and so drops the bytes that no command could read.
 - After a repair, a sector may be stored twice until the next reclaim, which counts the spare copy as reclaimed.
-- If a stored disk's references are damaged, missing or another dump's, a reclaim leaves them as they are,
+- If a stored disk's references are damaged, missing or not its own, a reclaim leaves them as they are,
   carries on and exits with 3. It names each such disk once, in `list`'s order, before any damaged pack.
   A pack that such a disk may use counts as in use, and keeps its spare copies too.
+- A damaged ledger counts as a missing one, and is started again without a message.
 - If the folder disks/ is missing, a reclaim makes it again, and counts every disk's references as missing.
 - If a reclaim meets damage in a pack that's still in use, it leaves that pack alone, sweeps the others
   and exits with 3. It doesn't look for damage in the sectors of packs that it has no need to rewrite.

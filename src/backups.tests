@@ -123,7 +123,7 @@ test "a whole backup that's copied over the store is outdated too" {
 test "a backup that holds an interrupted import is outdated too, once a disk has been confirmed" {
   with_store(() => {
     store_disk("dos", "aa")
-    kill_at_each_operation(import_command("game", "bb"), 100)
+    kill_at_each_operation(import_command("game", "bb"), 130)
     (backup, listing) = (stored_contents(), run_command("s list"))
     (name, dump) = each(("game", "bb"), ("tools", "cc"))
     if name == "tools" { expect run_command("s reclaim").exit_code == 0 }
@@ -148,7 +148,7 @@ test "once the files are moved away, a killed import brings no refusal, and new 
     write_file("s/catalog", backup)
     move_files_away(run_command("s reclaim"))
 
-    kill_at_each_operation(import_command("lost", "cc"), 100)
+    kill_at_each_operation(import_command("lost", "cc"), 130)
     if each(false, true) { power_loss() }
     if each(false, true) {
       expect run_command("s reclaim") == printed("reclaimed 0 sectors")
@@ -167,7 +167,7 @@ test "an old catalog doesn't cost a confirmed disk whose second import was kille
   with_store(() => {
     store_disk("dos", "aa")
     backup = saved_catalog()
-    kill_at_each_operation(import_command("dos", "aa"), 100)
+    kill_at_each_operation(import_command("dos", "aa"), 130)
     if each(false, true) {
       expect run_command("s reclaim") == printed("reclaimed 0 sectors")
     }
@@ -266,7 +266,7 @@ fn move_files_away(refusal: CommandResult) {
   }
 }
 
-type Operation = Int where 1 <= it <= 120
+type Operation = Int where 1 <= it <= 150
 
 type Event =
   | finished(Step)

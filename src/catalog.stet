@@ -11,6 +11,10 @@ pub fn parse_id(text: Str) -> ImportId? {
   if text == "{id}" { id } else { none }
 }
 
+pub fn numbers_after(prefix: Str, names: [Text]) -> List<ImportId> {
+  names.filter_map(name => parse_id(try name.strip_prefix(prefix)))
+}
+
 pub type DiskName = Text where is_disk_name(it), "can't be empty or have control characters"
 
 fn is_disk_name(text: Str) -> Bool {

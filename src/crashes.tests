@@ -3,8 +3,8 @@ import tasks
 import server/scenarios { CommandResult, power_loss, run_command, set_disk_fault, write_file }
 import ./helpers {
   copy_file, delete_disk, expect_disk, import_command, kill_at_each_operation, make_spare_sector,
-  make_unused_sectors, printed, refusal, saved_catalog, store_disk, stored_files, stored_sectors,
-  with_store,
+  make_unused_sectors, printed, refusal, saved_catalog, store_disk, stored_files, stored_layout,
+  stored_sectors, with_store,
 }
 import ./main
 
@@ -28,7 +28,8 @@ test "whatever fails in a reclaim, no disk is harmed, and the next one finishes 
     power_loss()
     expect_disk("kept", "bbee")
     expect stored_sectors() == ["bb", "ee"]
-    expect stored_files() == ["s/catalog", "s/disks/2", "s/packs/0", "s/packs/2", "s/tally.3"]
+    expect stored_layout()
+      == ["s/catalog", "s/disks/2", "s/ledger.N", "s/packs/0", "s/packs/2", "s/tally.3"]
   })
 }
 
@@ -52,15 +53,17 @@ test "whatever fails while imports and a reclaim overlap, every confirmed disk i
 
 test "what a killed import leaves is reclaimed" {
   with_store(() => {
-    kill_at_each_operation(import_command("dos", "aabb"), 100)
-    has_left_files = stored_files().has("s/packs/0")
+    kill_at_each_operation(import_command("dos", "aabb"), 130)
+    left = stored_layout()
     expect run_command("s reclaim").exit_code == 0
     power_loss()
     if expect_whole_or_none("dos", "aabb") {
-      expect stored_files() == ["s/catalog", "s/disks/0", "s/packs/0", "s/tally.1"]
+      expect stored_layout() == ["s/catalog", "s/disks/0", "s/ledger.N", "s/packs/0", "s/tally.1"]
     } else {
-      expect stored_files()
-        == if has_left_files { ["s/catalog", "s/tally.1"] } else { ["s/catalog"] }
+      var layout: List<Text> = ["s/catalog"]
+      if left.has("s/ledger.N") { layout.push("s/ledger.N") }
+      if left.has("s/packs/0") { layout.push("s/tally.1") }  // Its number is retired.
+      expect stored_layout() == layout
     }
   })
 }
@@ -68,7 +71,7 @@ test "what a killed import leaves is reclaimed" {
 test "an import doesn't build on what a killed one left" {
   with_store(() => {
     store_disk("dos", "aa")
-    kill_at_each_operation(import_command("lost", "bbcc"), 100)
+    kill_at_each_operation(import_command("lost", "bbcc"), 130)
     dump = each("ccdd", "aa")
     store_disk("game", dump)
     power_loss()
@@ -99,7 +102,7 @@ test "whatever fails after an import was killed just short of its commit, nothin
 
 test "an import that's repeated after a kill is durable, even if its name was already listed" {
   with_store(() => {
-    kill_at_each_operation(import_command("dos", "aabb"), 100)
+    kill_at_each_operation(import_command("dos", "aabb"), 130)
     store_disk("dos", "aabb")
     power_loss()
     expect_disk("dos", "aabb")
@@ -110,7 +113,7 @@ test "an import that's repeated after a kill is durable, even if its name was al
 test "an import after a killed reclaim is durable, and a power cut brings no second copy back" {
   with_store(() => {
     make_unused_sectors()
-    kill_at_each_operation("s reclaim", 150)
+    kill_at_each_operation("s reclaim", 190)
     store_disk("new", "aaccbb")
     power_loss()
     expect_disk("new", "aaccbb")

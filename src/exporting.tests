@@ -48,7 +48,10 @@ test "an import leaves the whole disk or none, whatever fails" {
   with_store(() => {
     store_disk("dos", "aabb")
     reads: List<Text> = ["s list", "s export dos", "s export game"]
-    check_all_or_nothing(import_command("game", each("aacc", "bbaa")), reads: reads)
+    command = import_command("game", each("aacc", "bbaa"))
+
+    // The ledger has the import's number, which is higher on a second attempt.
+    check_all_or_nothing(command, reads: reads, ignored_files: ["s/ledger.2"])
   })
 }
 

@@ -3,7 +3,9 @@ import bytes
 import file_trees
 import io
 import sim
-import server/scenarios { CommandResult, kill, main_host, read_file_bytes, run_command, write_file }
+import server/scenarios {
+  CommandResult, kill, main_host, read_file_bytes, remove_file, run_command, write_file,
+}
 import ./catalog { Catalog, Disk }
 import ./main
 import ./packs
@@ -111,6 +113,11 @@ pub fn stored_files() -> List<Text> {
   paths.filter(path => path.starts_with("s/") and not path.ends_with(".lock")).sorted()
 }
 
+// The same, without the ledger's number, which depends on how often it has been saved.
+pub fn stored_layout() -> List<Text> {
+  stored_files().map(path => if path.starts_with("s/ledger.") { "s/ledger.N" } else { path })
+}
+
 pub fn stored_contents() -> List<(Text, List<u8>)> {
   stored_files().map(path => (path, read_file_bytes(path) else panic("it was just listed")))
 }
@@ -143,7 +150,14 @@ pub fn copy_file(from: Str, to: Str) {
 
 pub fn make_unreadable(path: Str) { main_host().edit_disk(disk => disk.denied.push(path)) }
 
-// Leaves the store as an earlier version would have written it.
+// Leaves the store as the last version would have written it.
+pub fn forget_ledger() {
+  for path in stored_files() {
+    if path.starts_with("s/ledger.") { remove_file(path) }
+  }
+}
+
+// Leaves the store as a still earlier version would have.
 pub fn forget_sector_sizes() {
   main_host().run_function(() => {
     archive = store.open("s")
@@ -156,6 +170,8 @@ pub fn forget_sector_sizes() {
 
     io.save("s/catalog", sealed.seal(bytes.encode(earlier)))
   })
+
+  forget_ledger()
 }
 
 pub fn report(exit_code: Int, lines: [Text]) -> CommandResult {

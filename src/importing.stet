@@ -3,6 +3,7 @@ import io
 import sha256
 import ./catalog { Catalog, Disk, DiskName, ImportId, Refusal }
 import ./expecting { Digest, Expected, Mismatch }
+import ./ledgers
 import ./packs { Contents }
 import ./sectors { Reference, Sector, SectorSize }
 import ./store { Damaged, Recipe, Store, Turn }
@@ -101,9 +102,12 @@ pub fn import_disk(
   var updated = copy turn.catalog
   updated.add(name, disk)
   plan = sectors.plan(wanted, find_stored(archive, turn.catalog, wanted), id)
+  var ledger = archive.read_ledger()
+  ledger.note_import(id, ledgers.fingerprint(plan.references))
 
   turn.save_pack(id, plan.new_sectors)
   turn.save_recipe(id, Recipe { references: plan.references, sha256: digest })
+  turn.save_ledger(ledger)
   turn.commit(updated)
   Imported { disk, sector_count: wanted.size, new_sector_count: plan.new_sectors.size }
 }

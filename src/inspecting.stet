@@ -2,6 +2,7 @@
 import io
 import sha256
 import ./catalog { Disk, DiskName, ImportId, Refusal }
+import ./ledgers
 import ./packs { Label }
 import ./remains { Condition, Remains }
 import ./sectors { Reference, Sector }
@@ -67,12 +68,17 @@ pub fn read_remains(archive: Store, disk: Disk) -> Remains? {
   claim if succeeds and result is some(left) { left.disk == disk }
 
   recipe = archive.read_recipe(disk.id) catch Damaged(_) { return none }
-  var good = Map<Reference, Sector>(), damaged = Map<Reference, Label>()
+  var good = Map<Reference, Sector>(), damaged = Map<Reference, Label>(), is_complete = true
   for id, in_pack in recipe.references.group_by(reference => reference.pack) {
-    pack = archive.open_pack(id) catch Damaged(_) { continue }
+    pack = archive.open_pack(id) catch Damaged(_) {
+      is_complete = false
+      continue
+    }
+
     slots = Set.of(in_pack.map(reference => reference.slot))
     intact = pack.read_intact((slot, _) => slots.has(slot))
     if intact.size < slots.size {
+      is_complete = false
       for slot, label in pack.labels() {
         if slots.has(slot) and not intact.has(slot) {
           damaged[Reference { pack: id, slot }] = label
@@ -83,7 +89,10 @@ pub fn read_remains(archive: Store, disk: Disk) -> Remains? {
     for (slot, sector) in take intact.into_list() { good[Reference { pack: id, slot }] = sector }
   }
 
-  Remains { disk, recipe, good, damaged }
+  // With every sector there, the disk's hash says all that the ledger could.
+  is_disowned = not is_complete
+    and archive.read_ledger().disowns(disk.id, ledgers.fingerprint(recipe.references))
+  Remains { disk, recipe, is_disowned, good, damaged }
 }
 
 // `packs` are those that its references name.

@@ -36,6 +36,8 @@ claim never uses files except [
   store.Turn.save_pack,
   store.Turn.restore_sectors,
   store.Turn.save_recipe,
+  store.Turn.save_ledger,
+  store.Turn.remove_old_ledgers,
   store.Turn.commit,
   store.Turn.remove_leftovers,
   store.Turn.retire_interrupted_import,

@@ -61,8 +61,16 @@ pub fn Marks.mark_disk(edit self, id: ImportId, references: [Reference]) {
   @disks.add(id)
 }
 
-// A disk whose references are damaged may use any sector of its own pack or an earlier one. It
-// can't use a later pack's, since references only ever change to earlier copies.
+// Marks all that the disk of import `id` may use, which is any sector of its own pack or an earlier
+// one. It can't use a later pack's, since references only ever change to earlier copies.
+pub fn Marks.mark_packs_up_to(edit self, id: ImportId) {
+  claim every pack: ImportId, slot: Size {
+    @has(pack, slot) == ((old self).has(pack, slot) or pack <= id)
+  }
+
+  @first_sweepable = max(@first_sweepable, id + 1)
+}
+
 pub fn Marks.mark_damaged_disk(edit self, name: DiskName, id: ImportId) {
   claim every pack: ImportId, slot: Size {
     @has(pack, slot) == ((old self).has(pack, slot) or pack <= id)
@@ -70,7 +78,7 @@ pub fn Marks.mark_damaged_disk(edit self, name: DiskName, id: ImportId) {
 
   claim every disk: ImportId { @has_disk(disk) == (disk == id or (old self).has_disk(disk)) }
 
-  @first_sweepable = max(@first_sweepable, id + 1)
+  @mark_packs_up_to(id)
   @damaged_disks.add(name)
   @disks.add(id)
 }

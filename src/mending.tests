@@ -30,7 +30,7 @@ table File    | path: Str {
   mix_recipe  | "s/disks/2"
 }
 
-type Operation = Int where 1 <= it <= 300
+type Operation = Int where 1 <= it <= 360
 
 type Step =
   | flip(File, from_end: u8)
@@ -191,7 +191,7 @@ test "a repair doesn't bring back a disk that's deleted, wherever it has got to"
   with_store(() => {
     store_disk("dos", "aa")
     remove_file("s/disks/0")
-    repaired = interrupt_each_operation(repair_command(["aa"]), 260, () => delete_disk("dos"))
+    repaired = interrupt_each_operation(repair_command(["aa"]), 300, () => delete_disk("dos"))
 
     // If the deletion came before the dump was checked, that matches no disk.
     expect repaired.exit_code == 0
@@ -209,7 +209,7 @@ test "a sweep doesn't undo a repair, wherever the reclaim has got to" {
     remove_file("s/packs/0")
     _ = run_command(repair_command(["aabb"]))
     for name in ["old", "dos"] { delete_disk(name) }
-    _ = interrupt_each_operation("s reclaim", 150, () => {
+    _ = interrupt_each_operation("s reclaim", 190, () => {
       expect run_command(repair_command(["cc"])) == all_mended(["game"], 2)
     })
 

@@ -8,7 +8,7 @@ import ./helpers { expect_disk, import_command, reclaimed_past, stored_sectors, 
 type Name = dos | game | tools
 type Fill = aa | bb | cc | dd | ee
 type Dump = List<Fill> where it.size <= 4
-type Operation = Int where 1 <= it <= 90
+type Operation = Int where 1 <= it <= 130
 
 type Step =
   | import_disk(Name, Dump)

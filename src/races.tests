@@ -30,7 +30,7 @@ test "an init leaves alone a store that's made and used while it looks" {
 test "a sweep keeps what an import reuses, wherever the reclaim has got to" {
   with_store(() => {
     make_unused_sectors()
-    reclaimed = interrupt_each_operation("s reclaim", 150, () => store_disk("new", "aaccff"))
+    reclaimed = interrupt_each_operation("s reclaim", 190, () => store_disk("new", "aaccff"))
     expect reclaimed.exit_code == 0
     expect_disk("new", "aaccff")
     expect_disk("kept", "bbee")
@@ -41,7 +41,7 @@ test "a sweep keeps what an import reuses, wherever the reclaim has got to" {
 test "a sweep keeps what an import reuses, wherever the import has got to" {
   with_store(() => {
     make_unused_sectors()
-    imported = interrupt_each_operation(import_command("new", "aaccff"), 100, () => {
+    imported = interrupt_each_operation(import_command("new", "aaccff"), 130, () => {
       expect run_command("s reclaim").exit_code == 0
     })
 
@@ -83,7 +83,7 @@ test "an import doesn't have to wait for the end of a long sweep" {
 test "a sweep keeps the sectors of a disk that takes over a marked disk's name" {
   with_store(() => {
     make_unused_sectors()
-    reclaimed = interrupt_each_operation("s reclaim", 150, () => {
+    reclaimed = interrupt_each_operation("s reclaim", 190, () => {
       delete_disk("kept")
       store_disk("kept", "aacc")
     })
@@ -97,7 +97,7 @@ test "a sweep keeps what an import reuses, even if an older catalog is put in pl
   with_store(() => {
     make_unused_sectors()
     backup = saved_catalog()
-    _ = interrupt_each_operation("s reclaim", 150, () => {
+    _ = interrupt_each_operation("s reclaim", 190, () => {
       store_disk("new", "aacc")
       write_file("newer", saved_catalog())
       write_file("s/catalog", backup)
@@ -111,7 +111,7 @@ test "a sweep keeps what an import reuses, even if an older catalog is put in pl
 test "a deletion and a second reclaim don't upset the first" {
   with_store(() => {
     make_unused_sectors()
-    reclaimed = interrupt_each_operation("s reclaim", 150, () => {
+    reclaimed = interrupt_each_operation("s reclaim", 190, () => {
       delete_disk("kept")
       expect run_command("s reclaim").exit_code == 0
     })
@@ -198,7 +198,7 @@ test "readers aren't disturbed by a reclaim that merges two copies of a sector" 
 test "an import doesn't keep a spare copy alive, wherever the reclaim has got to" {
   with_store(() => {
     make_spare_sector()
-    reclaimed = interrupt_each_operation("s reclaim", 300, () => store_disk("new", "aadd"))
+    reclaimed = interrupt_each_operation("s reclaim", 360, () => store_disk("new", "aadd"))
     expect reclaimed == printed("reclaimed 1 sector")
     expect_disk("new", "aadd")
     expect stored_sectors() == ["aa", "bb", "cc", "dd"]
@@ -208,7 +208,7 @@ test "an import doesn't keep a spare copy alive, wherever the reclaim has got to
 test "a sweep keeps what a disk reuses, even if its references are damaged before they're marked" {
   with_store(() => {
     make_unused_sectors()
-    reclaimed = interrupt_each_operation("s reclaim", 150, () => {
+    reclaimed = interrupt_each_operation("s reclaim", 190, () => {
       store_disk("new", "aacc")
       copy_file("s/disks/3", "backup")
       write_file("s/disks/3", "rot")
@@ -230,7 +230,7 @@ test "references that are damaged or restored while copies are merged cost no se
     write_file("bad", "rot")
     (first, second) = each(("good", "bad"), ("bad", "good"))
     copy_file(first, "s/disks/1")
-    reclaimed = interrupt_each_operation("s reclaim", 300, () => {
+    reclaimed = interrupt_each_operation("s reclaim", 360, () => {
       copy_file("s/disks/1", first)
       copy_file(second, "s/disks/1")
     })
@@ -249,7 +249,7 @@ test "a disk with damaged references can be deleted or imported again during a r
     delete_disk("trial")
     write_file("s/disks/0", "rot")
     is_deleted = each(false, true)
-    reclaimed = interrupt_each_operation("s reclaim", 150, () => {
+    reclaimed = interrupt_each_operation("s reclaim", 190, () => {
       if is_deleted { delete_disk("dos") } else { store_disk("dos", "aa") }
     })
 

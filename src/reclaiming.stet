@@ -7,6 +7,7 @@ import io
 import ./catalog { Catalog, Disk, DiskName, ImportId }
 import ./copies
 import ./inspecting
+import ./ledgers { Fingerprint, Ledger }
 import ./marks { Marks }
 import ./packs { Contents, Pack }
 import ./sectors { Reference }
@@ -65,12 +66,12 @@ pub fn reclaim(archive: Store) -> Reclaimed {
 
 // Whether `names` has each disk whose references were found damaged.
 spec fn names_each_damaged_disk(names: Set<DiskName>) -> Bool {
-  every read_intact_recipe(_, name, _) returned recipe { recipe is not none or names.has(name) }
+  every read_intact_recipe(_, _, name, _) returned recipe { recipe is not none or names.has(name) }
 }
 
 // Whether `pack` came after each of those disks, so that none of them can use it.
 spec fn is_later_than_damaged_disks(pack: ImportId) -> Bool {
-  every read_intact_recipe(_, _, disk) returned recipe { recipe is not none or pack > disk.id }
+  every read_intact_recipe(_, _, _, disk) returned recipe { recipe is not none or pack > disk.id }
 }
 
 spec fn records_damage(marks: Marks) -> Bool {
@@ -78,23 +79,33 @@ spec fn records_damage(marks: Marks) -> Bool {
     and is_later_than_damaged_disks(marks.first_sweepable)
 }
 
-// Returns none if the disk's references are damaged, missing or another dump's. Only claims read
-// its name.
-fn read_intact_recipe(archive: Store, _name: DiskName, disk: Disk) -> Recipe? {
+spec fn are_own_references(recipe: Recipe, ledger: Ledger, disk: Disk) -> Bool {
+  (recipe.sha256 is none or recipe.sha256 == disk.sha256)
+    and not ledger.disowns(disk.id, ledgers.fingerprint(recipe.references))
+}
+
+// Returns none if the disk's references are damaged, missing or not its own. Only claims read its
+// name.
+fn read_intact_recipe(archive: Store, ledger: Ledger, _name: DiskName, disk: Disk) -> Recipe? {
   claim if succeeds and result is some(intact) {
     any Store.read_recipe(_, id) returned saved { id == disk.id and saved == intact }
+  }
+
+  // Any but the disk's own have to make it whole.
+  claim if succeeds and result is some(intact) {
+    are_own_references(intact, ledger, disk)
+      or inspecting.read_condition(disk: disk) returned :whole(_)
   }
 
   // Good references aren't called damaged, and nor are those that can't be read.
   claim if succeeds and result is none {
     Store.read_recipe failed Damaged
-      or any Store.read_recipe returned saved {
-        saved.sha256 is some(digest) and digest != disk.sha256
-      }
+      or any Store.read_recipe returned saved { not are_own_references(saved, ledger, disk) }
   }
 
   recipe = archive.read_recipe(disk.id) catch Damaged(_) { return none }
-  if not recipe.is_foreign_to(disk) { return recipe }
+  is_disowned = ledger.disowns(disk.id, ledgers.fingerprint(recipe.references))
+  if not is_disowned and not recipe.is_foreign_to(disk) { return recipe }
 
   // Another store's may happen to name the right slots, and then there's nothing to repair.
   if inspecting.read_condition(archive, disk) is :whole(_) { recipe } else { none }
@@ -103,7 +114,7 @@ fn read_intact_recipe(archive: Store, _name: DiskName, disk: Disk) -> Recipe? {
 // Points each disk at the earliest copy of any sector that's stored twice, and returns whether
 // there is one. Imports choose that copy too, and no disk comes to need the pack of a later import.
 fn merge_copies(archive: Store, edit damaged_disks: Set<DiskName>) -> Bool {
-  claim before redirect_disk(_, _, _, moves) {
+  claim before redirect_disk(_, _, _, _, moves) {
     every spare, first in moves { first.pack <= spare.pack }
   }
 
@@ -118,8 +129,9 @@ fn merge_copies(archive: Store, edit damaged_disks: Set<DiskName>) -> Bool {
   }
 
   if spares.is_empty() { return false }
+  ledger = archive.read_ledger()
   for name, disk in catalog.disks {
-    if not redirect_disk(archive, name, disk, spares) { damaged_disks.add(name) }
+    if not redirect_disk(archive, ledger, name, disk, spares) { damaged_disks.add(name) }
   }
 
   true
@@ -128,13 +140,14 @@ fn merge_copies(archive: Store, edit damaged_disks: Set<DiskName>) -> Bool {
 // Returns false if the disk's references are damaged, and leaves them as they are.
 fn redirect_disk(
   archive: Store,
+  ledger: Ledger,
   name: DiskName,
   disk: Disk,
   spares: Map<Reference, Reference>,
 ) -> Bool {
   claim before Turn.save_recipe(_, saved_id, saved) {
     saved_id == disk.id
-      and last read_intact_recipe(_, _, read_disk) returned some(recipe)
+      and last read_intact_recipe(_, _, _, read_disk) returned some(recipe)
       and read_disk == disk
       and saved.references.size == recipe.references.size
       and every index, reference in recipe.references {
@@ -142,12 +155,19 @@ fn redirect_disk(
       }
   }
 
-  recipe = read_intact_recipe(archive, name, disk) else return false
+  recipe = read_intact_recipe(archive, ledger, name, disk) else return false
   references = recipe.references.map(reference => spares.get(reference) else reference)
   if references == recipe.references { return true }
 
   turn = archive.take_turn()
   turn.recheck_catalog()
+  var updated = archive.read_ledger()
+  updated.allow_change(
+    disk.id,
+    ledgers.fingerprint(recipe.references),
+    ledgers.fingerprint(references),
+  )
+  turn.save_ledger(updated)
   turn.save_recipe(disk.id, Recipe { ..recipe, references })
   true
 }
@@ -171,9 +191,10 @@ fn mark_and_sweep(archive: Store) -> Reclaimed {
 
   catalog = archive.read_catalog()
   var marks = Marks.new()
-  mark_new_disks(archive, catalog, edit marks)
+  marked = mark_new_disks(archive, catalog, edit marks)
   turn = archive.take_turn()
   turn.remove_leftovers()
+  settle_ledger(archive, turn, marked)
   turn.settle_tally()
 
   // Wholly unused packs go first. That makes room on a full disk for rewriting the others.
@@ -192,7 +213,23 @@ fn mark_and_sweep(archive: Store) -> Reclaimed {
   Reclaimed { ..reclaimed, damaged_disks: marks.damaged_disks }
 }
 
-fn mark_new_disks(archive: Store, catalog: Catalog, edit marks: Marks) {
+fn settle_ledger(archive: Store, turn: Turn, marked: Map<ImportId, Fingerprint>) {
+  turn.remove_old_ledgers()
+  ledger = archive.read_ledger()
+  var settled = copy ledger
+  settled.settle(turn.catalog, marked)
+  if settled == ledger { return }
+
+  // This mustn't keep a reclaim from making room.
+  turn.save_ledger(settled) catch io.Error { reason: :full, .. } {}
+}
+
+// Returns the references of those that were marked by their own.
+fn mark_new_disks(
+  archive: Store,
+  catalog: Catalog,
+  edit marks: Marks,
+) -> Map<ImportId, Fingerprint> {
   claim if succeeds { marks.covers(catalog) }
   claim before Marks.mark_disk(_, id, references) {
     any Store.read_recipe(_, read_id) returned recipe {
@@ -206,7 +243,7 @@ fn mark_new_disks(archive: Store, catalog: Catalog, edit marks: Marks) {
   }
 
   claim before Marks.mark_damaged_disk(_, name, id) {
-    last read_intact_recipe(_, _, disk) returned none
+    last read_intact_recipe(_, _, _, disk) returned none
       and catalog.disks.get(name) == disk
       and disk.id == id
   }
@@ -215,12 +252,28 @@ fn mark_new_disks(archive: Store, catalog: Catalog, edit marks: Marks) {
   claim if succeeds { records_damage(marks) }
   claim marks.first_sweepable >= (old marks).first_sweepable
 
-  for name, disk in marks.unmarked_disks(catalog) {
-    match read_intact_recipe(archive, name, disk) {
-      some(recipe) => marks.mark_disk(disk.id, recipe.references)
-      none => marks.mark_damaged_disk(name, disk.id)
+  var marked = Map<ImportId, Fingerprint>()
+  unmarked = marks.unmarked_disks(catalog)
+  if unmarked.is_empty() { return marked }
+  ledger = archive.read_ledger()
+  for name, disk in unmarked {
+    recipe = read_intact_recipe(archive, ledger, name, disk) else {
+      marks.mark_damaged_disk(name, disk.id)
+      continue
+    }
+
+    marks.mark_disk(disk.id, recipe.references)
+
+    // If these only happen to make the disk whole, its own may yet be put back.
+    references = ledgers.fingerprint(recipe.references)
+    if ledger.disowns(disk.id, references) {
+      marks.mark_packs_up_to(disk.id)
+    } else {
+      marked[disk.id] = references
     }
   }
+
+  marked
 }
 
 fn sweep_pack(archive: Store, id: ImportId, edit marks: Marks) -> Swept {
@@ -267,7 +320,7 @@ fn sweep_pack(archive: Store, id: ImportId, edit marks: Marks) -> Swept {
 
   turn = archive.take_turn()
   turn.recheck_catalog()
-  mark_new_disks(archive, turn.catalog, edit marks)
+  _ = mark_new_disks(archive, turn.catalog, edit marks)
   match opened {
     some(pack) => shrink_pack(turn, marks, id, pack)
     none => discard_damaged_pack(turn, marks, id)

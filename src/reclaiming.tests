@@ -4,8 +4,8 @@ import server/scenarios {
 }
 import ./helpers {
   all_mended, copy_file, damage_file, delete_disk, expect_disk, import_dump, make_spare_sector,
-  make_unreadable, printed, reclaimed_past, refusal, store_disk, stored_files, stored_sectors,
-  with_store,
+  make_unreadable, printed, reclaimed_past, refusal, store_disk, stored_files, stored_layout,
+  stored_sectors, with_store,
 }
 
 with scenarios
@@ -23,7 +23,7 @@ test "only the sectors that no disk uses are reclaimed" {
 
     delete_disk("game")
     expect run_command("s reclaim") == printed("reclaimed 2 sectors")
-    expect stored_files() == ["s/catalog", "s/tally.2"]
+    expect stored_layout() == ["s/catalog", "s/ledger.N", "s/tally.2"]
   })
 }
 
@@ -73,7 +73,7 @@ test "a damaged pack is left alone while a disk uses it, and the others are stil
 
     delete_disk("game")
     expect run_command("s reclaim").exit_code == 0
-    expect stored_files() == ["s/catalog", "s/tally.3"]
+    expect stored_layout() == ["s/catalog", "s/ledger.N", "s/tally.3"]
   })
 }
 
@@ -137,7 +137,8 @@ test "a disk with damaged references keeps each sector that it may use, and the 
     expect read_file_bytes("s/disks/1") == damaged
 
     copy_file("backup", "s/disks/1")
-    expect stored_files() == ["s/catalog", "s/disks/1", "s/packs/0", "s/packs/1", "s/tally.4"]
+    expect stored_layout()
+      == ["s/catalog", "s/disks/1", "s/ledger.N", "s/packs/0", "s/packs/1", "s/tally.4"]
     expect run_command("s reclaim") == printed("reclaimed 1 sector")
     expect_disk("dos", "bbcc")
   })

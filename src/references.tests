@@ -1,8 +1,9 @@
 // References that were saved for the right dump, but by another store or at another time.
 import server/scenarios { CommandResult, remove_file, run_command, write_file }
 import ./helpers {
-  all_mended, copy_file, damage_file, delete_disk, expect_disk, printed, reclaimed_past, report,
-  store_disk, store_disk_in, stored_contents, with_store, write_files,
+  all_mended, copy_file, damage_file, delete_disk, expect_disk, forget_ledger, forget_sector_sizes,
+  kill_at_each_operation, make_spare_sector, printed, reclaimed_past, report, store_disk,
+  store_disk_in, stored_contents, with_store, write_files,
 }
 
 with scenarios
@@ -59,6 +60,42 @@ test "references from before a reclaim merged two copies don't get the remaining
     expect run_command("s verify").stdout.starts_with("damaged b: extent unknown\n")
     copy_file("good", "s/disks/1")
     expect_disk("b", dump)
+  })
+}
+
+test "wherever a merge is killed, the disk's damage keeps its extent, and old references are known" {
+  with_store(() => {
+    make_spare_sector()
+    copy_file("s/disks/1", "backup")
+    kill_at_each_operation("s reclaim", 360)
+    if each(false, true) {
+      remove_file("s/packs/1")
+      expect run_command("s verify").stdout.starts_with("damaged game: bytes 0-")
+    } else {
+      delete_disk("dos")
+      expect run_command("s reclaim").exit_code == 0
+      copy_file("s/disks/1", "good")
+      copy_file("backup", "s/disks/1")
+      _ = run_command("s reclaim")
+      copy_file("good", "s/disks/1")
+      expect_disk("game", "ccaa")
+    }
+  })
+}
+
+test "a reclaim records the references of an earlier version's disks, or those of a lost ledger" {
+  with_store(() => {
+    restore_from_other_store()
+    copy_file("good", "s/disks/1")
+    match each(0..3) {
+      0 => forget_ledger()
+      1 => forget_sector_sizes()
+      else => damage_file("s/ledger.2", -1)
+    }
+
+    expect run_command("s reclaim") == printed("reclaimed 0 sectors")
+    copy_file("t/disks/1", "s/disks/1")
+    expect run_command("s reclaim") == reclaimed_past(["b"], 0)
   })
 }
 

@@ -3,6 +3,7 @@
 //     catalog   the stored disks
 //     disks/N   the references that make up the disk of import N
 //     packs/N   the sectors that import N was the first to bring
+//     ledger.N  what the store knows of its own imports (see ledgers.stet)
 //     tally.N   an empty file that counts the numbers used (see tallies.stet)
 //     pending.N a catalog that isn't committed yet
 //     *.lock    empty files, which are only ever locked
@@ -13,7 +14,8 @@ import file_changes
 import file_details
 import file_trees
 import io
-import ./catalog { Catalog, Disk, DiskName, ImportId, parse_id }
+import ./catalog { Catalog, Disk, DiskName, ImportId, numbers_after, parse_id }
+import ./ledgers { Ledger }
 import ./packs { Pack }
 import ./sealed
 import ./sectors { Reference }
@@ -122,6 +124,7 @@ fn Store.recipe_folder(self) -> Path { "{@root}/disks" }
 fn Store.pack_folder(self) -> Path { "{@root}/packs" }
 fn Store.recipe_path(self, id: ImportId) -> Path { "{@root}/disks/{id}" }
 fn Store.pack_path(self, id: ImportId) -> Path { "{@root}/packs/{id}" }
+fn Store.ledger_path(self, number: Int) -> Path { "{@root}/ledger.{number}" }
 fn Store.tally_path(self, number: ImportId) -> Path { "{@root}/tally.{number}" }
 fn Store.pending_path(self, number: ImportId) -> Path { "{@root}/pending.{number}" }
 
@@ -149,6 +152,22 @@ pub fn Store.read_catalog(self) -> Catalog {
 }
 
 fn Store.read_tally(self) -> Tally { Tally.from_names(io.list_names(@root)) }
+
+fn Store.list_ledgers(self) -> List<ImportId> { numbers_after("ledger.", io.list_names(@root)) }
+
+// Earlier versions kept no ledger, and one that's damaged is started afresh like theirs.
+pub fn Store.read_ledger(self) -> Ledger {
+  claim never uses files except [files.read]
+
+  loop {
+    number = @list_ledgers().max() else return Ledger.new()
+    ledger = bytes.try_decode<Ledger>(read_record(@ledger_path(number))) catch Damaged(_) { none }
+    if ledger is some(intact) { return intact }
+
+    // Another command may just have replaced it.
+    if @list_ledgers().max() == number { return Ledger.new() }
+  }
+}
 
 pub fn Store.read_recipe(self, id: ImportId) -> Recipe {
   // It gives back what `Turn.save_recipe` saved.
@@ -381,6 +400,35 @@ pub fn Turn.save_recipe(self, id: ImportId, recipe: Recipe) {
   claim never uses files except [io.save]
 
   io.save(@store.recipe_path(id), sealed.seal(bytes.encode(recipe)))
+}
+
+pub fn Turn.save_ledger(self, ledger: Ledger) {
+  claim before io.save(path, file, is_durable) {
+    is_durable
+      and sealed.is_record_of(file, ledger)
+      and any number: Int { path == @store.ledger_path(number) }
+  }
+
+  claim if succeeds { io.save returned _ }
+  claim never uses files except [files.read, io.save, Turn.remove_old_ledgers]
+
+  number = (@store.list_ledgers().max() else 0) + 1
+  io.save(@store.ledger_path(number), sealed.seal(bytes.encode(ledger)))
+  @remove_old_ledgers()
+}
+
+pub fn Turn.remove_old_ledgers(self) {
+  claim before io.remove(path, _) {
+    any number: Int { path == @store.ledger_path(number) }
+  }
+
+  claim never uses files except [files.read, io.remove]
+
+  numbers = @store.list_ledgers()
+  newest = numbers.max()
+  for number in numbers {
+    if number != newest { io.remove(@store.ledger_path(number)) }
+  }
 }
 
 // Removes the recipes of deleted disks, and unfinished saves. Fails if the catalog is outdated.

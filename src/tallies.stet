@@ -7,7 +7,7 @@
 //
 // The number is in a name, so changing it takes no room, and copying in a backup can't lower it.
 // An interrupted import's number is retired, so a backup's `pending.7` can't undo a later commit.
-import ./catalog { ImportId, parse_id }
+import ./catalog { ImportId, numbers_after }
 
 // `number` is 0 if there's no tally, as in a new store or one that only earlier versions changed.
 pub data Tally { number: ImportId, pending: List<ImportId> }
@@ -17,10 +17,6 @@ pub fn Tally.from_names(names: [Text]) -> Tally {
     number: numbers_after("tally.", names).max() else 0,
     pending: numbers_after("pending.", names),
   }
-}
-
-fn numbers_after(prefix: Str, names: [Text]) -> List<ImportId> {
-  names.filter_map(name => parse_id(try name.strip_prefix(prefix)))
 }
 
 // The number after that of the last import that was committed or retired.
