@@ -148,6 +148,13 @@ pub fn copy_file(from: Str, to: Str) {
   write_file(to, read_file_bytes(from) else panic("there's no such file to copy"))
 }
 
+pub fn copy_store(from: Str, to: Str) {
+  expect run_command("{to} init").exit_code == 0
+  for path in main_host().edit_disk(disk => disk.files.keys()) {
+    if path.strip_prefix("{from}/") is some(name) { copy_file(path, "{to}/{name}") }
+  }
+}
+
 pub fn make_unreadable(path: Str) { main_host().edit_disk(disk => disk.denied.push(path)) }
 
 // Leaves the store as the last version would have written it.
