@@ -15,7 +15,7 @@ None.
 6. I'm never handed wrong bytes as if they were my disk. Damage is reported.
 7. No import, reclaim or repair erases or overwrites a confirmed disk because an older catalog was put in place,
    alone or with a whole backup, however few imports it lacks. README.md gives the limits for earlier versions.
-8. A crash alone never makes the catalog count as outdated.
+8. A crash alone never makes a command refuse the store.
 9. An import is never confirmed for a dump that differs from the size or SHA-256 that I gave.
 10. A repair never makes a disk worse, even if it's killed or its source is wrong, and never changes what
     `list` prints. A disk that it calls mended exports exactly as it arrived.
@@ -25,6 +25,8 @@ None.
     there was one.
 14. A reclaim never changes what `list` prints.
 15. No disk refers to the pack of a later import. Rule 2 rests on this once its references are damaged.
+16. After I restore the wrong catalog or references and reclaim, putting the right files back makes every
+    disk whole. README.md gives the limits.
 
 ## Other rules that a user would notice
 - Only `init` makes a store. It leaves an existing store alone, and refuses any other folder with files in it.
@@ -48,7 +50,7 @@ None.
 - The sectors of a disk that's deleted during a reclaim may stay until the next one.
 - A reclaim also removes what interrupted commands left behind, but doesn't count those sectors.
 - On a full disk, a reclaim removes leftovers and wholly unused packs. It needs room for one pack to
-  shrink the others, and a deletion needs room for a copy of the catalog. It then leaves the ledger as it was.
+  shrink the others, and a deletion needs room for a copy of the catalog and of the ledger.
 - An import never reuses a damaged sector, and stores a good copy. So importing a damaged disk's dump
   again mends that disk, but it takes a repair to mend the others that share the sector.
 - A read error is a failed file operation, with exit code 1 and the file's name. It isn't damage, so one
@@ -76,6 +78,9 @@ None.
 - A catalog is outdated if the store has a file of a committed import that it lacks. Imports, reclaims and
   repairs then exit with 3 and change nothing, until a newer one is restored or the later files are moved away.
   One that's under way stops too. Listing, exporting and deleting still work, and don't end the refusal.
+- A catalog is wrong if it counts more imports than the store has begun, or lacks a disk that it's new enough
+  to list and that wasn't deleted here. It's refused just as an outdated one is, with a message of its own.
+  One that this store committed is never wrong.
 - An import's number is never used again, even if it was interrupted, or its files have been moved away.
   So if a backup brings an interrupted import's files back once they're cleared, the catalog may count as outdated.
 - One user changes a store. The lock files are that user's, so others can only list and export.

@@ -311,7 +311,7 @@ test "in any history, no crash makes the catalog outdated, and no earlier one co
     current = saved_catalog()
     for backup in backups {
       write_file("s/catalog", backup)
-      _ = run_command("s reclaim")
+      expect not run_command("s reclaim").stderr.contains("another store's")
       _ = run_command(import_command("new", "ff"))
       write_file("s/catalog", current)
       for name in confirmed { expect_disk(name.name, name.dump) }

@@ -135,7 +135,7 @@ test "an import is durable in a store whose first init was killed" {
 test "a killed deletion that a power cut undoes doesn't leave a swept disk" {
   with_store(() => {
     store_disk("dos", "aabb")
-    kill_at_each_operation("s delete dos", 25)
+    kill_at_each_operation("s delete dos", 45)
     _ = simulate(only: [:power_loss], () => run_command("s reclaim"))
     _ = expect_whole_or_none("dos", "aabb")
   })

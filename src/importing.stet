@@ -102,12 +102,11 @@ pub fn import_disk(
   var updated = copy turn.catalog
   updated.add(name, disk)
   plan = sectors.plan(wanted, find_stored(archive, turn.catalog, wanted), id)
-  var ledger = archive.read_ledger()
-  ledger.note_import(id, ledgers.fingerprint(plan.references))
+  fingerprint = ledgers.fingerprint(plan.references)
 
   turn.save_pack(id, plan.new_sectors)
   turn.save_recipe(id, Recipe { references: plan.references, sha256: digest })
-  turn.save_ledger(ledger)
+  turn.update_ledger((edit ledger) => ledger.note_import(turn.catalog, updated, disk, fingerprint))
   turn.commit(updated)
   Imported { disk, sector_count: wanted.size, new_sector_count: plan.new_sectors.size }
 }

@@ -4,7 +4,7 @@
 // Each change is saved as `ledger.N` with a higher N, so copying in a backup can't undo it.
 import bytes { Bytes }
 import crc
-import ./catalog { Catalog, ImportId }
+import ./catalog { Catalog, Disk, ImportId }
 import ./sectors { Reference }
 
 // Tells one list of references from another.
@@ -24,42 +24,107 @@ pub fn fingerprint(references: [Reference]) -> Fingerprint {
 // Ledgers outlive the program that saved them, so this value mustn't change.
 expect fingerprint([Reference { pack: 1, slot: 2 }]) == 570_715_482
 
-// While a reclaim changes a disk's references, a crash may leave either those or `replacement`.
-data Entry { references: Fingerprint, replacement: Fingerprint? = none }
+// The start of a dump's SHA-256, which is enough to notice a mistake.
+fn short_hash(disk: Disk) -> u64 { disk.sha256.le64(0) else panic("a SHA-256 has 32 bytes") }
 
-pub type Ledger { entries: Map<ImportId, Entry> = Map() }
+data Entry {
+  dump: u64,
+  // Whether every catalog that this store has committed since the import lists it.
+  is_stored: Bool,
+  // These are unknown for an earlier version's import, until a reclaim has marked it.
+  references: Fingerprint? = none,
+  // While a reclaim changes the references, a crash may leave these instead.
+  replacement: Fingerprint? = none,
+}
+
+// `next_id` is above every import that has ever been entered.
+pub type Ledger { entries: Map<ImportId, Entry> = Map(), next_id: ImportId = 0 }
 
 pub Ledger is Bytes { is_saved = true }
 pub Ledger is Equal
 
 pub fn Ledger.new() -> Ledger { Ledger {} }
 
-// Whether import `id` is known to have other references. An earlier version's may have any.
+// Whether `catalog` lists each stored disk that it's new enough to know, as all the store's own do.
+// A reclaim would take any other for a deleted one.
+pub fn Ledger.accepts(self, catalog: Catalog) -> Bool {
+  listed = listed_imports(catalog)
+  @entries.all((id, entry) => {
+    not entry.is_stored or id >= catalog.next_id or listed.has((id, entry.dump))
+  })
+}
+
+fn listed_imports(catalog: Catalog) -> Set<(ImportId, u64)> {
+  Set.of(catalog.disks.map((_, disk) => (disk.id, short_hash(disk))))
+}
+
+// Whether import `id` is known to have other references.
 pub fn Ledger.disowns(self, id: ImportId, references: Fingerprint) -> Bool {
   @entries.get(id) is some(entry)
-    and entry.references != references
+    and entry.references is some(own)
+    and own != references
     and entry.replacement != references
 }
 
-pub fn Ledger.note_import(edit self, id: ImportId, references: Fingerprint) {
-  claim not @disowns(id, references)
+// Adds those that are missing. One that it has passed over before was probably deleted, and brought
+// back by an older catalog. A newer one rightly lacks that.
+fn Ledger.enter(edit self, disks: [Disk]) {
+  first_new = @next_id
+  for disk in disks {
+    if @entries.has(disk.id) { continue }
+    @entries[disk.id] = Entry { dump: short_hash(disk), is_stored: disk.id >= first_new }
+    @next_id = max(@next_id, disk.id + 1)
+  }
+}
 
-  @entries[id] = Entry { references }
+fn Ledger.set_references(
+  edit self,
+  id: ImportId,
+  references: Fingerprint,
+  replacement: Fingerprint?,
+) {
+  edit entry = @entries.get(id) else return
+  entry.references = references
+  entry.replacement = replacement
+}
+
+// This is saved before `updated` replaces `current`, so it has to accept both.
+pub fn Ledger.note_import(
+  edit self,
+  current: Catalog,
+  updated: Catalog,
+  added: Disk,
+  references: Fingerprint,
+) {
+  @enter(current.disks.values())
+  @entries[added.id] = Entry { dump: short_hash(added), is_stored: true, references }
+  @next_id = max(@next_id, added.id + 1)
+
+  listed = listed_imports(updated)
+  for id, edit entry in @entries {
+    if not listed.has((id, entry.dump)) { entry.is_stored = false }
+  }
+}
+
+pub fn Ledger.note_deletion(edit self, disk: Disk) {
+  if edit @entries.get(disk.id) is some(entry) and entry.dump == short_hash(disk) {
+    entry.is_stored = false
+  }
 }
 
 // Lets import `id` have either list of references, if `current` is its own.
 pub fn Ledger.allow_change(edit self, id: ImportId, current: Fingerprint, next: Fingerprint) {
   claim (old self).disowns(id, current) or not (@disowns(id, current) or @disowns(id, next))
 
-  if @disowns(id, current) { return }
-  @entries[id] = Entry { references: current, replacement: next }
+  if not @disowns(id, current) { @set_references(id, current, next) }
 }
 
 // Forgets the imports that `catalog` doesn't list. Each one in `marked` is left with just the
 // references that it was marked by, since a sweep keeps the sectors of no others.
 pub fn Ledger.settle(edit self, catalog: Catalog, marked: Map<ImportId, Fingerprint>) {
-  for id, references in marked { @entries[id] = Entry { references } }
+  @enter(catalog.disks.values().filter(disk => marked.has(disk.id)))
+  for id, references in marked { @set_references(id, references, none) }
 
-  listed = Set.of(catalog.disks.map((_, disk) => disk.id))
-  @entries.retain((id, _) => listed.has(id))
+  listed = listed_imports(catalog)
+  @entries.retain((id, entry) => listed.has((id, entry.dump)))
 }

@@ -36,8 +36,7 @@ claim never uses files except [
   store.Turn.save_pack,
   store.Turn.restore_sectors,
   store.Turn.save_recipe,
-  store.Turn.save_ledger,
-  store.Turn.remove_old_ledgers,
+  store.Turn.update_ledger,
   store.Turn.commit,
   store.Turn.remove_leftovers,
   store.Turn.retire_interrupted_import,
@@ -256,7 +255,7 @@ pub fn main() -> u8 {
 
   options = cli.read<Options>("sectors") catch e { return cli.report(e) }
   run(options) catch e {
-    is_damage = e is store.Damaged(_) | store.OutdatedCatalog(_)
+    is_damage = e is store.Damaged(_) | store.OutdatedCatalog(_) | store.WrongCatalog(_)
     return io.report(if is_damage { 3 } else { 1 }, "sectors: {e}")
   }
 }

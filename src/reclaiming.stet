@@ -161,19 +161,14 @@ fn redirect_disk(
 
   turn = archive.take_turn()
   turn.recheck_catalog()
-  var updated = archive.read_ledger()
-  updated.allow_change(
-    disk.id,
-    ledgers.fingerprint(recipe.references),
-    ledgers.fingerprint(references),
-  )
-  turn.save_ledger(updated)
+  (from, to) = (ledgers.fingerprint(recipe.references), ledgers.fingerprint(references))
+  turn.update_ledger((edit current) => current.allow_change(disk.id, from, to))
   turn.save_recipe(disk.id, Recipe { ..recipe, references })
   true
 }
 
 fn mark_and_sweep(archive: Store) -> Reclaimed {
-  // Clearing leftovers fails on an outdated catalog, by which no pack may be swept.
+  // Clearing leftovers fails on an outdated or wrong catalog, by which no pack may be swept.
   claim before sweep_pack(_, _, _) { Turn.remove_leftovers returned _ }
   claim before Turn.settle_tally(_) { Turn.remove_leftovers returned _ }
 
@@ -194,7 +189,7 @@ fn mark_and_sweep(archive: Store) -> Reclaimed {
   marked = mark_new_disks(archive, catalog, edit marks)
   turn = archive.take_turn()
   turn.remove_leftovers()
-  settle_ledger(archive, turn, marked)
+  settle_ledger(turn, marked)
   turn.settle_tally()
 
   // Wholly unused packs go first. That makes room on a full disk for rewriting the others.
@@ -213,15 +208,10 @@ fn mark_and_sweep(archive: Store) -> Reclaimed {
   Reclaimed { ..reclaimed, damaged_disks: marks.damaged_disks }
 }
 
-fn settle_ledger(archive: Store, turn: Turn, marked: Map<ImportId, Fingerprint>) {
-  turn.remove_old_ledgers()
-  ledger = archive.read_ledger()
-  var settled = copy ledger
-  settled.settle(turn.catalog, marked)
-  if settled == ledger { return }
-
-  // This mustn't keep a reclaim from making room.
-  turn.save_ledger(settled) catch io.Error { reason: :full, .. } {}
+fn settle_ledger(turn: Turn, marked: Map<ImportId, Fingerprint>) {
+  turn.update_ledger((edit ledger) => {
+    ledger.settle(turn.catalog, marked)
+  }) catch io.Error { reason: :full, .. } {}  // This mustn't keep a reclaim from making room.
 }
 
 // Returns the references of those that were marked by their own.

@@ -49,6 +49,15 @@ OutdatedCatalog is Shown {
   }
 }
 
+// The catalog is sound, but this store never committed it.
+pub data WrongCatalog {}
+
+WrongCatalog is Shown {
+  fn text(self) -> LogLine {
+    "the catalog is another store's, or newer than this one: restore this store's own, or give up the disks that it lacks by moving ledger.* and tally.* out of the store"
+  }
+}
+
 // What a file in disks/ holds. `sha256` tells whose references these are even if the sectors are
 // gone. Earlier versions didn't record it.
 pub data Recipe { references: List<Reference>, sha256: [u8; 32]? = none }
@@ -325,8 +334,26 @@ fn Turn.list_known_ids(self, folder: Path) -> List<ImportId> {
   ids
 }
 
-// Fails if there are files that new imports would overwrite, though they aren't leftovers.
+// Whether the catalog counts imports that this store never began.
+fn Turn.is_catalog_ahead_of_tally(self) -> Bool { 0 < @tally.number < @catalog.next_id }
+
+fn Turn.check_catalog_is_own(self) {
+  claim if succeeds {
+    not @is_catalog_ahead_of_tally()
+      and last Store.read_ledger returned ledger
+      and ledger.accepts(@catalog)
+  }
+
+  if @is_catalog_ahead_of_tally() or not @store.read_ledger().accepts(@catalog) {
+    fail WrongCatalog {}
+  }
+}
+
+// Fails if the catalog lacks a disk that wasn't deleted, whose files would pass for leftovers.
 pub fn Turn.check_catalog_is_current(self) {
+  claim if succeeds { Turn.check_catalog_is_own returned _ }
+
+  @check_catalog_is_own()
   _ = @list_known_ids(@store.recipe_folder())
   _ = @list_known_ids(@store.pack_folder())
 }
@@ -340,6 +367,9 @@ pub fn Turn.recheck_catalog(self) {
     }
   }
 
+  claim if succeeds { Turn.check_catalog_is_own returned _ }
+
+  @check_catalog_is_own()
   for id in @catalog.next_id..@tally.next_id() {
     if @store.has_files_of(id) { return @check_catalog_is_current() }
   }
@@ -402,7 +432,18 @@ pub fn Turn.save_recipe(self, id: ImportId, recipe: Recipe) {
   io.save(@store.recipe_path(id), sealed.seal(bytes.encode(recipe)))
 }
 
-pub fn Turn.save_ledger(self, ledger: Ledger) {
+// It's only saved if it changes.
+pub fn Turn.update_ledger(self, change: fn(edit Ledger)) {
+  claim never uses files except [files.read, Turn.save_ledger, Turn.remove_old_ledgers]
+
+  ledger = @store.read_ledger()
+  var changed = copy ledger
+  change(edit changed)
+  if changed != ledger { @save_ledger(changed) }
+  @remove_old_ledgers()
+}
+
+fn Turn.save_ledger(self, ledger: Ledger) {
   claim before io.save(path, file, is_durable) {
     is_durable
       and sealed.is_record_of(file, ledger)
@@ -410,14 +451,13 @@ pub fn Turn.save_ledger(self, ledger: Ledger) {
   }
 
   claim if succeeds { io.save returned _ }
-  claim never uses files except [files.read, io.save, Turn.remove_old_ledgers]
+  claim never uses files except [files.read, io.save]
 
   number = (@store.list_ledgers().max() else 0) + 1
   io.save(@store.ledger_path(number), sealed.seal(bytes.encode(ledger)))
-  @remove_old_ledgers()
 }
 
-pub fn Turn.remove_old_ledgers(self) {
+fn Turn.remove_old_ledgers(self) {
   claim before io.remove(path, _) {
     any number: Int { path == @store.ledger_path(number) }
   }
@@ -431,7 +471,8 @@ pub fn Turn.remove_old_ledgers(self) {
   }
 }
 
-// Removes the recipes of deleted disks, and unfinished saves. Fails if the catalog is outdated.
+// Removes the recipes of deleted disks, and unfinished saves. Fails unless the catalog is
+// current.
 pub fn Turn.remove_leftovers(self) {
   // It never removes a pack, a stored disk's references, or those of an import that the catalog
   // doesn't know.
@@ -515,7 +556,7 @@ pub fn Turn.commit(take self, catalog: Catalog) {
   claim before Turn.save_catalog(turn, saved) {
     turn.store.root == @store.root
       and identical(saved, catalog)
-      and catalog.next_id <= @tally.next_id()
+      and (catalog.next_id <= @tally.next_id() or catalog.next_id == @catalog.next_id)
   }
 
   claim before Turn.save_pending(turn, saved) {
@@ -541,7 +582,9 @@ pub fn Turn.commit(take self, catalog: Catalog) {
     Turn.commit_pending,
   ]
 
-  if catalog.next_id <= @tally.next_id() {
+  // A deletion mustn't raise the tally to fit a wrong catalog, which would then pass for right.
+  keeps_wrong_catalog = @is_catalog_ahead_of_tally() and catalog.next_id == @catalog.next_id
+  if catalog.next_id <= @tally.next_id() or keeps_wrong_catalog {
     @save_catalog(catalog)
   } else {
     @save_pending(catalog)
@@ -603,10 +646,12 @@ pub fn Store.delete_disk(self, name: DiskName) {
   }
 
   claim if succeeds { Turn.commit returned _ }
-  claim never uses files except [Store.take_turn, Turn.commit]
+  claim never uses files except [files.read, Store.take_turn, Turn.update_ledger, Turn.commit]
 
   turn = @take_turn()
   var updated = copy turn.catalog
   updated.remove(name)
+  deleted = turn.catalog.find(name)
+  turn.update_ledger((edit ledger) => ledger.note_deletion(deleted))
   turn.commit(updated)
 }

@@ -1,8 +1,9 @@
 // A catalog that comes from another store, or from a copy of this one that has moved on.
-import server/scenarios { run_command, write_file }
+import server/scenarios { remove_file, run_command, write_file }
 import ./helpers {
-  copy_file, copy_store, delete_disk, expect_disk, expect_refused, import_command, printed,
-  saved_catalog, store_disk, store_disk_in, stored_contents, with_store,
+  copy_file, copy_store, delete_disk, expect_disk, expect_refused, forget_ledger, import_command,
+  interrupt_each_operation, kill_at_each_operation, make_unused_sectors, printed, saved_catalog,
+  store_disk, store_disk_in, stored_contents, stored_files, with_store,
 }
 
 with scenarios
@@ -42,6 +43,72 @@ test "a newer catalog is refused in an older copy of the store" {
     write_file("s/catalog", right)
     expect run_command("s reclaim") == printed("reclaimed 0 sectors")
     expect_disk("a", "aa")
+  })
+}
+
+test "an earlier version's store refuses a newer catalog at once, and another's after a reclaim" {
+  with_store(() => {
+    store_disk("a", "aa")
+    forget_ledger()
+    copy_store("s", "t")
+    is_newer = each(true, false)
+    expect run_command(if is_newer { "t import a dump-aa" } else { "t delete a" }).exit_code == 0
+    if not is_newer {
+      expect run_command("s reclaim") == printed("reclaimed 0 sectors")
+    }
+
+    copy_file("t/catalog", "s/catalog")
+    expect_refused(wrong_catalog)
+    if is_newer { delete_disk("a") }
+    expect_refused(wrong_catalog)
+  })
+}
+
+test "a wrong catalog is taken once the files that the message names are moved away" {
+  with_store(() => {
+    for (name, dump) in [("a", "aa"), ("b", "bb")] { store_disk(name, dump) }
+    copy_store("s", "t")
+    expect run_command("t delete a").exit_code == 0
+    copy_file("t/catalog", "s/catalog")
+    expect run_command("s reclaim").stderr.contains("moving ledger.* and tally.* out of the store")
+
+    for path in stored_files() {
+      if path.contains("ledger.") or path.contains("tally.") { remove_file(path) }
+    }
+
+    expect run_command("s reclaim") == printed("reclaimed 1 sector")
+    expect_disk("b", "bb")
+  })
+}
+
+test "a sweep keeps what an import reuses, even if a wrong catalog is put in place meanwhile" {
+  with_store(() => {
+    make_unused_sectors()
+    copy_store("s", "t")
+    store_disk_in("t", "other", "ff")
+    _ = interrupt_each_operation("s reclaim", 190, () => {
+      store_disk("new", "aacc")
+      copy_file("s/catalog", "right")
+      expect run_command("t delete other").exit_code == 0
+      copy_file("t/catalog", "s/catalog")
+    })
+
+    copy_file("right", "s/catalog")
+    expect_disk("new", "aacc")
+  })
+}
+
+test "a killed import doesn't get the catalog refused, even if its number isn't retired" {
+  with_store(() => {
+    kill_at_each_operation(import_command("lost", "aa"), 130)
+
+    // A second crash may come between removing these and raising the tally.
+    if run_command("s list").stdout == "" {
+      for folder in ["disks", "packs"] { remove_file("s/{folder}/0") }
+    }
+
+    store_disk("dos", "bb")
+    expect run_command("s reclaim") == printed("reclaimed 0 sectors")
   })
 }
 
