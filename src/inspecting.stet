@@ -38,13 +38,35 @@ pub fn inspect(archive: Store, name: DiskName, listed: Disk) -> Finding? {
     invariant disk == listed
       or any Store.read_catalog returned catalog { catalog.disks.get(name) == disk }
 
-    finding = Finding.readable(read_condition(archive, disk)) catch e { Finding.unreadable(e) }
+    finding = Finding.readable(read_trusted_condition(archive, disk)) catch e {
+      Finding.unreadable(e)
+    }
+
     if finding is :readable(:whole(_)) { return finding }
 
     // If the disk has just been deleted or imported again, its files may rightly be gone.
     current = try archive.read_catalog().disks.get(name)
     if current.id == disk.id { return finding }
     disk = current
+  }
+}
+
+// References that aren't the disk's own show nothing about where it's damaged.
+fn read_trusted_condition(archive: Store, disk: Disk) -> Condition {
+  claim if succeeds and result is :whole(dump) { sha256.sha256(dump) == disk.sha256 }
+
+  condition = read_condition(archive, disk)
+  if condition is :partial(_) and has_disowned_references(archive, disk) { return :extent_unknown }
+  condition
+}
+
+fn has_disowned_references(archive: Store, disk: Disk) -> Bool {
+  loop {
+    references = surviving_references(archive, disk)
+    if not archive.read_ledger().disowns(disk.id, ledgers.fingerprint(references)) { return false }
+
+    // A reclaim may just have changed both.
+    if surviving_references(archive, disk) == references { return true }
   }
 }
 
@@ -68,17 +90,12 @@ pub fn read_remains(archive: Store, disk: Disk) -> Remains? {
   claim if succeeds and result is some(left) { left.disk == disk }
 
   recipe = archive.read_recipe(disk.id) catch Damaged(_) { return none }
-  var good = Map<Reference, Sector>(), damaged = Map<Reference, Label>(), is_complete = true
+  var good = Map<Reference, Sector>(), damaged = Map<Reference, Label>()
   for id, in_pack in recipe.references.group_by(reference => reference.pack) {
-    pack = archive.open_pack(id) catch Damaged(_) {
-      is_complete = false
-      continue
-    }
-
+    pack = archive.open_pack(id) catch Damaged(_) { continue }
     slots = Set.of(in_pack.map(reference => reference.slot))
     intact = pack.read_intact((slot, _) => slots.has(slot))
     if intact.size < slots.size {
-      is_complete = false
       for slot, label in pack.labels() {
         if slots.has(slot) and not intact.has(slot) {
           damaged[Reference { pack: id, slot }] = label
@@ -89,10 +106,7 @@ pub fn read_remains(archive: Store, disk: Disk) -> Remains? {
     for (slot, sector) in take intact.into_list() { good[Reference { pack: id, slot }] = sector }
   }
 
-  // With every sector there, the disk's hash says all that the ledger could.
-  is_disowned = not is_complete
-    and archive.read_ledger().disowns(disk.id, ledgers.fingerprint(recipe.references))
-  Remains { disk, recipe, is_disowned, good, damaged }
+  Remains { disk, recipe, good, damaged }
 }
 
 // `packs` are those that its references name.

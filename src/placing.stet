@@ -6,6 +6,7 @@
 import ./catalog { ImportId }
 import ./importing
 import ./inspecting { DamagedDisk }
+import ./ledgers { Ledger }
 import ./packs
 import ./remains { Remains }
 import ./sectors { Reference, Sector, SectorSize }
@@ -14,18 +15,19 @@ import ./store { Damaged, Store }
 // Returns none unless the disk's references can be trusted, and show how the dump was cut.
 pub fn place(
   archive: Store,
+  ledger: Ledger,
   left: Remains,
   dump: [u8],
   damaged: [DamagedDisk],
 ) -> Map<Reference, Sector>? {
-  if left.has_foreign_references() { return none }
+  if left.has_foreign_references() or is_disowned(left, ledger) { return none }
   var sizes = left.possible_sector_sizes()
   if left.recipe.sha256 is none {
     lost = Set.of(left.recipe.references.filter(place => left.label(place) is none))
     for other in inspecting.find_users(archive, damaged, lost) {
       if other.disk == left.disk { continue }
       sharer = inspecting.read_remains(archive, other.disk) else continue
-      if sharer.condition() is :extent_unknown { continue }
+      if sharer.condition() is :extent_unknown or is_disowned(sharer, ledger) { continue }
       sizes = sizes_that_suit(sharer, left, dump, sizes)
     }
 
@@ -33,6 +35,10 @@ pub fn place(
   }
 
   left.cut(dump, try choose_size(sizes, dump.size))
+}
+
+fn is_disowned(left: Remains, ledger: Ledger) -> Bool {
+  ledger.disowns(left.disk.id, ledgers.fingerprint(left.recipe.references))
 }
 
 // Leaves out the sizes that would give `sharer` sectors that don't fit it, or the wrong SHA-256.

@@ -6,11 +6,10 @@ import ./sectors { Reference, Sector, SectorSize }
 import ./store { Recipe }
 
 // `good` has those of the disk's sectors that pass their checksums, and `damaged` has the labels
-// that survive of the others. `is_disowned` is only looked up if some sector isn't good.
+// that survive of the others.
 pub data Remains {
   disk: Disk,
   recipe: Recipe,
-  is_disowned: Bool,  // whether the ledger has other references for the disk
   good: Map<Reference, Sector>,
   damaged: Map<Reference, Label>,
 }
@@ -64,8 +63,8 @@ pub fn Remains.condition(self) -> Condition {
   :partial(@salvage(sector_size) else return :extent_unknown)
 }
 
-// Whether the file of references is another dump's, another store's or out of date.
-pub fn Remains.has_foreign_references(self) -> Bool { @is_disowned or @recipe.is_foreign_to(@disk) }
+// Whether the file of references was saved for another dump.
+pub fn Remains.has_foreign_references(self) -> Bool { @recipe.is_foreign_to(@disk) }
 
 // If it wasn't recorded, any good sector shows it.
 pub fn Remains.sector_size(self) -> SectorSize? {

@@ -10,14 +10,16 @@ import ./copies { Repeats }
 import ./expecting { Digest, Expected }
 import ./importing
 import ./inspecting { DamagedDisk }
+import ./ledgers { Ledger }
 import ./placing
 import ./searching
 import ./sectors { Reference, Sector }
 import ./sources { Sources }
 import ./store { Store, Turn }
 
-// `mended` has the disks that have been read back whole.
-type Repair { archive: Store, mended: Map<DiskName, Disk> = Map() }
+// `mended` has the disks that have been read back whole. `ledger` is only read once, since no
+// references change while reclaims are kept out.
+type Repair { archive: Store, ledger: Ledger, mended: Map<DiskName, Disk> = Map() }
 
 // Returns the names of the disks that it made whole, in order. They're durable by then.
 pub fn repair(archive: Store, given: Sources) -> List<DiskName> {
@@ -33,7 +35,7 @@ pub fn repair(archive: Store, given: Sources) -> List<DiskName> {
   _no_reclaim = archive.lock_reclaiming()
   archive.sync_packs()
   damaged = inspecting.find_damaged(archive)
-  var work = Repair { archive }
+  var work = Repair { archive, ledger: archive.read_ledger() }
   work.mend_from_sources(damaged, given)
   work.mend_from_copies(damaged)
 
@@ -127,7 +129,7 @@ fn Repair.put_back(self, target: DamagedDisk, dump: [u8], damaged: [DamagedDisk]
   proved require sha256.sha256(dump) == target.disk.sha256
 
   left = inspecting.read_remains(@archive, target.disk) else return
-  placed = placing.place(@archive, left, dump, damaged) else return
+  placed = placing.place(@archive, @ledger, left, dump, damaged) else return
   @restore_sectors(placed.filter((place, _) => not left.good.has(place)))
 }
 
