@@ -1,7 +1,7 @@
 import io
 import server/scenarios { CommandResult, main_host, remove_file, run_command, write_file }
 import ./helpers {
-  all_mended, copy_file, damage_file, expect_disk, make_unreadable, printed, refusal,
+  all_mended, copy_file, copy_store, damage_file, expect_disk, make_unreadable, printed, refusal,
   repair_command, report, saved_catalog, store_disk, stored_contents, stored_sectors, with_store,
 }
 
@@ -152,5 +152,28 @@ test "a dump mends the disks that share a pack which another has overwritten" {
     copy_file("s/packs/1", "s/packs/0")
     store_disk("tools", "cc")  // This uses the wrong pack, and needs it to stay as it is.
     expect run_command(repair_command(["aabb"])) == all_mended(["dos", "game"], 3)
+  })
+}
+
+test "a dump still mends the others after its disk has been imported again" {
+  with_store(() => {
+    (dos, game) = ("AAAABBBBCC", "AAAADDDDBBBB")
+    for (name, dump) in [("dos", dos), ("game", game)] {
+      expect run_command("s import {name} - --sector-size 4", input: dump).exit_code == 0
+    }
+
+    copy_store("s", "t")
+    expect run_command("t delete game").exit_code == 0
+    if each(false, true) { remove_file("s/packs/0") } else { write_file("s/packs/0", "junk") }
+    (size, counts) = each((4, "3 sectors, 3 new"), (5, "2 sectors, 2 new"))
+    expect run_command("s import dos - --sector-size {size}", input: dos).stdout
+      == "imported dos: {counts}\n"
+    expect run_command("s verify")
+      == report(3, ["damaged game: bytes 0-3, 8-11", "2 disks: 1 whole, 1 damaged, 0 unreadable"])
+
+    expect run_command("s repair {each("--dump -", "--from t")}", input: dos)
+      == all_mended(["game"], 2)
+    expect_disk("game", game)
+    expect_disk("dos", dos)
   })
 }
