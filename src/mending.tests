@@ -6,9 +6,9 @@ import server/scenarios {
   CommandResult, kill, power_loss, read_file_bytes, remove_file, run_command, write_file,
 }
 import ./helpers {
-  all_mended, damage_file, delete_disk, expect_disk, forget_sector_sizes, import_command,
-  interrupt_each_operation, kill_at_each_operation, refusal, repair_command, store_disk,
-  stored_contents, stored_sectors, with_store,
+  all_mended, damage_file, delete_disk, expect_disk, forget_ledger, forget_sector_sizes,
+  import_command, interrupt_each_operation, kill_at_each_operation, refusal, repair_command,
+  store_disk, stored_contents, stored_files, stored_sectors, with_store, write_files,
 }
 
 with scenarios
@@ -147,6 +147,46 @@ test "in any history, no repair or reclaim costs a byte, and just the mended dis
     // An old store may have lost all trace of a sector size, and then a disk is cut anew.
     expect Set.of(stored_sectors()).size == stored_sectors().size
     expect is_old_store or stored_sectors() == ["aa", "bb", "c", "dd", "ee", "ff"]
+  })
+}
+
+type Import { name: Name, has_small_sectors: Bool, is_deleted_first: Bool }
+type Imports = List<Import> where 1 <= it.size <= 3
+type PackHarm = flip | spoil | lose
+
+test "a dump mends no less for any imports that came between the damage and the repair" (
+  harms: (PackHarm, PackHarm?),
+  imports: Imports,
+) {
+  dumps = Set.of(imports.map(step => step.name))
+  with_store(() => {
+    for name in Name.all { store_disk(name.name, name.dump) }
+    if each(false, true) { forget_ledger() }
+    for (path, harm) in [("s/packs/0", some(harms.0)), ("s/packs/1", harms.1)] {
+      match harm else continue {
+        :flip => damage_file(path, -1)
+        :spoil => write_file(path, "rot")
+        :lose => remove_file(path)
+      }
+    }
+
+    damaged = stored_contents()
+    _ = run_command(command_for(dumps))
+    without_imports = salvages()
+
+    for path in stored_files() { remove_file(path) }
+    write_files(damaged)
+    for step in imports {
+      if step.is_deleted_first { delete_disk(step.name.name) }
+      command =
+        "s import {step.name.name} - --sector-size {if step.has_small_sectors { 1 } else { 2 }}"
+      expect run_command(command, input: step.name.dump).exit_code == 0
+    }
+
+    _ = run_command(command_for(dumps))
+    for name, salvage in salvages() {
+      for at, byte in without_imports[name].bytes { expect byte == 0 or salvage.get(at) == byte }
+    }
   })
 }
 
