@@ -2,7 +2,7 @@
 import io
 import sha256
 import ./catalog { Disk, DiskName, ImportId, Refusal }
-import ./ledgers
+import ./ledgers { Ledger }
 import ./packs { Label }
 import ./remains { Condition, Remains }
 import ./sectors { Reference, Sector }
@@ -117,11 +117,37 @@ pub fn find_damaged(archive: Store) -> List<DamagedDisk> {
   var damaged = List<DamagedDisk>()
   for (name, disk) in archive.read_catalog().by_name() {
     if read_condition(archive, disk) is :whole(_) { continue }
-    used = Set.of(surviving_references(archive, disk).map(place => place.pack))
-    damaged.push(DamagedDisk { name, disk, packs: used })
+    damaged.push(DamagedDisk { name, disk, packs: packs_of(archive, disk) })
   }
 
   damaged
+}
+
+// The earlier imports of dumps that are still stored, each under the name of a disk that has it.
+pub fn find_replaced(archive: Store, ledger: Ledger) -> List<(DiskName, Disk)> {
+  catalog = archive.read_catalog()
+  by_dump =
+    Map.of(catalog.by_name(), ((name, disk)) => { (ledgers.short_hash(disk.sha256), (name, disk)) })
+
+  var replaced = List<(DiskName, Disk)>()
+  for id in archive.list_unlisted_recipes(catalog) {
+    entry = ledger.entries.get(id)
+    if entry is none and id < ledger.cleared_below { continue }  // It may be from anywhere.
+    dump = (entry?.dump else saved_short_hash(archive, id)) else continue
+    (name, disk) = by_dump.get(dump) else continue
+    replaced.push((name, Disk { ..disk, id, sector_size: entry?.sector_size }))
+  }
+
+  replaced
+}
+
+fn saved_short_hash(archive: Store, id: ImportId) -> u64? {
+  recipe = archive.read_recipe(id) catch Damaged(_) { return none }
+  ledgers.short_hash(try recipe.sha256)
+}
+
+pub fn packs_of(archive: Store, disk: Disk) -> Set<ImportId> {
+  Set.of(surviving_references(archive, disk).map(place => place.pack))
 }
 
 // Those of `damaged` that refer to any of `places`.

@@ -5,7 +5,7 @@
 import bytes { Bytes }
 import crc
 import ./catalog { Catalog, Disk, ImportId }
-import ./sectors { Reference }
+import ./sectors { Reference, SectorSize }
 
 // Tells one list of references from another.
 pub type Fingerprint = u32
@@ -25,10 +25,11 @@ pub fn fingerprint(references: [Reference]) -> Fingerprint {
 expect fingerprint([Reference { pack: 1, slot: 2 }]) == 570_715_482
 
 // The start of a dump's SHA-256, which is enough to notice a mistake.
-fn short_hash(disk: Disk) -> u64 { disk.sha256.le64(0) else panic("a SHA-256 has 32 bytes") }
+pub fn short_hash(sha256: [u8; 32]) -> u64 { sha256.le64(0) else panic("a SHA-256 has 32 bytes") }
 
-data Entry {
+pub data Entry {
   dump: u64,
+  sector_size: SectorSize?,
   // Whether every catalog that this store has committed since the import lists it.
   is_stored: Bool,
   // These are unknown for an earlier version's import, until a reclaim has marked it.
@@ -37,8 +38,13 @@ data Entry {
   replacement: Fingerprint? = none,
 }
 
-// `next_id` is above every import that has ever been entered.
-pub type Ledger { entries: Map<ImportId, Entry> = Map(), next_id: ImportId = 0 }
+pub type Ledger {
+  pub readonly entries: Map<ImportId, Entry> = Map(),
+  // This is above every import that has ever been entered.
+  next_id: ImportId = 0,
+  // A reclaim has removed the references of the deleted and replaced imports below this.
+  pub readonly cleared_below: ImportId = 0,
+}
 
 pub Ledger is Bytes { is_saved = true }
 pub Ledger is Equal
@@ -55,7 +61,7 @@ pub fn Ledger.accepts(self, catalog: Catalog) -> Bool {
 }
 
 fn listed_imports(catalog: Catalog) -> Set<(ImportId, u64)> {
-  Set.of(catalog.disks.map((_, disk) => (disk.id, short_hash(disk))))
+  Set.of(catalog.disks.map((_, disk) => (disk.id, short_hash(disk.sha256))))
 }
 
 // Whether import `id` is known to have other references.
@@ -72,7 +78,12 @@ fn Ledger.enter(edit self, disks: [Disk]) {
   first_new = @next_id
   for disk in disks {
     if @entries.has(disk.id) { continue }
-    @entries[disk.id] = Entry { dump: short_hash(disk), is_stored: disk.id >= first_new }
+    @entries[disk.id] = Entry {
+      dump: short_hash(disk.sha256),
+      sector_size: disk.sector_size,
+      is_stored: disk.id >= first_new,
+    }
+
     @next_id = max(@next_id, disk.id + 1)
   }
 }
@@ -97,7 +108,13 @@ pub fn Ledger.note_import(
   references: Fingerprint,
 ) {
   @enter(current.disks.values())
-  @entries[added.id] = Entry { dump: short_hash(added), is_stored: true, references }
+  @entries[added.id] = Entry {
+    dump: short_hash(added.sha256),
+    sector_size: added.sector_size,
+    is_stored: true,
+    references,
+  }
+
   @next_id = max(@next_id, added.id + 1)
 
   listed = listed_imports(updated)
@@ -107,7 +124,7 @@ pub fn Ledger.note_import(
 }
 
 pub fn Ledger.note_deletion(edit self, disk: Disk) {
-  if edit @entries.get(disk.id) is some(entry) and entry.dump == short_hash(disk) {
+  if edit @entries.get(disk.id) is some(entry) and entry.dump == short_hash(disk.sha256) {
     entry.is_stored = false
   }
 }
@@ -127,4 +144,5 @@ pub fn Ledger.settle(edit self, catalog: Catalog, marked: Map<ImportId, Fingerpr
 
   listed = listed_imports(catalog)
   @entries.retain((id, entry) => listed.has((id, entry.dump)))
+  @cleared_below = max(@cleared_below, catalog.next_id)
 }

@@ -22,7 +22,7 @@ pub fn place(
 ) -> Map<Reference, Sector>? {
   if left.has_foreign_references() or is_disowned(left, ledger) { return none }
   var sizes = left.possible_sector_sizes()
-  if left.recipe.sha256 is none {
+  if left.recipe.sha256 is none or left.disk.sector_size is none {
     lost = Set.of(left.recipe.references.filter(place => left.label(place) is none))
     for other in inspecting.find_users(archive, damaged, lost) {
       if other.disk == left.disk { continue }

@@ -5,7 +5,7 @@
 // disk that this can't mend is imported again.
 import io
 import sha256
-import ./catalog { Disk, DiskName, Refusal }
+import ./catalog { Disk, DiskName, ImportId, Refusal }
 import ./copies { Repeats }
 import ./expecting { Digest, Expected }
 import ./importing
@@ -48,13 +48,42 @@ fn Repair.mend_from_sources(edit self, damaged: [DamagedDisk], given: Sources) {
   // No disk is imported again until each dump has been tried, since one may show how another was
   // cut.
   offered = damaged.filter(target => given.may_have(target.disk.sha256))
+  replaced = @find_replaced(damaged, given)
   for target in offered {
     if @needed_dump(target, given) is some(dump) { @put_back(target, dump, damaged) }
+  }
+
+  for target in replaced {
+    if @replaced_dump(target, given) is some(dump) { @put_back(target, dump, damaged) }
   }
 
   for target in offered {
     if @needed_dump(target, given) is some(dump) { @mend(target, dump, damaged) }
   }
+
+  for target in replaced {
+    if @replaced_dump(target, given) is some(dump) { @mend_sharers(target, dump, damaged) }
+  }
+}
+
+// A disk that's imported again leaves its damaged slots to those that shared them. Until a reclaim
+// removes its earlier references, they still show where its dump's sectors go.
+fn Repair.find_replaced(self, damaged: [DamagedDisk], given: Sources) -> List<DamagedDisk> {
+  var needed = Set<ImportId>(), found = List<DamagedDisk>()
+  for target in damaged { needed.add_all(target.packs) }
+  if needed.is_empty() { return found }
+  for (name, disk) in inspecting.find_replaced(@archive, @ledger) {
+    if not given.may_have(disk.sha256) { continue }
+    packs = inspecting.packs_of(@archive, disk)
+    if packs.has_any(needed) { found.push(DamagedDisk { name, disk, packs }) }
+  }
+
+  found
+}
+
+fn Repair.replaced_dump(self, target: DamagedDisk, given: Sources) -> List<u8>? {
+  is_whole = inspecting.read_condition(@archive, target.disk) is :whole(_)
+  if is_whole { none } else { given.read_dump(target.disk.sha256) }
 }
 
 fn Repair.mend_from_copies(edit self, damaged: [DamagedDisk]) {
@@ -103,7 +132,6 @@ fn Repair.mend(edit self, target: DamagedDisk, dump: [u8], damaged: [DamagedDisk
   @put_back(target, dump, damaged)
   if @check_mended(target.name, target.disk) { return }
 
-  // The others come first, since importing again forgets which slots this dump vouches for.
   @mend_sharers(target, dump, damaged)
   @import_again(target, dump)
 }

@@ -1,8 +1,9 @@
 import io
 import server/scenarios { CommandResult, main_host, remove_file, run_command, write_file }
 import ./helpers {
-  all_mended, copy_file, copy_store, damage_file, expect_disk, make_unreadable, printed, refusal,
-  repair_command, report, saved_catalog, store_disk, stored_contents, stored_sectors, with_store,
+  all_mended, copy_file, copy_store, damage_file, delete_disk, expect_disk, forget_ledger,
+  forget_sector_sizes, make_unreadable, printed, refusal, repair_command, report, saved_catalog,
+  store_disk, store_disk_in, stored_contents, stored_sectors, with_store,
 }
 
 with scenarios
@@ -175,5 +176,36 @@ test "a dump still mends the others after its disk has been imported again" {
       == all_mended(["game"], 2)
     expect_disk("game", game)
     expect_disk("dos", dos)
+  })
+}
+
+test "a dump mends the others after a second import, whichever version made either" {
+  with_store(() => {
+    store_disk("dos", "aabb")
+    store_disk("game", "bbccdd")
+    version = each(0..3)
+    if version == 0 { forget_sector_sizes() } else { forget_ledger() }
+    if each(false, true) { remove_file("s/packs/0") } else { copy_file("s/packs/1", "s/packs/0") }
+    store_disk("dos", "aabb")
+    if version == 2 { forget_ledger() }
+    expect run_command(repair_command(["aabb"])) == all_mended(["game"], 2)
+  })
+}
+
+test "the references that a second import replaced aren't followed unless they're the disk's own" {
+  with_store(() => {
+    store_disk("dos", "aabb")
+    store_disk("game", "ccdd")
+    store_disk("mix", "aaee")
+    expect run_command("t init").exit_code == 0
+    for (name, dump) in [("x", "ddcc"), ("game", "ccdd")] { store_disk_in("t", name, dump) }
+    store_disk("game", "ccdd")
+    if each(false, true) { expect run_command("s reclaim").exit_code == 0 }
+    delete_disk("dos")
+    copy_file("t/disks/1", "s/disks/1")
+    for id in [0, 2] { remove_file("s/packs/{id}") }
+
+    expect run_command(repair_command(["ccdd"]))
+      == report(3, ["damaged mix: bytes 0-3", "2 disks: 1 whole, 1 damaged, 0 unreadable"])
   })
 }

@@ -209,6 +209,18 @@ pub fn Store.list_packs(self, catalog: Catalog) -> List<ImportId> {
   list_ids(@pack_folder()).filter(id => id < catalog.next_id)
 }
 
+// Lists the imports that `catalog` no longer lists, but whose references haven't been reclaimed.
+pub fn Store.list_unlisted_recipes(self, catalog: Catalog) -> List<ImportId> {
+  claim if succeeds {
+    every id in result {
+      id < catalog.next_id and every _, disk in catalog.disks { disk.id != id }
+    }
+  }
+
+  stored = Set.of(catalog.disks.values().map(disk => disk.id))
+  list_ids(@recipe_folder()).filter(id => id < catalog.next_id and not stored.has(id))
+}
+
 // Other names, such as those of unfinished saves, are passed over.
 fn list_ids(folder: Path) -> List<ImportId> {
   claim if succeeds {
@@ -489,11 +501,8 @@ pub fn Turn.remove_leftovers(self) {
   claim never uses files except [files.read, io.remove, io.sync, file_changes.remove_temps]
 
   @check_catalog_is_current()
-  stored = Set.of(@catalog.disks.values().map(disk => disk.id))
-  for id in list_ids(@store.recipe_folder()) {
-    if id < @catalog.next_id and not stored.has(id) {
-      io.remove(@store.recipe_path(id), durable: false)
-    }
+  for id in @store.list_unlisted_recipes(@catalog) {
+    io.remove(@store.recipe_path(id), durable: false)
   }
 
   for folder in [@store.root, @store.recipe_folder(), @store.pack_folder()] {
