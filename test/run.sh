@@ -85,6 +85,15 @@ expect_exit 3 "$PROGRAM" limited reclaim
 cp newer limited/catalog
 expect_output BBBB "$PROGRAM" limited export b
 
+# A name that isn't UTF-8 is listed as it was given, so a script can use it.
+latin=$(printf 'caf\351')
+"$PROGRAM" names init
+printf AAAA | expect_output "imported $latin: 1 sector, 1 new" "$PROGRAM" names import "$latin" -
+listed=$("$PROGRAM" names list | cut -d ' ' -f 3-)
+test "$listed" = "$latin"
+expect_output AAAA "$PROGRAM" names export "$listed"
+expect_output "deleted $latin" "$PROGRAM" names delete "$listed"
+
 # The largest floppies, LS-240 SuperDisks, hold 240 MB.
 head -c 240000000 /dev/urandom > large.img
 hash=$(sha256sum < large.img | cut -c 1-64)
