@@ -27,6 +27,7 @@ None.
 15. No disk refers to the pack of a later import. Rule 2 rests on this once its references are damaged.
 16. After I restore the wrong catalog or references and reclaim, putting the right files back makes every
     disk whole. README.md gives the limits.
+17. Every name that `list` prints works in `export` and `delete`, after `--` if it begins with a dash.
 
 ## Other rules that a user would notice
 - Only `init` makes a store. It leaves an existing store alone, and refuses any other folder with files in it.
@@ -34,6 +35,8 @@ None.
 - A disk's name is any text that isn't empty and has no control characters. Case matters. A disk
   that the first version stored with one of U+0080 to U+009F in its name can still be exported and
   deleted, but not imported again under that name.
+- A name needn't be UTF-8. Standard output gives its bytes as I did, and so do a reclaim's and a salvage's
+  lines about a damaged disk. Other messages may escape it.
 - A name is imported again only with the same contents, so an interrupted import can be repeated.
 - A sector is 512 bytes, unless I give another size for that import.
 - A dump may have any size, even 0. A short last sector is kept as it is.

@@ -9,6 +9,7 @@ import ./expecting { Digest, Expected }
 import ./exporting
 import ./importing
 import ./inspecting
+import ./printing { print_error_line, print_line }
 import ./reclaiming
 import ./repairing
 import ./sectors { SectorSize }
@@ -23,6 +24,9 @@ claim never uses store.Turn.restore_sectors except [repairing.repair]
 // Likewise for a disk's references, and for the catalog.
 claim never uses store.Turn.save_recipe except [importing.import_disk, reclaiming.reclaim]
 claim never uses store.Turn.commit except [importing.import_disk, store.Store.delete_disk]
+
+// No name reaches standard output without getting its own bytes back.
+claim never uses Console except [print_line, write_dump, cli.read, cli.report]
 
 // Only these change files, and each has claims that limit how.
 claim never uses files except [
@@ -98,7 +102,7 @@ fn import_disk(archive: Store, name: DiskName, source: Path?, how: ImportOptions
     stored_name == name and last io.Reader.read_all returned input and dump == input
   }
 
-  claim before Console.print(_) { importing.import_disk returned _ }
+  claim before print_line(_) { importing.import_disk returned _ }
   claim if succeeds { importing.import_disk returned _ }
 
   // Reading it all first means that a slow drive or pipe holds up no other command.
@@ -106,7 +110,7 @@ fn import_disk(archive: Store, name: DiskName, source: Path?, how: ImportOptions
   expected = Expected { sizes: how.sizes, digests: how.digests }
   imported = importing.import_disk(archive, name, dump, how.sector_size, expected)
   sector_count = imported.sector_count.with_noun("sector", "sectors")
-  Console.print("imported {name}: {sector_count}, {imported.new_sector_count.with_commas()} new")
+  print_line("imported {name}: {sector_count}, {imported.new_sector_count.with_commas()} new")
 }
 
 fn export_disk(archive: Store, name: DiskName, out: Path?) {
@@ -148,7 +152,7 @@ fn salvage_disk(archive: Store, name: DiskName, out: Path?) -> u8 {
 
   if out is some(path) and archive.contains(path) { fail OutputInStore {} }
   condition = inspecting.condition_of(archive, name)
-  if verifying.damage_line(name, condition) is some(line) { io.print_error(line) }
+  if verifying.damage_line(name, condition) is some(line) { print_error_line(line) }
   match condition {
     :whole(dump) => write_dump(out, dump)
     :partial(salvage) => write_dump(out, salvage.dump)
@@ -173,16 +177,15 @@ fn reclaim(archive: Store) -> u8 {
   }
 
   reclaimed = reclaiming.reclaim(archive)
-  Console.print("reclaimed {reclaimed.sector_count.with_noun("sector", "sectors")}")
+  print_line("reclaimed {reclaimed.sector_count.with_noun("sector", "sectors")}")
   for name in reclaimed.damaged_disks.keys().sorted() { report_damaged_references(name) }
   for damage in reclaimed.damaged_packs { Log.line("sectors: {damage}") }
 
   if reclaimed.damaged_disks.is_empty() and reclaimed.damaged_packs.is_empty() { 0 } else { 3 }
 }
 
-// The name is written as `list` prints it, where the log would quote, escape or shorten it.
 fn report_damaged_references(name: DiskName) {
-  _ = Stderr.write("sectors: damaged references: {name}\n")
+  print_error_line("sectors: damaged references: {name}")
 }
 
 // Returns the exit code.
@@ -196,14 +199,14 @@ fn repair(archive: Store, how: RepairOptions) -> u8 {
     }
   }
 
-  for name in repairing.repair(archive, given) { Console.print("mended {name}") }
+  for name in repairing.repair(archive, given) { print_line("mended {name}") }
 
   verifying.verify(archive).exit_code()
 }
 
 fn list_disks(archive: Store) {
   for (name, disk) in archive.read_catalog().by_name() {
-    Console.print("{codec.hex(disk.sha256)} {disk.size} {name}")
+    print_line("{codec.hex(disk.sha256)} {disk.size} {name}")
   }
 }
 
@@ -237,7 +240,7 @@ fn run(options: Options) -> u8 {
     :export_disk(name, to) => export_disk(store.open(root), name, to.out?.path())
     :delete(name) => {
       store.open(root).delete_disk(name)
-      Console.print("deleted {name}")
+      print_line("deleted {name}")
     }
     :reclaim => return reclaim(store.open(root))
     :list => list_disks(store.open(root))

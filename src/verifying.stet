@@ -1,6 +1,7 @@
 // Checking every disk, and reporting those that wouldn't export.
 import ./catalog { DiskName }
 import ./inspecting
+import ./printing { print_line }
 import ./remains { Condition }
 import ./store { Store }
 
@@ -39,19 +40,19 @@ pub fn verify(archive: Store) -> Counts {
     finding = inspecting.inspect(archive, name, disk) else continue
     match finding {
       :readable(condition) => if damage_line(name, condition) is some(line) {
-        Console.print(line)
+        print_line(line)
         counts.damaged += 1
       } else {
         counts.whole += 1
       }
       :unreadable(error) => {
         Log.line("sectors: {error}")
-        Console.print("unreadable {name}")
+        print_line("unreadable {name}")
         counts.unreadable += 1
       }
     }
   }
 
-  Console.print(counts.summary())
+  print_line(counts.summary())
   counts
 }
