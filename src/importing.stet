@@ -71,6 +71,7 @@ pub fn import_disk(
       and every _, sector in new_sectors { parts.has(sector) }
   }
 
+  claim before Turn.commit(_, _) { Turn.update_ledger returned _ }
   claim if succeeds { Turn.commit returned _ }
 
   // Sectors are looked up in the same turn that commits the disk.

@@ -54,13 +54,23 @@ pub fn Ledger.new() -> Ledger { Ledger {} }
 // Whether `catalog` lists each stored disk that it's new enough to know, as all the store's own do.
 // A reclaim would take any other for a deleted one.
 pub fn Ledger.accepts(self, catalog: Catalog) -> Bool {
+  claim result == every id, entry in @entries {
+    if entry.is_stored and id < catalog.next_id { lists(catalog, id, entry.dump) }
+  }
+
   listed = listed_imports(catalog)
   @entries.all((id, entry) => {
     not entry.is_stored or id >= catalog.next_id or listed.has((id, entry.dump))
   })
 }
 
+spec fn lists(catalog: Catalog, id: ImportId, dump: u64) -> Bool {
+  any _, disk in catalog.disks { disk.id == id and short_hash(disk.sha256) == dump }
+}
+
 fn listed_imports(catalog: Catalog) -> Set<(ImportId, u64)> {
+  claim every id: ImportId, dump: u64 { result.has((id, dump)) == lists(catalog, id, dump) }
+
   Set.of(catalog.disks.map((_, disk) => (disk.id, short_hash(disk.sha256))))
 }
 
@@ -99,7 +109,11 @@ fn Ledger.set_references(
   entry.replacement = replacement
 }
 
-// This is saved before `updated` replaces `current`, so it has to accept both.
+spec fn adds_only(added: Disk, current: Catalog, updated: Catalog) -> Bool {
+  every name, disk in updated.disks { disk == added or current.disks.get(name) == disk }
+}
+
+// This is saved before `updated` replaces `current`.
 pub fn Ledger.note_import(
   edit self,
   current: Catalog,
@@ -107,6 +121,10 @@ pub fn Ledger.note_import(
   added: Disk,
   references: Fingerprint,
 ) {
+  // Whichever of them a crash leaves, it isn't refused.
+  claim @accepts(updated)
+  claim if added.id >= current.next_id and adds_only(added, current, updated) { @accepts(current) }
+
   @enter(current.disks.values())
   @entries[added.id] = Entry {
     dump: short_hash(added.sha256),

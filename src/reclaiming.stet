@@ -300,7 +300,7 @@ fn sweep_pack(archive: Store, id: ImportId, edit marks: Marks) -> Swept {
   claim marks.first_sweepable >= (old marks).first_sweepable
   claim every name in (old marks).damaged_disks { marks.damaged_disks.has(name) }
 
-  // An older catalog may have been put in place since the reclaim began.
+  // Another catalog may have been put in place since the reclaim began.
   claim before Turn.save_pack(_, _, _) { Turn.recheck_catalog returned _ }
 
   opened: Pack? = archive.open_pack(id) catch Damaged(_) { none }
@@ -311,6 +311,12 @@ fn sweep_pack(archive: Store, id: ImportId, edit marks: Marks) -> Swept {
   turn = archive.take_turn()
   turn.recheck_catalog()
   _ = mark_new_disks(archive, turn.catalog, edit marks)
+  prove every file: List<u8>, contents: Contents {
+    if opened is some(pack) and pack.is_open_on(file, contents) {
+      every slot: Size { pack.slots().has(slot) == contents.has(slot) }
+    }
+  }
+
   match opened {
     some(pack) => shrink_pack(turn, marks, id, pack)
     none => discard_damaged_pack(turn, marks, id)

@@ -654,6 +654,7 @@ pub fn Store.delete_disk(self, name: DiskName) {
       and turn.catalog.disks.has(name)
   }
 
+  claim before Turn.commit(_, _) { Turn.update_ledger returned _ }
   claim if succeeds { Turn.commit returned _ }
   claim never uses files except [files.read, Store.take_turn, Turn.update_ledger, Turn.commit]
 
