@@ -1,4 +1,6 @@
 # Reviews
+Since these reviews, bugs 1 and 4 of 2027-01-07 and all four of 2027-01-06 have been fixed, within the limits in
+README.md. The two slow repairs remain.
 
 ## 2027-01-07, at cebac27
 Four more bugs: one loses a confirmed disk, two make a repair slow, and one is about names. The code is as it
