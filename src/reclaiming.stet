@@ -311,12 +311,6 @@ fn sweep_pack(archive: Store, id: ImportId, edit marks: Marks) -> Swept {
   turn = archive.take_turn()
   turn.recheck_catalog()
   _ = mark_new_disks(archive, turn.catalog, edit marks)
-  prove every file: List<u8>, contents: Contents {
-    if opened is some(pack) and pack.is_open_on(file, contents) {
-      every slot: Size { pack.slots().has(slot) == contents.has(slot) }
-    }
-  }
-
   match opened {
     some(pack) => shrink_pack(turn, marks, id, pack)
     none => discard_damaged_pack(turn, marks, id)
@@ -328,6 +322,16 @@ fn shrink_pack(turn: Turn, marks: Marks, id: ImportId, pack: Pack) -> Swept {
   claim before Turn.save_pack(_, swept, kept) {
     swept == id and every slot: Size {
       kept.has(slot) == (pack.slots().has(slot) and marks.has(id, slot))
+    }
+  }
+
+  claim every file: List<u8>, contents: Contents {
+    if pack.is_open_on(file, contents) {
+      every Turn.save_pack(_, _, kept) returned _ {
+        every slot: Size {
+          kept.has(slot) == (contents.has(slot) and marks.has(id, slot))
+        }
+      }
     }
   }
 

@@ -539,6 +539,7 @@ pub fn Turn.retire_interrupted_import(edit self) {
 // Clears up after interrupted commits, gives an earlier version's store its tally, and ends the
 // turn.
 pub fn Turn.settle_tally(take self) {
+  claim before Turn.set_tally(turn, number) { turn.free_id() <= number <= turn.free_id() + 1 }
   claim before io.remove(path, _) {
     (archive, id) = (old @store, (old self).free_id())
     path == archive.recipe_path(id)
