@@ -1,10 +1,10 @@
-// Making and opening a store, on a simulated machine.
+// Making and opening a store, and a short session with one, on a simulated machine.
 import file_details
 import server/scenarios {
   CommandResult, check_all_or_nothing, check_concurrent, main_host, read_file, run_command,
   write_file,
 }
-import ./helpers { expect_disk, refusal, store_disk }
+import ./helpers { all_mended, expect_disk, printed, refusal, report, store_disk, with_store }
 
 fn with_machine(scene: fn()) { scenarios.run(main, autostart: false, scene) }
 
@@ -93,5 +93,26 @@ test "a damaged catalog isn't taken for an empty one" with scenarios {
     write_file("s/catalog", "")
     expect run_command("s list")
       == CommandResult { exit_code: 3, stderr: "sectors: \"s/catalog\" is damaged or missing\n" }
+  })
+}
+
+test "a taken name, an empty dump, a repair from another store and the list" with scenarios {
+  with_store(() => {
+    command = "s import dos - --sector-size 4"
+    expect run_command(command, input: "AAAABBBBCC") == printed("imported dos: 3 sectors, 3 new")
+    expect run_command(command, input: "AAAABBBBCD")
+      == refusal("a disk named dos is already stored, with other contents")
+    expect run_command("s import 'empty disk' - --size 0")
+      == printed("imported empty disk: 0 sectors, 0 new")
+
+    expect run_command("vault init") == CommandResult {}
+    expect run_command("vault import spare -", input: "AAAABBBBCC")
+      == printed("imported spare: 1 sector, 1 new")
+    write_file("s/packs/0", "junk")
+    expect run_command("s repair --from vault") == all_mended(["dos"], 2)
+    expect run_command("s list") == report(0, [
+      "fa5154cd42c265c5b0566afd6a185368d6cb42e0078f06c451ac2c8a5081cc4b 10 dos",
+      "e3b0c44298fc1c149afbf4c8996fb92427ae41e4649b934ca495991b7852b855 0 empty disk",
+    ])
   })
 }
