@@ -5,6 +5,7 @@ import codec
 import io
 import sha256
 import ./catalog { DiskName, NewDiskName }
+import ./deleting
 import ./expecting { Digest, Expected }
 import ./exporting
 import ./importing
@@ -23,7 +24,7 @@ claim never uses store.Turn.restore_sectors except [repairing.repair]
 
 // Likewise for a disk's references, and for the catalog.
 claim never uses store.Turn.save_recipe except [importing.import_disk, reclaiming.reclaim]
-claim never uses store.Turn.commit except [importing.import_disk, store.Store.delete_disk]
+claim never uses store.Turn.commit except [importing.import_disk, deleting.delete_disk]
 
 // No name reaches standard output without getting its own bytes back.
 claim never uses Console except [print_line, write_dump, cli.read, cli.report]
@@ -228,7 +229,7 @@ fn run(options: Options) -> u8 {
     last reclaim returned code and result == code
   }
 
-  claim before Store.delete_disk(_, name) { options.command == :delete(name) }
+  claim before deleting.delete_disk(_, name) { options.command == :delete(name) }
 
   root = options.store.path()
   match options.command {
@@ -239,7 +240,7 @@ fn run(options: Options) -> u8 {
     }
     :export_disk(name, to) => export_disk(store.open(root), name, to.out?.path())
     :delete(name) => {
-      store.open(root).delete_disk(name)
+      deleting.delete_disk(store.open(root), name)
       print_line("deleted {name}")
     }
     :reclaim => return reclaim(store.open(root))

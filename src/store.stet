@@ -14,7 +14,7 @@ import file_changes
 import file_details
 import file_trees
 import io
-import ./catalog { Catalog, Disk, DiskName, ImportId, numbers_after, parse_id }
+import ./catalog { Catalog, Disk, ImportId, numbers_after, parse_id }
 import ./ledgers { Ledger }
 import ./packs { Pack }
 import ./sealed
@@ -643,26 +643,4 @@ fn Turn.commit_pending(self, number: ImportId) {
   claim never uses files except [io.rename]
 
   io.rename(@store.pending_path(number), @store.catalog_path())
-}
-
-// The disk's sectors stay until they're reclaimed.
-pub fn Store.delete_disk(self, name: DiskName) {
-  // The catalog loses this name and no other, and no import's number is freed for use again.
-  claim before Turn.commit(turn, updated) {
-    not updated.disks.has(name)
-      and updated.changes_only(name, turn.catalog)
-      and updated.next_id == turn.catalog.next_id
-      and turn.catalog.disks.has(name)
-  }
-
-  claim before Turn.commit(_, _) { Turn.update_ledger returned _ }
-  claim if succeeds { Turn.commit returned _ }
-  claim never uses files except [files.read, Store.take_turn, Turn.update_ledger, Turn.commit]
-
-  turn = @take_turn()
-  var updated = copy turn.catalog
-  updated.remove(name)
-  deleted = turn.catalog.find(name)
-  turn.update_ledger((edit ledger) => ledger.note_deletion(deleted))
-  turn.commit(updated)
 }
