@@ -1,4 +1,4 @@
-// A store's folder, and how commands take turns at changing it.
+// A store's folder, and how to make, open and read one. The parts in store/ change it.
 //
 //     catalog   the stored disks
 //     disks/N   the references that make up the disk of import N
@@ -21,6 +21,8 @@ import ./sealed
 import ./sectors { Reference }
 import ./tallies { Tally }
 
+part store/turns, store/catalog_checks, store/committing, store/ledger_files, store/clearing
+
 pub type StoreError = not_a_store(Text) | folder_in_use(Text)
 
 StoreError is Shown {
@@ -37,25 +39,6 @@ pub data Damaged { file: Text }
 
 Damaged is Shown {
   fn text(self) -> LogLine { "{@file} is damaged or missing" }
-}
-
-// `file` is from an import that the catalog can't account for, as when only the catalog has been
-// restored from a backup.
-pub data OutdatedCatalog { file: Text, next_id: ImportId }
-
-OutdatedCatalog is Shown {
-  fn text(self) -> LogLine {
-    "the catalog is older than {@file}: restore a newer one, or move the files numbered {@next_id} and up out of disks/ and packs/"
-  }
-}
-
-// The catalog is sound, but this store never committed it.
-pub data WrongCatalog {}
-
-WrongCatalog is Shown {
-  fn text(self) -> LogLine {
-    "the catalog is another store's, or newer than this one: restore this store's own, or give up the disks that it lacks by moving ledger.* and tally.* out of the store"
-  }
 }
 
 // What a file in disks/ holds. `sha256` tells whose references these are even if the sectors are
@@ -162,22 +145,6 @@ pub fn Store.read_catalog(self) -> Catalog {
 
 fn Store.read_tally(self) -> Tally { Tally.from_names(io.list_names(@root)) }
 
-fn Store.list_ledgers(self) -> List<ImportId> { numbers_after("ledger.", io.list_names(@root)) }
-
-// Earlier versions kept no ledger, and one that's damaged is started afresh like theirs.
-pub fn Store.read_ledger(self) -> Ledger {
-  claim never uses files except [files.read]
-
-  loop {
-    number = @list_ledgers().max() else return Ledger.new()
-    ledger = bytes.try_decode<Ledger>(read_record(@ledger_path(number))) catch Damaged(_) { none }
-    if ledger is some(intact) { return intact }
-
-    // Another command may just have replaced it.
-    if @list_ledgers().max() == number { return Ledger.new() }
-  }
-}
-
 pub fn Store.read_recipe(self, id: ImportId) -> Recipe {
   // It gives back what `Turn.save_recipe` saved.
   claim if succeeds {
@@ -221,6 +188,10 @@ pub fn Store.list_unlisted_recipes(self, catalog: Catalog) -> List<ImportId> {
   list_ids(@recipe_folder()).filter(id => id < catalog.next_id and not stored.has(id))
 }
 
+fn Store.has_files_of(self, id: ImportId) -> Bool {
+  io.exists(@recipe_path(id)) or io.exists(@pack_path(id))
+}
+
 // Other names, such as those of unfinished saves, are passed over.
 fn list_ids(folder: Path) -> List<ImportId> {
   claim if succeeds {
@@ -262,385 +233,4 @@ pub fn Store.damaged_recipe(self, id: ImportId) -> Damaged {
 
 pub fn Store.damaged_pack(self, id: ImportId) -> Damaged {
   Damaged { file: @pack_path(id).display() }
-}
-
-// A killed repair may have replaced a pack, and not yet made that durable.
-pub fn Store.sync_packs(self) {
-  claim never uses files except [io.sync]
-
-  io.sync(@pack_folder())
-}
-
-// Keeps other reclaims and repairs out. Only they remove or replace a committed import's files, so
-// the holder can read them without a turn. Take this before any turn.
-pub fn Store.lock_reclaiming(self) -> io.Lock {
-  claim never uses files except [io.lock]
-
-  io.lock("{@root}/reclaim.lock")
-}
-
-// The sole right to change the store, which lasts until it's dropped or the process dies.
-// `catalog` and `tally` are the current ones, and are durable.
-pub type Turn { store: Store, lock: io.Lock, pub readonly catalog: Catalog, tally: Tally }
-
-pub fn Store.take_turn(self) -> Turn {
-  // The turn's catalog is read once the lock is held and the last turn's commit is durable.
-  claim before io.sync(_) {
-    any io.lock(path, _, is_shared) returned _ { path == @turn_lock_path() and not is_shared }
-  }
-
-  claim before Store.read_catalog(store) { store.root == @root and io.sync(@root) returned _ }
-  claim before Store.read_tally(store) { store.root == @root and io.sync(@root) returned _ }
-  claim if succeeds {
-    last Store.read_tally returned tally and result.tally == tally
-  }
-
-  claim if succeeds {
-    result.store.root == @root
-      and last Store.read_catalog returned current
-      and identical(result.catalog, current)
-  }
-
-  claim never uses files except [files.read, io.lock, io.sync]
-
-  // Locks aren't granted in order. Whoever is next holds the queue's lock while it waits, so a
-  // command that takes many turns can't jump ahead of it.
-  _place_in_queue = io.lock("{@root}/queue.lock")
-  lock = io.lock(@turn_lock_path())
-
-  // The last turn may have been killed between renaming the catalog and syncing it. If we built on
-  // that, a power cut could bring back a deleted disk whose sectors had been swept.
-  io.sync(@root)
-  Turn { store: self, lock, catalog: @read_catalog(), tally: @read_tally() }
-}
-
-// The first number that's neither committed nor retired, which an interrupted import may have left
-// files under. A committed number isn't used again even if its files are gone, since an earlier
-// catalog would take the new files for those of a deleted disk.
-pub fn Turn.free_id(self) -> ImportId {
-  claim result >= @catalog.next_id and result >= @tally.next_id()
-
-  max(@catalog.next_id, @tally.next_id())
-}
-
-fn Store.has_files_of(self, id: ImportId) -> Bool {
-  io.exists(@recipe_path(id)) or io.exists(@pack_path(id))
-}
-
-// Lists the numbered files in `folder`. Each has to be from an import that the catalog knows, or
-// from an interrupted one. Any other shows that the catalog is outdated.
-fn Turn.list_known_ids(self, folder: Path) -> List<ImportId> {
-  claim if succeeds {
-    last list_ids(listed) returned ids
-      and listed == folder
-      and result == ids
-      and every id in result { id < @catalog.next_id or id == @free_id() }
-  }
-
-  ids = list_ids(folder)
-  if ids.last_where(id => id >= @catalog.next_id and id != @free_id()) is some(id) {
-    file: Path = "{folder}/{id}"
-    fail OutdatedCatalog { file: file.display(), next_id: @catalog.next_id }
-  }
-
-  ids
-}
-
-// Whether the catalog counts imports that this store never began.
-fn Turn.is_catalog_ahead_of_tally(self) -> Bool { 0 < @tally.number < @catalog.next_id }
-
-fn Turn.check_catalog_is_own(self) {
-  claim if succeeds {
-    not @is_catalog_ahead_of_tally()
-      and last Store.read_ledger returned ledger
-      and ledger.accepts(@catalog)
-  }
-
-  if @is_catalog_ahead_of_tally() or not @store.read_ledger().accepts(@catalog) {
-    fail WrongCatalog {}
-  }
-}
-
-// Fails if the catalog lacks a disk that wasn't deleted, whose files would pass for leftovers.
-pub fn Turn.check_catalog_is_current(self) {
-  claim if succeeds { Turn.check_catalog_is_own returned _ }
-
-  @check_catalog_is_own()
-  _ = @list_known_ids(@store.recipe_folder())
-  _ = @list_known_ids(@store.pack_folder())
-}
-
-// Notices a catalog that's been put in place since that check. A command may take a turn for each
-// pack, so this only lists the folders if the tally shows an import that the catalog lacks.
-pub fn Turn.recheck_catalog(self) {
-  claim if succeeds {
-    Turn.check_catalog_is_current returned _ or every id in @catalog.next_id..@tally.next_id() {
-      Store.has_files_of(id: id) returned false
-    }
-  }
-
-  claim if succeeds { Turn.check_catalog_is_own returned _ }
-
-  @check_catalog_is_own()
-  for id in @catalog.next_id..@tally.next_id() {
-    if @store.has_files_of(id) { return @check_catalog_is_current() }
-  }
-}
-
-// A tally of 0 has no file. This leaves `tally` as it was read.
-fn Turn.set_tally(self, number: ImportId) {
-  // A backup may hold files of any number that the tally has passed, so none is free again.
-  proved require number >= @tally.number
-  claim before io.save(path, _, is_durable) { path == @store.tally_path(number) and is_durable }
-  claim before io.rename(from, to, is_durable) {
-    from == @store.tally_path(@tally.number) and to == @store.tally_path(number) and is_durable
-  }
-
-  claim if succeeds and number != @tally.number { io.save returned _ or io.rename returned _ }
-
-  claim never uses files except [io.save, io.rename]
-
-  if number == @tally.number { return }
-  (current, wanted) = (@store.tally_path(@tally.number), @store.tally_path(number))
-  if @tally.number == 0 { io.save(wanted, "") } else { io.rename(current, wanted) }
-}
-
-// Replaces a pack. One with no sectors has no file.
-pub fn Turn.save_pack(self, id: ImportId, contents: packs.Contents) {
-  claim before io.save(path, file, is_durable) {
-    path == @store.pack_path(id) and packs.is_pack_of(file, contents) and is_durable
-  }
-
-  claim before io.remove(path, is_durable) {
-    path == @store.pack_path(id) and contents.is_empty() and is_durable
-  }
-
-  claim if succeeds { io.save returned _ or io.remove returned _ }
-  claim never uses files except [io.save, io.remove]
-
-  path = @store.pack_path(id)
-  if contents.is_empty() { io.remove(path) } else { io.save(path, packs.encode(contents)) }
-}
-
-// Puts sectors back in a pack, which may be gone, or have lost its table.
-pub fn Turn.restore_sectors(self, id: ImportId, restored: packs.Contents) {
-  claim before io.save(path, _, is_durable) { path == @store.pack_path(id) and is_durable }
-  claim if succeeds { io.save returned _ }
-  claim never uses files except [files.read, io.save]
-
-  var entries = @store.open_pack(id).read_entries() catch Damaged(_) { packs.Entries() }
-  packs.restore(edit entries, restored)
-  io.save(@store.pack_path(id), packs.encode_entries(entries))
-}
-
-pub fn Turn.save_recipe(self, id: ImportId, recipe: Recipe) {
-  claim before io.save(path, file, is_durable) {
-    path == @store.recipe_path(id) and sealed.is_record_of(file, recipe) and is_durable
-  }
-
-  claim if succeeds { io.save returned _ }
-  claim never uses files except [io.save]
-
-  io.save(@store.recipe_path(id), sealed.seal(bytes.encode(recipe)))
-}
-
-// It's only saved if it changes.
-pub fn Turn.update_ledger(self, change: fn(edit Ledger)) {
-  claim never uses files except [files.read, Turn.save_ledger, Turn.remove_old_ledgers]
-
-  ledger = @store.read_ledger()
-  var changed = copy ledger
-  change(edit changed)
-  if changed != ledger { @save_ledger(changed) }
-  @remove_old_ledgers()
-}
-
-fn Turn.save_ledger(self, ledger: Ledger) {
-  claim before io.save(path, file, is_durable) {
-    is_durable
-      and sealed.is_record_of(file, ledger)
-      and any number: Int { path == @store.ledger_path(number) }
-  }
-
-  claim if succeeds { io.save returned _ }
-  claim never uses files except [files.read, io.save]
-
-  number = (@store.list_ledgers().max() else 0) + 1
-  io.save(@store.ledger_path(number), sealed.seal(bytes.encode(ledger)))
-}
-
-fn Turn.remove_old_ledgers(self) {
-  claim before io.remove(path, _) {
-    any number: Int { path == @store.ledger_path(number) }
-  }
-
-  claim never uses files except [files.read, io.remove]
-
-  numbers = @store.list_ledgers()
-  newest = numbers.max()
-  for number in numbers {
-    if number != newest { io.remove(@store.ledger_path(number)) }
-  }
-}
-
-// Removes the recipes of deleted disks, and unfinished saves. Fails unless the catalog is
-// current.
-pub fn Turn.remove_leftovers(self) {
-  // It never removes a pack, a stored disk's references, or those of an import that the catalog
-  // doesn't know.
-  claim before io.remove(path, _) {
-    any id: ImportId {
-      path == @store.recipe_path(id)
-        and id < @catalog.next_id
-        and every _, disk in @catalog.disks { disk.id != id }
-    }
-  }
-
-  claim before io.remove(_, _) { Turn.check_catalog_is_current returned _ }
-  claim if succeeds { Turn.check_catalog_is_current returned _ }
-  claim never uses files except [files.read, io.remove, io.sync, file_changes.remove_temps]
-
-  @check_catalog_is_current()
-  for id in @store.list_unlisted_recipes(@catalog) {
-    io.remove(@store.recipe_path(id), durable: false)
-  }
-
-  for folder in [@store.root, @store.recipe_folder(), @store.pack_folder()] {
-    _ = file_changes.remove_temps(folder)
-    io.sync(folder)
-  }
-}
-
-// Removes what an interrupted import left, if there was one, and uses its number up. A backup may
-// have those files, which would otherwise overwrite a later import's, or make it look interrupted.
-pub fn Turn.retire_interrupted_import(edit self) {
-  // Of the imports that the catalog doesn't know, only the one that would come next is cleared.
-  claim before io.remove(path, _) {
-    (archive, id) = (old @store, (old self).free_id())
-    path == archive.recipe_path(id)
-      or path == archive.pack_path(id)
-      or (path == archive.pending_path(id + 1) and Turn.set_tally(number: id + 1) returned _)
-  }
-
-  claim if succeeds { @free_id() >= @tally.number }
-  claim never uses files except [files.read, io.remove, Turn.set_tally]
-
-  id = @free_id()
-  if not @tally.pending.has(id + 1) and not @store.has_files_of(id) { return }
-
-  // The files go first, or a crash would leave them to pass for a committed import's.
-  io.remove(@store.recipe_path(id))
-  io.remove(@store.pack_path(id))
-  @set_tally(id + 1)
-  io.remove(@store.pending_path(id + 1))
-  @tally = Tally { number: id + 1, pending: @tally.pending.filter(number => number != id + 1) }
-}
-
-// Clears up after interrupted commits, gives an earlier version's store its tally, and ends the
-// turn.
-pub fn Turn.settle_tally(take self) {
-  claim before Turn.set_tally(turn, number) { turn.free_id() <= number <= turn.free_id() + 1 }
-  claim before io.remove(path, _) {
-    (archive, id) = (old @store, (old self).free_id())
-    path == archive.recipe_path(id)
-      or path == archive.pack_path(id)
-      or any number: ImportId { path == archive.pending_path(number) }
-  }
-
-  claim never uses files except [Turn.retire_interrupted_import, Turn.set_tally, io.remove]
-
-  // A first tally needs room, which mustn't keep a reclaim from making some.
-  {
-    @retire_interrupted_import()
-    @set_tally(@free_id())
-  } catch io.Error { reason: :full, .. } {
-    return
-  }
-
-  for number in @tally.pending { io.remove(@store.pending_path(number)) }
-}
-
-// Saves the catalog, and ends the turn.
-pub fn Turn.commit(take self, catalog: Catalog) {
-  // A catalog with an import that the tally lacks only gets in by the steps in tallies.stet.
-  claim before Turn.save_catalog(turn, saved) {
-    turn.store.root == @store.root
-      and identical(saved, catalog)
-      and (catalog.next_id <= @tally.next_id() or catalog.next_id == @catalog.next_id)
-  }
-
-  claim before Turn.save_pending(turn, saved) {
-    turn.store.root == @store.root and identical(saved, catalog)
-  }
-
-  claim before Turn.set_tally(_, number) {
-    Turn.save_pending returned _ and number == catalog.next_id and number > @tally.next_id()
-  }
-
-  claim before Turn.commit_pending(turn, number) {
-    turn.store.root == @store.root and Turn.set_tally(number: number) returned _
-  }
-
-  claim if succeeds {
-    Turn.save_catalog returned _ or Turn.commit_pending returned _
-  }
-
-  claim never uses files except [
-    Turn.save_catalog,
-    Turn.save_pending,
-    Turn.set_tally,
-    Turn.commit_pending,
-  ]
-
-  // A deletion mustn't raise the tally to fit a wrong catalog, which would then pass for right.
-  keeps_wrong_catalog = @is_catalog_ahead_of_tally() and catalog.next_id == @catalog.next_id
-  if catalog.next_id <= @tally.next_id() or keeps_wrong_catalog {
-    @save_catalog(catalog)
-  } else {
-    @save_pending(catalog)
-    @set_tally(catalog.next_id)
-    @commit_pending(catalog.next_id)
-  }
-}
-
-fn Turn.save_catalog(self, catalog: Catalog) {
-  claim before io.save(path, file, is_durable) {
-    path == @store.catalog_path() and sealed.is_record_of(file, catalog) and is_durable
-  }
-
-  claim if succeeds { io.save returned _ }
-  claim never uses files except [io.save]
-
-  io.save(@store.catalog_path(), sealed.seal(bytes.encode(catalog)))
-}
-
-// Like saving the catalog itself, this keeps its permissions, and is denied if they forbid writing.
-fn Turn.save_pending(self, catalog: Catalog) {
-  claim before io.save(path, file, is_durable) {
-    path == @store.pending_path(catalog.next_id)
-      and sealed.is_record_of(file, catalog)
-      and is_durable
-  }
-
-  claim before io.create_new(path, _) { path == @store.pending_path(catalog.next_id) }
-  claim if succeeds { io.save returned _ }
-  claim never uses files except [io.open_to_write, io.create_new, io.save]
-
-  (current, pending) = (@store.catalog_path(), @store.pending_path(catalog.next_id))
-  _ = io.open_to_write(current, create: false)
-
-  // One that an interrupted import left has to keep its name, or that import would look committed.
-  { _ = io.create_new(pending, replacing: current) } catch io.Error { reason: :exists, .. } {}
-  io.save(pending, sealed.seal(bytes.encode(catalog)))
-}
-
-fn Turn.commit_pending(self, number: ImportId) {
-  claim before io.rename(from, to, is_durable) {
-    from == @store.pending_path(number) and to == @store.catalog_path() and is_durable
-  }
-
-  claim if succeeds { io.rename returned _ }
-  claim never uses files except [io.rename]
-
-  io.rename(@store.pending_path(number), @store.catalog_path())
 }
