@@ -29,7 +29,7 @@ pub fn import_disk(
   claim before Turn.save_pack(turn, id, _) { id == turn.free_id() }
   claim before Turn.save_recipe(turn, id, _) { id == turn.free_id() }
   claim before Turn.save_pack(_, _, _) { Turn.retire_interrupted_import returned _ }
-  claim before Turn.retire_interrupted_import(_) { Turn.check_catalog_is_current returned _ }
+  claim before Turn.retire_interrupted_import(_) { Turn.check_catalog returned _ }
 
   // A disk refers to no later pack, which a reclaim relies on if its references are damaged.
   claim before Turn.save_recipe(_, id, recipe) {
@@ -92,7 +92,7 @@ pub fn import_disk(
   // One turn lasts from finding a sector to committing the disk that reuses it. So no sweep can
   // come in between, and no other import can add the same sector.
   var turn = archive.take_turn()
-  turn.check_catalog_is_current()
+  turn.check_catalog()
   if replacing is not none and turn.catalog.disks.get(name) != replacing {
     fail Refusal.no_such_disk(name)
   }

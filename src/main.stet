@@ -195,7 +195,7 @@ fn repair(archive: Store, how: RepairOptions) -> u8 {
   for other in how.stores { given.add_store(store.open(other.path())) }
   for dump in how.dumps {
     given.add_dump(archive, dump.path()) catch UnknownDump(unknown) {
-      archive.take_turn().check_catalog_is_current()  // An outdated one may just lack the disk.
+      archive.take_turn().check_catalog()  // An outdated one may just lack the disk.
       fail unknown
     }
   }

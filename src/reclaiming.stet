@@ -51,7 +51,7 @@ pub fn reclaim(archive: Store) -> Reclaimed {
 
   // This comes first because an outdated catalog may list disks whose references are rightly gone,
   // which marking would report as damage.
-  archive.take_turn().check_catalog_is_current()
+  archive.take_turn().check_catalog()
 
   _only_reclaim = archive.lock_reclaiming()
   var unused = mark_and_sweep(archive)
@@ -160,7 +160,7 @@ fn redirect_disk(
   if references == recipe.references { return true }
 
   turn = archive.take_turn()
-  turn.recheck_catalog()
+  turn.check_catalog_quickly()
   (from, to) = (ledgers.fingerprint(recipe.references), ledgers.fingerprint(references))
   turn.update_ledger((edit current) => current.allow_change(disk.id, from, to))
   turn.save_recipe(disk.id, Recipe { ..recipe, references })
@@ -301,7 +301,7 @@ fn sweep_pack(archive: Store, id: ImportId, edit marks: Marks) -> Swept {
   claim every name in (old marks).damaged_disks { marks.damaged_disks.has(name) }
 
   // Another catalog may have been put in place since the reclaim began.
-  claim before Turn.save_pack(_, _, _) { Turn.recheck_catalog returned _ }
+  claim before Turn.save_pack(_, _, _) { Turn.check_catalog_quickly returned _ }
 
   opened: Pack? = archive.open_pack(id) catch Damaged(_) { none }
   if opened is some(pack) and marks.slots_to_keep(id, pack.slots()) == pack.slots() {
@@ -309,7 +309,7 @@ fn sweep_pack(archive: Store, id: ImportId, edit marks: Marks) -> Swept {
   }
 
   turn = archive.take_turn()
-  turn.recheck_catalog()
+  turn.check_catalog_quickly()
   _ = mark_new_disks(archive, turn.catalog, edit marks)
   match opened {
     some(pack) => shrink_pack(turn, marks, id, pack)

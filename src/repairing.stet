@@ -29,7 +29,7 @@ pub fn repair(archive: Store, given: Sources) -> List<DiskName> {
   claim never uses Turn.remove_leftovers
 
   archive.make_folders()
-  archive.take_turn().check_catalog_is_current()
+  archive.take_turn().check_catalog()
 
   // A sweep would write back a pack as it was when it opened it, and so undo our work.
   _no_reclaim = archive.lock_reclaiming()
@@ -163,12 +163,12 @@ fn Repair.put_back(self, target: DamagedDisk, dump: [u8], damaged: [DamagedDisk]
 
 fn Repair.restore_sectors(self, restored: Map<Reference, Sector>) {
   claim before Turn.restore_sectors(turn, id, _) {
-    id < turn.catalog.next_id and Turn.recheck_catalog returned _
+    id < turn.catalog.next_id and Turn.check_catalog_quickly returned _
   }
 
   for id, places in restored.keys().group_by(place => place.pack) {
     turn = @archive.take_turn()
-    turn.recheck_catalog()
+    turn.check_catalog_quickly()
 
     // Only another store's references could name a later pack, which would pass for an import's.
     if id >= turn.catalog.next_id { continue }

@@ -1,4 +1,8 @@
-// Refusing a catalog that's sound, but isn't the one that this store committed last.
+// Refusing a catalog that's sound, but may lack a disk that wasn't deleted. That disk's files would
+// pass for leftovers. There are two kinds of such catalog:
+//
+//     outdated  it's this store's own, but disks/ or packs/ has a later import's file
+//     wrong     the tally or the ledger shows that this store never committed it
 part of store
 
 // `file` is from an import that the catalog can't account for, as when only the catalog has been
@@ -20,29 +24,34 @@ WrongCatalog is Shown {
   }
 }
 
-// Lists the numbered files in `folder`. Each has to be from an import that the catalog knows, or
-// from an interrupted one. Any other shows that the catalog is outdated.
-fn Turn.list_known_ids(self, folder: Path) -> List<ImportId> {
+// Fails if the catalog is wrong or outdated.
+pub fn Turn.check_catalog(self) {
   claim if succeeds {
-    last list_ids(listed) returned ids
-      and listed == folder
-      and result == ids
-      and every id in result { id < @catalog.next_id or id == @free_id() }
+    Turn.refuse_wrong_catalog returned _ and Turn.refuse_outdated_catalog returned _
   }
 
-  ids = list_ids(folder)
-  if ids.last_where(id => id >= @catalog.next_id and id != @free_id()) is some(id) {
-    file: Path = "{folder}/{id}"
-    fail OutdatedCatalog { file: file.display(), next_id: @catalog.next_id }
-  }
-
-  ids
+  @refuse_wrong_catalog()
+  @refuse_outdated_catalog()
 }
 
-// Whether the catalog counts imports that this store never began.
-fn Turn.is_catalog_ahead_of_tally(self) -> Bool { 0 < @tally.number < @catalog.next_id }
+// Notices a catalog that's been put in place since `check_catalog` passed. A command may take a
+// turn for each pack, so this only lists the folders if the tally shows an import that the catalog
+// lacks.
+pub fn Turn.check_catalog_quickly(self) {
+  claim if succeeds { Turn.refuse_wrong_catalog returned _ }
+  claim if succeeds {
+    Turn.refuse_outdated_catalog returned _ or every id in @catalog.next_id..@tally.next_id() {
+      Store.has_files_of(id: id) returned false
+    }
+  }
 
-fn Turn.check_catalog_is_own(self) {
+  @refuse_wrong_catalog()
+  for id in @catalog.next_id..@tally.next_id() {
+    if @store.has_files_of(id) { return @refuse_outdated_catalog() }
+  }
+}
+
+fn Turn.refuse_wrong_catalog(self) {
   claim if succeeds {
     not @is_catalog_ahead_of_tally()
       and last Store.read_ledger returned ledger
@@ -54,28 +63,25 @@ fn Turn.check_catalog_is_own(self) {
   }
 }
 
-// Fails if the catalog lacks a disk that wasn't deleted, whose files would pass for leftovers.
-pub fn Turn.check_catalog_is_current(self) {
-  claim if succeeds { Turn.check_catalog_is_own returned _ }
+// Whether the catalog counts imports that this store never began.
+fn Turn.is_catalog_ahead_of_tally(self) -> Bool { 0 < @tally.number < @catalog.next_id }
 
-  @check_catalog_is_own()
-  _ = @list_known_ids(@store.recipe_folder())
-  _ = @list_known_ids(@store.pack_folder())
+fn Turn.refuse_outdated_catalog(self) {
+  @refuse_later_files(@store.recipe_folder())
+  @refuse_later_files(@store.pack_folder())
 }
 
-// Notices a catalog that's been put in place since that check. A command may take a turn for each
-// pack, so this only lists the folders if the tally shows an import that the catalog lacks.
-pub fn Turn.recheck_catalog(self) {
+// Each numbered file in `folder` has to be from an import that the catalog knows, or from an
+// interrupted one.
+fn Turn.refuse_later_files(self, folder: Path) {
   claim if succeeds {
-    Turn.check_catalog_is_current returned _ or every id in @catalog.next_id..@tally.next_id() {
-      Store.has_files_of(id: id) returned false
-    }
+    last list_ids(listed) returned ids
+      and listed == folder
+      and every id in ids { id < @catalog.next_id or id == @free_id() }
   }
 
-  claim if succeeds { Turn.check_catalog_is_own returned _ }
-
-  @check_catalog_is_own()
-  for id in @catalog.next_id..@tally.next_id() {
-    if @store.has_files_of(id) { return @check_catalog_is_current() }
+  if list_ids(folder).last_where(id => id >= @catalog.next_id and id != @free_id()) is some(id) {
+    file: Path = "{folder}/{id}"
+    fail OutdatedCatalog { file: file.display(), next_id: @catalog.next_id }
   }
 }

@@ -14,11 +14,11 @@ pub fn Turn.remove_leftovers(self) {
     }
   }
 
-  claim before io.remove(_, _) { Turn.check_catalog_is_current returned _ }
-  claim if succeeds { Turn.check_catalog_is_current returned _ }
+  claim before io.remove(_, _) { Turn.check_catalog returned _ }
+  claim if succeeds { Turn.check_catalog returned _ }
   claim never uses files except [files.read, io.remove, io.sync, file_changes.remove_temps]
 
-  @check_catalog_is_current()
+  @check_catalog()
   for id in @store.list_unlisted_recipes(@catalog) {
     io.remove(@store.recipe_path(id), durable: false)
   }
