@@ -24,7 +24,8 @@ claim never uses store.Turn.restore_sectors except [repairing.repair]
 
 // Likewise for a disk's references, and for the catalog.
 claim never uses store.Turn.save_recipe except [importing.import_disk, reclaiming.reclaim]
-claim never uses store.Turn.commit except [importing.import_disk, deleting.delete_disk]
+claim never uses store.Turn.commit except [importing.import_disk, store.Turn.commit_deletion]
+claim never uses store.Turn.commit_deletion except [deleting.delete_disk]
 
 // No name reaches standard output without getting its own bytes back.
 claim never uses Console except [print_line, write_dump, cli.read, cli.report]
@@ -43,6 +44,7 @@ claim never uses files except [
   store.Turn.save_recipe,
   store.Turn.update_ledger,
   store.Turn.commit,
+  store.Turn.commit_deletion,
   store.Turn.remove_leftovers,
   store.Turn.retire_interrupted_import,
   store.Turn.settle_tally,

@@ -46,6 +46,7 @@ pub fn reclaim(archive: Store) -> Reclaimed {
   claim if succeeds { names_each_damaged_disk(result.damaged_disks) }
   claim never uses Store.read_recipe except [read_intact_recipe]
   claim never uses Turn.commit
+  claim never uses Turn.commit_deletion
 
   archive.restore_recipe_folder()
 

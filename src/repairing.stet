@@ -26,6 +26,7 @@ pub fn repair(archive: Store, given: Sources) -> List<DiskName> {
   // It changes packs only from a dump with a disk's hash, and the catalog only to replace a disk.
   claim never uses Turn.restore_sectors except [Repair.put_back]
   claim never uses Turn.commit except [Repair.import_again]
+  claim never uses Turn.commit_deletion
   claim never uses Turn.remove_leftovers
 
   archive.make_folders()

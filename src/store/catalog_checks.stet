@@ -53,18 +53,15 @@ pub fn Turn.check_catalog_quickly(self) {
 
 fn Turn.refuse_wrong_catalog(self) {
   claim if succeeds {
-    not @is_catalog_ahead_of_tally()
+    not @tally.rules_out(@catalog)
       and last Store.read_ledger returned ledger
       and ledger.accepts(@catalog)
   }
 
-  if @is_catalog_ahead_of_tally() or not @store.read_ledger().accepts(@catalog) {
+  if @tally.rules_out(@catalog) or not @store.read_ledger().accepts(@catalog) {
     fail WrongCatalog {}
   }
 }
-
-// Whether the catalog counts imports that this store never began.
-fn Turn.is_catalog_ahead_of_tally(self) -> Bool { 0 < @tally.number < @catalog.next_id }
 
 fn Turn.refuse_outdated_catalog(self) {
   @refuse_later_files(@store.recipe_folder())

@@ -50,8 +50,7 @@ pub fn Turn.retire_interrupted_import(edit self) {
   io.remove(@store.recipe_path(id))
   io.remove(@store.pack_path(id))
   @set_tally(id + 1)
-  io.remove(@store.pending_path(id + 1))
-  @tally = Tally { number: id + 1, pending: @tally.pending.filter(number => number != id + 1) }
+  @remove_pending(id + 1)
 }
 
 // Clears up after interrupted commits, gives an earlier version's store its tally, and ends the
@@ -75,5 +74,5 @@ pub fn Turn.settle_tally(take self) {
     return
   }
 
-  for number in @tally.pending { io.remove(@store.pending_path(number)) }
+  for number in copy @tally.pending { @remove_pending(number) }
 }
