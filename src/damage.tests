@@ -1,4 +1,4 @@
-// Damage anywhere in a store's packs and recipes.
+// Damage anywhere in a store's packs and references.
 import server/scenarios { CommandResult, read_file_bytes, remove_file, run_command, write_file }
 import ./helpers {
   damage_file, delete_disk, expect_disk, import_dump, printed, store_disk, stored_sectors,
@@ -8,12 +8,12 @@ import ./sealed
 
 with scenarios
 
-table File    | path: Str {
-  shared_pack | "s/packs/0"
-  own_pack    | "s/packs/1"
-  unused_pack | "s/packs/3"
-  dos_recipe  | "s/disks/1"
-  game_recipe | "s/disks/2"
+table File        | path: Str {
+  shared_pack     | "s/packs/0"
+  own_pack        | "s/packs/1"
+  unused_pack     | "s/packs/3"
+  dos_references  | "s/disks/1"
+  game_references | "s/disks/2"
 }
 
 type Harm = flip(position: u8) | cut(position: u8) | lose | seal_nonsense

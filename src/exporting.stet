@@ -35,7 +35,9 @@ fn read_disk(archive: Store, disk: Disk) -> List<u8> {
 
   // If the disk's sectors make up a dump with the right hash, that dump is returned.
   claim before read_sectors(_, wanted) {
-    last Store.read_recipe(_, id) returned recipe and id == disk.id and wanted == recipe.references
+    last Store.read_reference_file(_, id) returned saved
+      and id == disk.id
+      and wanted == saved.references
   }
 
   claim if fails {
@@ -44,11 +46,11 @@ fn read_disk(archive: Store, disk: Disk) -> List<u8> {
     }
   }
 
-  var references = archive.read_recipe(disk.id).references
+  var references = archive.read_reference_file(disk.id).references
   loop {
     found = read_sectors(archive, references) catch Damaged(damage) {
       // A reclaim may have pointed the disk at another copy of a sector, and swept this one.
-      current = archive.read_recipe(disk.id).references
+      current = archive.read_reference_file(disk.id).references
       if current == references { fail damage }
       references = current
       continue
@@ -56,7 +58,7 @@ fn read_disk(archive: Store, disk: Disk) -> List<u8> {
 
     dump =
       sectors.assemble(references, found) else panic("read_sectors finds every sector or fails")
-    if sha256.sha256(dump) != disk.sha256 { fail archive.damaged_recipe(disk.id) }
+    if sha256.sha256(dump) != disk.sha256 { fail archive.damaged_references(disk.id) }
     return dump
   }
 }

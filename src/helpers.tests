@@ -10,7 +10,7 @@ import ./catalog { Catalog, Disk }
 import ./main
 import ./packs
 import ./sealed
-import ./store { Recipe }
+import ./store { ReferenceFile }
 
 // Runs a scene on a machine with an empty store.
 pub fn with_store(scene: fn()) {
@@ -171,8 +171,8 @@ pub fn forget_sector_sizes() {
     var earlier = Catalog.new()
     for (name, disk) in archive.read_catalog().by_name().sorted_by(((_, disk)) => disk.id) {
       earlier.add(name, Disk { ..disk, sector_size: none })
-      recipe = Recipe { references: archive.read_recipe(disk.id).references }
-      io.save("s/disks/{disk.id}", sealed.seal(bytes.encode(recipe)))
+      saved = ReferenceFile { references: archive.read_reference_file(disk.id).references }
+      io.save("s/disks/{disk.id}", sealed.seal(bytes.encode(saved)))
     }
 
     io.save("s/catalog", sealed.seal(bytes.encode(earlier)))

@@ -6,7 +6,7 @@ import ./expecting { Digest, Expected, Mismatch }
 import ./ledgers
 import ./packs { Contents }
 import ./sectors { Reference, Sector, SectorSize }
-import ./store { Damaged, Recipe, Store, Turn }
+import ./store { Damaged, ReferenceFile, Store, Turn }
 
 pub data Imported { disk: Disk, sector_count: Size, new_sector_count: Size }
 
@@ -27,13 +27,13 @@ pub fn import_disk(
 
   // No committed import's files are overwritten, even if the catalog lacks it.
   claim before Turn.save_pack(turn, id, _) { id == turn.free_id() }
-  claim before Turn.save_recipe(turn, id, _) { id == turn.free_id() }
+  claim before Turn.save_reference_file(turn, id, _) { id == turn.free_id() }
   claim before Turn.save_pack(_, _, _) { Turn.retire_interrupted_import returned _ }
   claim before Turn.retire_interrupted_import(_) { Turn.check_catalog returned _ }
 
   // A disk refers to no later pack, which a reclaim relies on if its references are damaged.
-  claim before Turn.save_recipe(_, id, recipe) {
-    every reference in recipe.references { reference.pack <= id }
+  claim before Turn.save_reference_file(_, id, saved) {
+    every reference in saved.references { reference.pack <= id }
   }
 
   // The catalog gains this dump's size and hash. No stored disk is lost, or takes on other
@@ -57,10 +57,10 @@ pub fn import_disk(
   claim before Turn.commit(turn, _) {
     last find_stored returned stored
       and last Turn.save_pack(_, _, new_sectors) returned _
-      and last Turn.save_recipe(_, _, recipe) returned _
+      and last Turn.save_reference_file(_, _, saved) returned _
       and last sectors.split returned parts
       and sectors.joined(parts) == dump
-      and sectors.all_lead_to(recipe.references, parts, stored, turn.free_id(), new_sectors)
+      and sectors.all_lead_to(saved.references, parts, stored, turn.free_id(), new_sectors)
   }
 
   // The new pack has no sector twice, and only those that were looked for in the store in vain.
@@ -106,7 +106,7 @@ pub fn import_disk(
   fingerprint = ledgers.fingerprint(plan.references)
 
   turn.save_pack(id, plan.new_sectors)
-  turn.save_recipe(id, Recipe { references: plan.references, sha256: digest })
+  turn.save_reference_file(id, ReferenceFile { references: plan.references, sha256: digest })
   turn.update_ledger((edit ledger) => ledger.note_import(turn.catalog, updated, disk, fingerprint))
   turn.commit(updated)
   Imported { disk, sector_count: wanted.size, new_sector_count: plan.new_sectors.size }

@@ -85,7 +85,7 @@ test "an import records how its dump was cut, and whose references it saves" {
       archive = store.open("s")
       disk = archive.read_catalog().find("dos")
       expect disk.sector_size == 2
-      expect archive.read_recipe(disk.id).sha256 == sha256.sha256("aabbc")
+      expect archive.read_reference_file(disk.id).sha256 == sha256.sha256("aabbc")
     })
   })
 }

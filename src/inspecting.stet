@@ -80,8 +80,8 @@ pub fn read_condition(archive: Store, disk: Disk) -> Condition {
     if condition is :whole(_) { return condition }
 
     // A reclaim may have pointed the disk at another copy of a sector, and swept this one.
-    current = archive.read_recipe(disk.id) catch Damaged(_) { return :extent_unknown }
-    if current == left.recipe { return condition }
+    current = archive.read_reference_file(disk.id) catch Damaged(_) { return :extent_unknown }
+    if current == left.saved { return condition }
   }
 }
 
@@ -89,9 +89,9 @@ pub fn read_condition(archive: Store, disk: Disk) -> Condition {
 pub fn read_remains(archive: Store, disk: Disk) -> Remains? {
   claim if succeeds and result is some(left) { left.disk == disk }
 
-  recipe = archive.read_recipe(disk.id) catch Damaged(_) { return none }
+  saved = archive.read_reference_file(disk.id) catch Damaged(_) { return none }
   var good = Map<Reference, Sector>(), damaged = Map<Reference, Label>()
-  for id, in_pack in recipe.references.group_by(reference => reference.pack) {
+  for id, in_pack in saved.references.group_by(reference => reference.pack) {
     pack = archive.open_pack(id) catch Damaged(_) { continue }
     slots = Set.of(in_pack.map(reference => reference.slot))
     intact = pack.read_intact((slot, _) => slots.has(slot))
@@ -106,7 +106,7 @@ pub fn read_remains(archive: Store, disk: Disk) -> Remains? {
     for (slot, sector) in take intact.into_list() { good[Reference { pack: id, slot }] = sector }
   }
 
-  Remains { disk, recipe, good, damaged }
+  Remains { disk, saved, good, damaged }
 }
 
 // `packs` are those that its references name.
@@ -130,7 +130,7 @@ pub fn find_replaced(archive: Store, ledger: Ledger) -> List<(DiskName, Disk)> {
     Map.of(catalog.by_name(), ((name, disk)) => { (ledgers.short_hash(disk.sha256), (name, disk)) })
 
   var replaced = List<(DiskName, Disk)>()
-  for id in archive.list_unlisted_recipes(catalog) {
+  for id in archive.list_unlisted_imports(catalog) {
     entry = ledger.entries.get(id)
     if entry is none and id < ledger.cleared_below { continue }  // It may be from anywhere.
     dump = (entry?.dump else saved_short_hash(archive, id)) else continue
@@ -142,8 +142,8 @@ pub fn find_replaced(archive: Store, ledger: Ledger) -> List<(DiskName, Disk)> {
 }
 
 fn saved_short_hash(archive: Store, id: ImportId) -> u64? {
-  recipe = archive.read_recipe(id) catch Damaged(_) { return none }
-  ledgers.short_hash(try recipe.sha256)
+  saved = archive.read_reference_file(id) catch Damaged(_) { return none }
+  ledgers.short_hash(try saved.sha256)
 }
 
 pub fn packs_of(archive: Store, disk: Disk) -> Set<ImportId> {
@@ -164,6 +164,6 @@ pub fn find_users(
 }
 
 fn surviving_references(archive: Store, disk: Disk) -> List<Reference> {
-  recipe = archive.read_recipe(disk.id) catch Damaged(_) { return [] }
-  recipe.references
+  saved = archive.read_reference_file(disk.id) catch Damaged(_) { return [] }
+  saved.references
 }

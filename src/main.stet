@@ -23,7 +23,7 @@ claim never uses store.Turn.save_pack except [importing.import_disk, reclaiming.
 claim never uses store.Turn.restore_sectors except [repairing.repair]
 
 // Likewise for a disk's references, and for the catalog.
-claim never uses store.Turn.save_recipe except [importing.import_disk, reclaiming.reclaim]
+claim never uses store.Turn.save_reference_file except [importing.import_disk, reclaiming.reclaim]
 claim never uses store.Turn.commit except [importing.import_disk, store.Turn.commit_deletion]
 claim never uses store.Turn.commit_deletion except [deleting.delete_disk]
 
@@ -35,13 +35,13 @@ claim never uses files except [
   files.read,
   store.create,
   store.Store.make_folders,
-  store.Store.restore_recipe_folder,
+  store.Store.restore_references_folder,
   store.Store.sync_packs,
   store.Store.lock_reclaiming,
   store.Store.take_turn,
   store.Turn.save_pack,
   store.Turn.restore_sectors,
-  store.Turn.save_recipe,
+  store.Turn.save_reference_file,
   store.Turn.update_ledger,
   store.Turn.commit,
   store.Turn.commit_deletion,

@@ -21,13 +21,13 @@ table Name | dump: Str {
   tools    | "ffee"
 }
 
-table File    | path: Str {
-  dos_pack    | "s/packs/0"
-  game_pack   | "s/packs/1"
-  tools_pack  | "s/packs/3"
-  dos_recipe  | "s/disks/0"
-  game_recipe | "s/disks/1"
-  mix_recipe  | "s/disks/2"
+table File        | path: Str {
+  dos_pack        | "s/packs/0"
+  game_pack       | "s/packs/1"
+  tools_pack      | "s/packs/3"
+  dos_references  | "s/disks/0"
+  game_references | "s/disks/1"
+  mix_references  | "s/disks/2"
 }
 
 type Operation = Int where 1 <= it <= 360

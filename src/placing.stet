@@ -22,8 +22,8 @@ pub fn place(
 ) -> Map<Reference, Sector>? {
   if left.has_foreign_references() or is_disowned(left, ledger) { return none }
   var sizes = left.possible_sector_sizes()
-  if left.recipe.sha256 is none or left.disk.sector_size is none {
-    lost = Set.of(left.recipe.references.filter(place => left.label(place) is none))
+  if left.saved.sha256 is none or left.disk.sector_size is none {
+    lost = Set.of(left.saved.references.filter(place => left.label(place) is none))
     for other in inspecting.find_users(archive, damaged, lost) {
       if other.disk == left.disk { continue }
       sharer = inspecting.read_remains(archive, other.disk) else continue
@@ -38,7 +38,7 @@ pub fn place(
 }
 
 fn is_disowned(left: Remains, ledger: Ledger) -> Bool {
-  ledger.disowns(left.disk.id, ledgers.fingerprint(left.recipe.references))
+  ledger.disowns(left.disk.id, ledgers.fingerprint(left.saved.references))
 }
 
 // Leaves out the sizes that would give `sharer` sectors that don't fit it, or the wrong SHA-256.
@@ -58,7 +58,7 @@ fn sizes_that_suit(
 }
 
 fn fits_labels(left: Remains, dump: [u8], size: SectorSize) -> Bool {
-  references = left.recipe.references
+  references = left.saved.references
   parts = dump.chunks(size).list()
   if parts.size != references.size { return false }
 

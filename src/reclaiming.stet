@@ -11,7 +11,7 @@ import ./ledgers { Fingerprint, Ledger }
 import ./marks { Marks }
 import ./packs { Contents, Pack }
 import ./sectors { Reference }
-import ./store { Damaged, Recipe, Store, Turn }
+import ./store { Damaged, ReferenceFile, Store, Turn }
 
 // How many checksums' sectors are compared in memory at once.
 const merge_batch_size = 16_384
@@ -34,21 +34,21 @@ pub fn reclaim(archive: Store) -> Reclaimed {
   claim never uses Marks.mark_disk except [mark_new_disks]
   claim never uses Marks.mark_damaged_disk except [mark_new_disks]
 
-  // It takes the reclaim lock before it reads any recipe. That it keeps the lock is only tested.
+  // It takes the reclaim lock before it reads any references. That it keeps it is only tested.
   claim before mark_new_disks(_, _, _) { Store.lock_reclaiming returned _ }
 
   // Sweeping comes first. It makes room on a full disk, and syncs what a killed repair saved.
   claim before merge_copies(_, _) { mark_and_sweep returned _ }
   claim if succeeds { mark_and_sweep returned _ }
-  claim never uses Turn.save_recipe except [merge_copies]
+  claim never uses Turn.save_reference_file except [merge_copies]
 
   // No damage goes unreported, and no catalog is committed.
   claim if succeeds { names_each_damaged_disk(result.damaged_disks) }
-  claim never uses Store.read_recipe except [read_intact_recipe]
+  claim never uses Store.read_reference_file except [read_intact_references]
   claim never uses Turn.commit
   claim never uses Turn.commit_deletion
 
-  archive.restore_recipe_folder()
+  archive.restore_references_folder()
 
   // This comes first because an outdated catalog may list disks whose references are rightly gone,
   // which marking would report as damage.
@@ -67,12 +67,14 @@ pub fn reclaim(archive: Store) -> Reclaimed {
 
 // Whether `names` has each disk whose references were found damaged.
 spec fn names_each_damaged_disk(names: Set<DiskName>) -> Bool {
-  every read_intact_recipe(_, _, name, _) returned recipe { recipe is not none or names.has(name) }
+  every read_intact_references(_, _, name, _) returned saved {
+    saved is not none or names.has(name)
+  }
 }
 
 // Whether `pack` came after each of those disks, so that none of them can use it.
 spec fn is_later_than_damaged_disks(pack: ImportId) -> Bool {
-  every read_intact_recipe(_, _, _, disk) returned recipe { recipe is not none or pack > disk.id }
+  every read_intact_references(_, _, _, disk) returned saved { saved is not none or pack > disk.id }
 }
 
 spec fn records_damage(marks: Marks) -> Bool {
@@ -80,16 +82,21 @@ spec fn records_damage(marks: Marks) -> Bool {
     and is_later_than_damaged_disks(marks.first_sweepable)
 }
 
-spec fn are_own_references(recipe: Recipe, ledger: Ledger, disk: Disk) -> Bool {
-  (recipe.sha256 is none or recipe.sha256 == disk.sha256)
-    and not ledger.disowns(disk.id, ledgers.fingerprint(recipe.references))
+spec fn are_own_references(saved: ReferenceFile, ledger: Ledger, disk: Disk) -> Bool {
+  (saved.sha256 is none or saved.sha256 == disk.sha256)
+    and not ledger.disowns(disk.id, ledgers.fingerprint(saved.references))
 }
 
 // Returns none if the disk's references are damaged, missing or not its own. Only claims read its
 // name.
-fn read_intact_recipe(archive: Store, ledger: Ledger, _name: DiskName, disk: Disk) -> Recipe? {
+fn read_intact_references(
+  archive: Store,
+  ledger: Ledger,
+  _name: DiskName,
+  disk: Disk,
+) -> ReferenceFile? {
   claim if succeeds and result is some(intact) {
-    any Store.read_recipe(_, id) returned saved { id == disk.id and saved == intact }
+    any Store.read_reference_file(_, id) returned saved { id == disk.id and saved == intact }
   }
 
   // Any but the disk's own have to make it whole.
@@ -100,16 +107,18 @@ fn read_intact_recipe(archive: Store, ledger: Ledger, _name: DiskName, disk: Dis
 
   // Good references aren't called damaged, and nor are those that can't be read.
   claim if succeeds and result is none {
-    Store.read_recipe failed Damaged
-      or any Store.read_recipe returned saved { not are_own_references(saved, ledger, disk) }
+    Store.read_reference_file failed Damaged
+      or any Store.read_reference_file returned saved {
+        not are_own_references(saved, ledger, disk)
+      }
   }
 
-  recipe = archive.read_recipe(disk.id) catch Damaged(_) { return none }
-  is_disowned = ledger.disowns(disk.id, ledgers.fingerprint(recipe.references))
-  if not is_disowned and not recipe.is_foreign_to(disk) { return recipe }
+  saved = archive.read_reference_file(disk.id) catch Damaged(_) { return none }
+  is_disowned = ledger.disowns(disk.id, ledgers.fingerprint(saved.references))
+  if not is_disowned and not saved.is_foreign_to(disk) { return saved }
 
   // Another store's may happen to name the right slots, and then there's nothing to repair.
-  if inspecting.read_condition(archive, disk) is :whole(_) { recipe } else { none }
+  if inspecting.read_condition(archive, disk) is :whole(_) { saved } else { none }
 }
 
 // Points each disk at the earliest copy of any sector that's stored twice, and returns whether
@@ -146,25 +155,25 @@ fn redirect_disk(
   disk: Disk,
   spares: Map<Reference, Reference>,
 ) -> Bool {
-  claim before Turn.save_recipe(_, saved_id, saved) {
-    saved_id == disk.id
-      and last read_intact_recipe(_, _, _, read_disk) returned some(recipe)
+  claim before Turn.save_reference_file(_, id, changed) {
+    id == disk.id
+      and last read_intact_references(_, _, _, read_disk) returned some(saved)
       and read_disk == disk
-      and saved.references.size == recipe.references.size
-      and every index, reference in recipe.references {
-        saved.references[index] == reference or spares.get(reference) == saved.references[index]
+      and changed.references.size == saved.references.size
+      and every index, reference in saved.references {
+        changed.references[index] == reference or spares.get(reference) == changed.references[index]
       }
   }
 
-  recipe = read_intact_recipe(archive, ledger, name, disk) else return false
-  references = recipe.references.map(reference => spares.get(reference) else reference)
-  if references == recipe.references { return true }
+  saved = read_intact_references(archive, ledger, name, disk) else return false
+  references = saved.references.map(reference => spares.get(reference) else reference)
+  if references == saved.references { return true }
 
   turn = archive.take_turn()
   turn.check_catalog_quickly()
-  (from, to) = (ledgers.fingerprint(recipe.references), ledgers.fingerprint(references))
+  (from, to) = (ledgers.fingerprint(saved.references), ledgers.fingerprint(references))
   turn.update_ledger((edit current) => current.allow_change(disk.id, from, to))
-  turn.save_recipe(disk.id, Recipe { ..recipe, references })
+  turn.save_reference_file(disk.id, ReferenceFile { ..saved, references })
   true
 }
 
@@ -223,8 +232,8 @@ fn mark_new_disks(
 ) -> Map<ImportId, Fingerprint> {
   claim if succeeds { marks.covers(catalog) }
   claim before Marks.mark_disk(_, id, references) {
-    any Store.read_recipe(_, read_id) returned recipe {
-      read_id == id and recipe.references == references
+    any Store.read_reference_file(_, read_id) returned saved {
+      read_id == id and saved.references == references
     }
   }
 
@@ -234,7 +243,7 @@ fn mark_new_disks(
   }
 
   claim before Marks.mark_damaged_disk(_, name, id) {
-    last read_intact_recipe(_, _, _, disk) returned none
+    last read_intact_references(_, _, _, disk) returned none
       and catalog.disks.get(name) == disk
       and disk.id == id
   }
@@ -248,15 +257,15 @@ fn mark_new_disks(
   if unmarked.is_empty() { return marked }
   ledger = archive.read_ledger()
   for name, disk in unmarked {
-    recipe = read_intact_recipe(archive, ledger, name, disk) else {
+    saved = read_intact_references(archive, ledger, name, disk) else {
       marks.mark_damaged_disk(name, disk.id)
       continue
     }
 
-    marks.mark_disk(disk.id, recipe.references)
+    marks.mark_disk(disk.id, saved.references)
 
     // If these only happen to make the disk whole, its own may yet be put back.
-    references = ledgers.fingerprint(recipe.references)
+    references = ledgers.fingerprint(saved.references)
     if ledger.disowns(disk.id, references) {
       marks.mark_packs_up_to(disk.id)
     } else {

@@ -3,13 +3,13 @@ import sha256
 import ./catalog { Disk }
 import ./packs { Label }
 import ./sectors { Reference, Sector, SectorSize }
-import ./store { Recipe }
+import ./store { ReferenceFile }
 
 // `good` has those of the disk's sectors that pass their checksums, and `damaged` has the labels
 // that survive of the others.
 pub data Remains {
   disk: Disk,
-  recipe: Recipe,
+  saved: ReferenceFile,
   good: Map<Reference, Sector>,
   damaged: Map<Reference, Label>,
 }
@@ -47,12 +47,12 @@ fn Salvage.add_gap(edit self, size: SectorSize) {
 pub fn Remains.condition(self) -> Condition {
   // A disk is whole exactly when its sectors make up a dump with its hash, as for an export.
   claim (result is :whole(_))
-    == (sectors.assemble(@recipe.references, @good) is some(dump)
+    == (sectors.assemble(@saved.references, @good) is some(dump)
       and sha256.sha256(dump) == @disk.sha256)
   claim if result is :whole(dump) { sha256.sha256(dump) == @disk.sha256 }
   claim if result is :partial(salvage) { salvage.dump.size == @disk.size }
 
-  if sectors.assemble(@recipe.references, @good) is some(dump) {
+  if sectors.assemble(@saved.references, @good) is some(dump) {
     return if sha256.sha256(dump) == @disk.sha256 { :whole(dump) } else { :extent_unknown }
   }
 
@@ -64,14 +64,14 @@ pub fn Remains.condition(self) -> Condition {
 }
 
 // Whether the file of references was saved for another dump.
-pub fn Remains.has_foreign_references(self) -> Bool { @recipe.is_foreign_to(@disk) }
+pub fn Remains.has_foreign_references(self) -> Bool { @saved.is_foreign_to(@disk) }
 
 // If it wasn't recorded, any good sector shows it.
 pub fn Remains.sector_size(self) -> SectorSize? {
   if @disk.sector_size is some(recorded) { return recorded }
-  for index, reference in @recipe.references {
+  for index, reference in @saved.references {
     sector = @good.get(reference) else continue
-    may_be_short = index > 0 and index == @recipe.references.size - 1
+    may_be_short = index > 0 and index == @saved.references.size - 1
     return SectorSize.of(
       if may_be_short { (@disk.size - sector.size) / index } else { sector.size }
     )
@@ -81,14 +81,14 @@ pub fn Remains.sector_size(self) -> SectorSize? {
 }
 
 fn Remains.smallest_sector_size(self) -> SectorSize {
-  if @recipe.references.is_empty() or @disk.size == 0 { return 1 }
-  @disk.size.ceil_div(@recipe.references.size)
+  if @saved.references.is_empty() or @disk.size == 0 { return 1 }
+  @disk.size.ceil_div(@saved.references.size)
 }
 
 pub fn Remains.possible_sector_sizes(self) -> List<SectorSize> {
   if @sector_size() is some(known) { return [known] }
   var sizes: List<SectorSize> = [@smallest_sector_size()]
-  full_count = @recipe.references.size - 1
+  full_count = @saved.references.size - 1
   if full_count > 0 {
     for size in sizes[0] + 1..=(@disk.size - 1) / full_count { sizes.push(size) }
   }
@@ -99,7 +99,7 @@ pub fn Remains.possible_sector_sizes(self) -> List<SectorSize> {
 // How long each of the disk's sectors would be.
 pub fn Remains.lengths(self, sector_size: SectorSize) -> Map<Reference, Int> {
   var lengths = Map<Reference, Int>()
-  for index, place in @recipe.references {
+  for index, place in @saved.references {
     lengths[place] = min(sector_size, @disk.size - index * sector_size)
   }
 
@@ -109,7 +109,7 @@ pub fn Remains.lengths(self, sector_size: SectorSize) -> Map<Reference, Int> {
 // What would be left if these sectors were in their places.
 pub fn Remains.with_sectors(self, placed: Map<Reference, Sector>) -> Remains {
   var changed = copy self
-  for place in @recipe.references { changed.good[place] = placed.get(place) else continue }
+  for place in @saved.references { changed.good[place] = placed.get(place) else continue }
 
   changed
 }
@@ -118,7 +118,7 @@ pub fn Remains.with_sectors(self, placed: Map<Reference, Sector>) -> Remains {
 fn Remains.salvage(self, sector_size: SectorSize) -> Salvage? {
   // Every good sector is in its place.
   claim if result is some(salvage) {
-    every index, reference in @recipe.references {
+    every index, reference in @saved.references {
       if @good.get(reference) is some(sector) {
         appears_at(salvage.dump, sector, index * sector_size)
       }
@@ -126,7 +126,7 @@ fn Remains.salvage(self, sector_size: SectorSize) -> Salvage? {
   }
 
   var salvage = Salvage {}
-  for done, reference in @recipe.references {
+  for done, reference in @saved.references {
     invariant salvage.dump.size == min(done * sector_size, @disk.size)
 
     size = try SectorSize.of(min(sector_size, @disk.size - salvage.dump.size))
@@ -143,9 +143,9 @@ fn Remains.salvage(self, sector_size: SectorSize) -> Salvage? {
 // The sector of `dump` that each reference stands for. Returns none if they don't fit the dump.
 pub fn Remains.cut(self, dump: [u8], sector_size: SectorSize) -> Map<Reference, Sector>? {
   parts = sectors.split(dump, sector_size)
-  if parts.size != @recipe.references.size { return none }
+  if parts.size != @saved.references.size { return none }
   var placed = Map<Reference, Sector>()
-  for index, reference in @recipe.references {
+  for index, reference in @saved.references {
     if placed.get(reference) is some(earlier) and earlier != parts[index] { return none }
     placed[reference] = parts[index]
   }

@@ -13,7 +13,7 @@ data Choice { place: Reference, candidates: List<Sector> }
 // The checksums of the sectors to look for. Returns none if one is lost, so no search can succeed.
 pub fn checksums_to_find(left: Remains) -> List<u32>? {
   var checksums = List<u32>()
-  for reference in left.recipe.references { checksums.push((try left.label(reference)).checksum) }
+  for reference in left.saved.references { checksums.push((try left.label(reference)).checksum) }
 
   checksums
 }
@@ -32,7 +32,7 @@ pub fn find_dump(left: Remains, copies: [Sector]) -> List<u8>? {
     }
 
     if rest > 0 { break }
-    dump = try sectors.assemble(left.recipe.references, found)
+    dump = try sectors.assemble(left.saved.references, found)
     if sha256.sha256(dump) == left.disk.sha256 { return dump }
   }
 

@@ -43,12 +43,12 @@ Damaged is Shown {
 
 // What a file in disks/ holds. `sha256` tells whose references these are even if the sectors are
 // gone. Earlier versions didn't record it.
-pub data Recipe { references: List<Reference>, sha256: [u8; 32]? = none }
+pub data ReferenceFile { references: List<Reference>, sha256: [u8; 32]? = none }
 
-pub Recipe is Bytes { is_saved = true }
+pub ReferenceFile is Bytes { is_saved = true }
 
 // Whether it says that it was saved for another dump than the disk's.
-pub fn Recipe.is_foreign_to(self, disk: Disk) -> Bool {
+pub fn ReferenceFile.is_foreign_to(self, disk: Disk) -> Bool {
   @sha256 is some(digest) and digest != disk.sha256
 }
 
@@ -80,15 +80,15 @@ pub fn create(root: Path) {
 pub fn Store.make_folders(self) {
   claim never uses files except [io.make_folders]
 
-  io.make_folders(@recipe_folder())
+  io.make_folders(@references_folder())
   io.make_folders(@pack_folder())
 }
 
 // Makes disks/ again if it's been lost, with every disk's references. Otherwise it syncs nothing.
-pub fn Store.restore_recipe_folder(self) {
+pub fn Store.restore_references_folder(self) {
   claim never uses files except [files.read, io.make_folders]
 
-  if not io.exists(@recipe_folder()) { io.make_folders(@recipe_folder()) }
+  if not io.exists(@references_folder()) { io.make_folders(@references_folder()) }
 }
 
 fn Store.has_catalog(self) -> Bool { io.exists(@catalog_path()) }
@@ -112,9 +112,9 @@ pub fn open(root: Path) -> Store {
 
 fn Store.catalog_path(self) -> Path { "{@root}/catalog" }
 fn Store.turn_lock_path(self) -> Path { "{@root}/turn.lock" }
-fn Store.recipe_folder(self) -> Path { "{@root}/disks" }
+fn Store.references_folder(self) -> Path { "{@root}/disks" }
 fn Store.pack_folder(self) -> Path { "{@root}/packs" }
-fn Store.recipe_path(self, id: ImportId) -> Path { "{@root}/disks/{id}" }
+fn Store.references_path(self, id: ImportId) -> Path { "{@root}/disks/{id}" }
 fn Store.pack_path(self, id: ImportId) -> Path { "{@root}/packs/{id}" }
 fn Store.ledger_path(self, number: Int) -> Path { "{@root}/ledger.{number}" }
 fn Store.tally_path(self, number: ImportId) -> Path { "{@root}/tally.{number}" }
@@ -145,16 +145,18 @@ pub fn Store.read_catalog(self) -> Catalog {
 
 fn Store.read_tally(self) -> Tally { Tally.from_names(io.list_names(@root)) }
 
-pub fn Store.read_recipe(self, id: ImportId) -> Recipe {
-  // It gives back what `Turn.save_recipe` saved.
+pub fn Store.read_reference_file(self, id: ImportId) -> ReferenceFile {
+  // It gives back what `Turn.save_reference_file` saved.
   claim if succeeds {
-    last io.read(from, _) returned file and from == @recipe_path(id) and every saved: Recipe {
-      if sealed.is_record_of(file, saved) { result == saved }
-    }
+    last io.read(from, _) returned file
+      and from == @references_path(id)
+      and every saved: ReferenceFile {
+        if sealed.is_record_of(file, saved) { result == saved }
+      }
   }
 
-  record = read_record(@recipe_path(id))
-  bytes.try_decode<Recipe>(record) else fail @damaged_recipe(id)
+  record = read_record(@references_path(id))
+  bytes.try_decode<ReferenceFile>(record) else fail @damaged_references(id)
 }
 
 fn read_record(path: Path) -> List<u8> {
@@ -177,7 +179,7 @@ pub fn Store.list_packs(self, catalog: Catalog) -> List<ImportId> {
 }
 
 // Lists the imports that `catalog` no longer lists, but whose references haven't been reclaimed.
-pub fn Store.list_unlisted_recipes(self, catalog: Catalog) -> List<ImportId> {
+pub fn Store.list_unlisted_imports(self, catalog: Catalog) -> List<ImportId> {
   claim if succeeds {
     every id in result {
       id < catalog.next_id and every _, disk in catalog.disks { disk.id != id }
@@ -185,11 +187,11 @@ pub fn Store.list_unlisted_recipes(self, catalog: Catalog) -> List<ImportId> {
   }
 
   stored = Set.of(catalog.disks.values().map(disk => disk.id))
-  list_ids(@recipe_folder()).filter(id => id < catalog.next_id and not stored.has(id))
+  list_ids(@references_folder()).filter(id => id < catalog.next_id and not stored.has(id))
 }
 
 fn Store.has_files_of(self, id: ImportId) -> Bool {
-  io.exists(@recipe_path(id)) or io.exists(@pack_path(id))
+  io.exists(@references_path(id)) or io.exists(@pack_path(id))
 }
 
 // Other names, such as those of unfinished saves, are passed over.
@@ -227,8 +229,8 @@ pub fn Store.open_pack(self, id: ImportId) -> Pack {
   packs.open(file) else fail @damaged_pack(id)
 }
 
-pub fn Store.damaged_recipe(self, id: ImportId) -> Damaged {
-  Damaged { file: @recipe_path(id).display() }
+pub fn Store.damaged_references(self, id: ImportId) -> Damaged {
+  Damaged { file: @references_path(id).display() }
 }
 
 pub fn Store.damaged_pack(self, id: ImportId) -> Damaged {

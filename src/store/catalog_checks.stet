@@ -64,7 +64,7 @@ fn Turn.refuse_wrong_catalog(self) {
 }
 
 fn Turn.refuse_outdated_catalog(self) {
-  @refuse_later_files(@store.recipe_folder())
+  @refuse_later_files(@store.references_folder())
   @refuse_later_files(@store.pack_folder())
 }
 

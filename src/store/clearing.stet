@@ -1,14 +1,14 @@
 // Clearing up after deletions and interrupted commands.
 part of store
 
-// Removes the recipes of deleted disks, and unfinished saves. Fails unless the catalog is
-// current.
+// Removes the references of deleted and replaced imports, and unfinished saves. Fails if the
+// catalog is wrong or outdated.
 pub fn Turn.remove_leftovers(self) {
   // It never removes a pack, a stored disk's references, or those of an import that the catalog
   // doesn't know.
   claim before io.remove(path, _) {
     any id: ImportId {
-      path == @store.recipe_path(id)
+      path == @store.references_path(id)
         and id < @catalog.next_id
         and every _, disk in @catalog.disks { disk.id != id }
     }
@@ -19,11 +19,11 @@ pub fn Turn.remove_leftovers(self) {
   claim never uses files except [files.read, io.remove, io.sync, file_changes.remove_temps]
 
   @check_catalog()
-  for id in @store.list_unlisted_recipes(@catalog) {
-    io.remove(@store.recipe_path(id), durable: false)
+  for id in @store.list_unlisted_imports(@catalog) {
+    io.remove(@store.references_path(id), durable: false)
   }
 
-  for folder in [@store.root, @store.recipe_folder(), @store.pack_folder()] {
+  for folder in [@store.root, @store.references_folder(), @store.pack_folder()] {
     _ = file_changes.remove_temps(folder)
     io.sync(folder)
   }
@@ -35,7 +35,7 @@ pub fn Turn.retire_interrupted_import(edit self) {
   // Of the imports that the catalog doesn't know, only the one that would come next is cleared.
   claim before io.remove(path, _) {
     (archive, id) = (old @store, (old self).free_id())
-    path == archive.recipe_path(id)
+    path == archive.references_path(id)
       or path == archive.pack_path(id)
       or (path == archive.pending_path(id + 1) and Turn.set_tally(number: id + 1) returned _)
   }
@@ -47,7 +47,7 @@ pub fn Turn.retire_interrupted_import(edit self) {
   if not @tally.pending.has(id + 1) and not @store.has_files_of(id) { return }
 
   // The files go first, or a crash would leave them to pass for a committed import's.
-  io.remove(@store.recipe_path(id))
+  io.remove(@store.references_path(id))
   io.remove(@store.pack_path(id))
   @set_tally(id + 1)
   @remove_pending(id + 1)
@@ -59,7 +59,7 @@ pub fn Turn.settle_tally(take self) {
   claim before Turn.set_tally(turn, number) { turn.free_id() <= number <= turn.free_id() + 1 }
   claim before io.remove(path, _) {
     (archive, id) = (old @store, (old self).free_id())
-    path == archive.recipe_path(id)
+    path == archive.references_path(id)
       or path == archive.pack_path(id)
       or any number: ImportId { path == archive.pending_path(number) }
   }

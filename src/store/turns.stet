@@ -88,13 +88,13 @@ pub fn Turn.restore_sectors(self, id: ImportId, restored: packs.Contents) {
   io.save(@store.pack_path(id), packs.encode_entries(entries))
 }
 
-pub fn Turn.save_recipe(self, id: ImportId, recipe: Recipe) {
+pub fn Turn.save_reference_file(self, id: ImportId, saved: ReferenceFile) {
   claim before io.save(path, file, is_durable) {
-    path == @store.recipe_path(id) and sealed.is_record_of(file, recipe) and is_durable
+    path == @store.references_path(id) and sealed.is_record_of(file, saved) and is_durable
   }
 
   claim if succeeds { io.save returned _ }
   claim never uses files except [io.save]
 
-  io.save(@store.recipe_path(id), sealed.seal(bytes.encode(recipe)))
+  io.save(@store.references_path(id), sealed.seal(bytes.encode(saved)))
 }
