@@ -3,6 +3,7 @@ import io
 import sha256
 import ./catalog { Disk, DiskName, ImportId, Refusal }
 import ./ledgers { Ledger }
+import ./ownership
 import ./packs { Label }
 import ./remains { Condition, Remains }
 import ./sectors { Reference, Sector }
@@ -38,9 +39,7 @@ pub fn inspect(archive: Store, name: DiskName, listed: Disk) -> Finding? {
     invariant disk == listed
       or any Store.read_catalog returned catalog { catalog.disks.get(name) == disk }
 
-    finding = Finding.readable(read_trusted_condition(archive, disk)) catch e {
-      Finding.unreadable(e)
-    }
+    finding = Finding.readable(read_condition(archive, disk)) catch e { Finding.unreadable(e) }
 
     if finding is :readable(:whole(_)) { return finding }
 
@@ -51,26 +50,7 @@ pub fn inspect(archive: Store, name: DiskName, listed: Disk) -> Finding? {
   }
 }
 
-// References that aren't the disk's own show nothing about where it's damaged.
-fn read_trusted_condition(archive: Store, disk: Disk) -> Condition {
-  claim if succeeds and result is :whole(dump) { sha256.sha256(dump) == disk.sha256 }
-
-  condition = read_condition(archive, disk)
-  if condition is :partial(_) and has_disowned_references(archive, disk) { return :extent_unknown }
-  condition
-}
-
-fn has_disowned_references(archive: Store, disk: Disk) -> Bool {
-  loop {
-    references = surviving_references(archive, disk)
-    if not archive.read_ledger().disowns(disk.id, ledgers.fingerprint(references)) { return false }
-
-    // A reclaim may just have changed both.
-    if surviving_references(archive, disk) == references { return true }
-  }
-}
-
-pub fn read_condition(archive: Store, disk: Disk) -> Condition {
+fn read_condition(archive: Store, disk: Disk) -> Condition {
   claim never uses files except [files.read]
   claim if succeeds and result is :whole(dump) { sha256.sha256(dump) == disk.sha256 }
 
@@ -78,11 +58,25 @@ pub fn read_condition(archive: Store, disk: Disk) -> Condition {
     left = read_remains(archive, disk) else return :extent_unknown
     condition = left.condition()
     if condition is :whole(_) { return condition }
+    is_extent_known = condition is :partial(_) and ownership.is_own_now(archive, left.saved, disk)
 
-    // A reclaim may have pointed the disk at another copy of a sector, and swept this one.
+    // A reclaim may have pointed the disk at another copy of a sector, changed the ledger to match,
+    // and swept this one.
     current = archive.read_reference_file(disk.id) catch Damaged(_) { return :extent_unknown }
-    if current == left.saved { return condition }
+    if current == left.saved {
+      return if is_extent_known { condition } else { :extent_unknown }
+    }
   }
+}
+
+// Whether the disk would export, whoever's references it has. The caller has to keep reclaims out.
+pub fn is_whole(archive: Store, disk: Disk) -> Bool {
+  claim never uses files except [files.read]
+  claim if succeeds and result {
+    any Remains.condition returned :whole(dump) { sha256.sha256(dump) == disk.sha256 }
+  }
+
+  read_remains(archive, disk) is some(left) and left.condition() is :whole(_)
 }
 
 // Returns none if the disk's references are damaged.
@@ -116,7 +110,7 @@ pub data DamagedDisk { name: DiskName, disk: Disk, packs: Set<ImportId> }
 pub fn find_damaged(archive: Store) -> List<DamagedDisk> {
   var damaged = List<DamagedDisk>()
   for (name, disk) in archive.read_catalog().by_name() {
-    if read_condition(archive, disk) is :whole(_) { continue }
+    if is_whole(archive, disk) { continue }
     damaged.push(DamagedDisk { name, disk, packs: packs_of(archive, disk) })
   }
 

@@ -7,12 +7,13 @@ import ./catalog { ImportId }
 import ./importing
 import ./inspecting { DamagedDisk }
 import ./ledgers { Ledger }
+import ./ownership
 import ./packs
 import ./remains { Remains }
 import ./sectors { Reference, Sector, SectorSize }
 import ./store { Damaged, Store }
 
-// Returns none unless the disk's references can be trusted, and show how the dump was cut.
+// Returns none unless the disk's references are its own, and show how the dump was cut.
 pub fn place(
   archive: Store,
   ledger: Ledger,
@@ -20,14 +21,15 @@ pub fn place(
   dump: [u8],
   damaged: [DamagedDisk],
 ) -> Map<Reference, Sector>? {
-  if left.has_foreign_references() or is_disowned(left, ledger) { return none }
+  if ownership.judge(left.saved, left.disk, ledger) != :own { return none }
   var sizes = left.possible_sector_sizes()
   if left.saved.sha256 is none or left.disk.sector_size is none {
     lost = Set.of(left.saved.references.filter(place => left.label(place) is none))
     for other in inspecting.find_users(archive, damaged, lost) {
       if other.disk == left.disk { continue }
       sharer = inspecting.read_remains(archive, other.disk) else continue
-      if sharer.condition() is :extent_unknown or is_disowned(sharer, ledger) { continue }
+      if ownership.judge(sharer.saved, sharer.disk, ledger) != :own { continue }
+      if sharer.condition() is :extent_unknown { continue }
       sizes = sizes_that_suit(sharer, left, dump, sizes)
     }
 
@@ -35,10 +37,6 @@ pub fn place(
   }
 
   left.cut(dump, try choose_size(sizes, dump.size))
-}
-
-fn is_disowned(left: Remains, ledger: Ledger) -> Bool {
-  ledger.disowns(left.disk.id, ledgers.fingerprint(left.saved.references))
 }
 
 // Leaves out the sizes that would give `sharer` sectors that don't fit it, or the wrong SHA-256.

@@ -9,6 +9,7 @@ import ./copies
 import ./inspecting
 import ./ledgers { Fingerprint, Ledger }
 import ./marks { Marks }
+import ./ownership { Ownership }
 import ./packs { Contents, Pack }
 import ./sectors { Reference }
 import ./store { Damaged, ReferenceFile, Store, Turn }
@@ -44,7 +45,7 @@ pub fn reclaim(archive: Store) -> Reclaimed {
 
   // No damage goes unreported, and no catalog is committed.
   claim if succeeds { names_each_damaged_disk(result.damaged_disks) }
-  claim never uses Store.read_reference_file except [read_intact_references]
+  claim never uses Store.read_reference_file except [read_usable_references]
   claim never uses Turn.commit
   claim never uses Turn.commit_deletion
 
@@ -67,14 +68,16 @@ pub fn reclaim(archive: Store) -> Reclaimed {
 
 // Whether `names` has each disk whose references were found damaged.
 spec fn names_each_damaged_disk(names: Set<DiskName>) -> Bool {
-  every read_intact_references(_, _, name, _) returned saved {
-    saved is not none or names.has(name)
+  every read_usable_references(_, _, name, _) returned usable {
+    usable is not none or names.has(name)
   }
 }
 
 // Whether `pack` came after each of those disks, so that none of them can use it.
 spec fn is_later_than_damaged_disks(pack: ImportId) -> Bool {
-  every read_intact_references(_, _, _, disk) returned saved { saved is not none or pack > disk.id }
+  every read_usable_references(_, _, _, disk) returned usable {
+    usable is not none or pack > disk.id
+  }
 }
 
 spec fn records_damage(marks: Marks) -> Bool {
@@ -87,22 +90,18 @@ spec fn are_own_references(saved: ReferenceFile, ledger: Ledger, disk: Disk) -> 
     and not ledger.disowns(disk.id, ledgers.fingerprint(saved.references))
 }
 
-// Returns none if the disk's references are damaged, missing or not its own. Only claims read its
-// name.
-fn read_intact_references(
-  archive: Store,
-  ledger: Ledger,
-  _name: DiskName,
-  disk: Disk,
-) -> ReferenceFile? {
-  claim if succeeds and result is some(intact) {
-    any Store.read_reference_file(_, id) returned saved { id == disk.id and saved == intact }
+// References that are the disk's own, or else happen to make it whole, as another store's may.
+data Usable { saved: ReferenceFile, ownership: Ownership }
+
+// Any that are missing or aren't usable count as damaged, and give none. Only claims read the name.
+fn read_usable_references(archive: Store, ledger: Ledger, _name: DiskName, disk: Disk) -> Usable? {
+  claim if succeeds and result is some(usable) {
+    any Store.read_reference_file(_, id) returned saved { id == disk.id and saved == usable.saved }
   }
 
   // Any but the disk's own have to make it whole.
-  claim if succeeds and result is some(intact) {
-    are_own_references(intact, ledger, disk)
-      or inspecting.read_condition(disk: disk) returned :whole(_)
+  claim if succeeds and result is some(usable) {
+    are_own_references(usable.saved, ledger, disk) or inspecting.is_whole(disk: disk) returned true
   }
 
   // Good references aren't called damaged, and nor are those that can't be read.
@@ -114,11 +113,9 @@ fn read_intact_references(
   }
 
   saved = archive.read_reference_file(disk.id) catch Damaged(_) { return none }
-  is_disowned = ledger.disowns(disk.id, ledgers.fingerprint(saved.references))
-  if not is_disowned and not saved.is_foreign_to(disk) { return saved }
-
-  // Another store's may happen to name the right slots, and then there's nothing to repair.
-  if inspecting.read_condition(archive, disk) is :whole(_) { saved } else { none }
+  verdict = ownership.judge(saved, disk, ledger)
+  if verdict != :own and not inspecting.is_whole(archive, disk) { return none }
+  Usable { saved, ownership: verdict }
 }
 
 // Points each disk at the earliest copy of any sector that's stored twice, and returns whether
@@ -157,7 +154,7 @@ fn redirect_disk(
 ) -> Bool {
   claim before Turn.save_reference_file(_, id, changed) {
     id == disk.id
-      and last read_intact_references(_, _, _, read_disk) returned some(saved)
+      and last read_usable_references(_, _, _, read_disk) returned some(Usable { saved, .. })
       and read_disk == disk
       and changed.references.size == saved.references.size
       and every index, reference in saved.references {
@@ -165,7 +162,7 @@ fn redirect_disk(
       }
   }
 
-  saved = read_intact_references(archive, ledger, name, disk) else return false
+  saved = read_usable_references(archive, ledger, name, disk)?.saved else return false
   references = saved.references.map(reference => spares.get(reference) else reference)
   if references == saved.references { return true }
 
@@ -224,7 +221,8 @@ fn settle_ledger(turn: Turn, marked: Map<ImportId, Fingerprint>) {
   }) catch io.Error { reason: :full, .. } {}  // This mustn't keep a reclaim from making room.
 }
 
-// Returns the references of those that were marked by their own.
+// Marks those of the catalog's disks that aren't marked yet. It returns the fingerprints of their
+// references, for the ledger to record, leaving out any that are damaged or that it disowns.
 fn mark_new_disks(
   archive: Store,
   catalog: Catalog,
@@ -243,7 +241,7 @@ fn mark_new_disks(
   }
 
   claim before Marks.mark_damaged_disk(_, name, id) {
-    last read_intact_references(_, _, _, disk) returned none
+    last read_usable_references(_, _, _, disk) returned none
       and catalog.disks.get(name) == disk
       and disk.id == id
   }
@@ -257,19 +255,17 @@ fn mark_new_disks(
   if unmarked.is_empty() { return marked }
   ledger = archive.read_ledger()
   for name, disk in unmarked {
-    saved = read_intact_references(archive, ledger, name, disk) else {
+    usable = read_usable_references(archive, ledger, name, disk) else {
       marks.mark_damaged_disk(name, disk.id)
       continue
     }
 
-    marks.mark_disk(disk.id, saved.references)
-
-    // If these only happen to make the disk whole, its own may yet be put back.
-    references = ledgers.fingerprint(saved.references)
-    if ledger.disowns(disk.id, references) {
-      marks.mark_packs_up_to(disk.id)
-    } else {
-      marked[disk.id] = references
+    references = usable.saved.references
+    marks.mark_disk(disk.id, references)
+    match usable.ownership {
+      :own | :mislabeled => marked[disk.id] = ledgers.fingerprint(references)
+      // The references that the ledger has may yet be put back, so they keep their sectors too.
+      :disowned => marks.mark_packs_up_to(disk.id)
     }
   }
 

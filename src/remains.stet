@@ -44,6 +44,7 @@ fn Salvage.add_gap(edit self, size: SectorSize) {
   }
 }
 
+// This takes the references on trust, so `partial` is only right if they're the disk's own.
 pub fn Remains.condition(self) -> Condition {
   // A disk is whole exactly when its sectors make up a dump with its hash, as for an export.
   claim (result is :whole(_))
@@ -56,15 +57,10 @@ pub fn Remains.condition(self) -> Condition {
     return if sha256.sha256(dump) == @disk.sha256 { :whole(dump) } else { :extent_unknown }
   }
 
-  if @has_foreign_references() { return :extent_unknown }
-
   // If nothing shows the sector size, no sector is good, and any size that fits gives the same gap.
   sector_size = @sector_size() else @smallest_sector_size()
   :partial(@salvage(sector_size) else return :extent_unknown)
 }
-
-// Whether the file of references was saved for another dump.
-pub fn Remains.has_foreign_references(self) -> Bool { @saved.is_foreign_to(@disk) }
 
 // If it wasn't recorded, any good sector shows it.
 pub fn Remains.sector_size(self) -> SectorSize? {

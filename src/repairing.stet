@@ -83,7 +83,7 @@ fn Repair.find_replaced(self, damaged: [DamagedDisk], given: Sources) -> List<Da
 }
 
 fn Repair.replaced_dump(self, target: DamagedDisk, given: Sources) -> List<u8>? {
-  is_whole = inspecting.read_condition(@archive, target.disk) is :whole(_)
+  is_whole = inspecting.is_whole(@archive, target.disk)
   if is_whole { none } else { given.read_dump(target.disk.sha256) }
 }
 
@@ -113,12 +113,10 @@ fn Repair.dump_from_copies(self, target: DamagedDisk, repeats: Repeats) -> List<
 
 fn Repair.check_mended(edit self, name: DiskName, disk: Disk) -> Bool {
   claim if succeeds and result and not (old @mended).has(name) {
-    @mended.get(name) == disk and inspecting.read_condition(disk: disk) returned :whole(_)
+    @mended.get(name) == disk and inspecting.is_whole(disk: disk) returned true
   }
 
-  if not @mended.has(name) and inspecting.read_condition(@archive, disk) is :whole(_) {
-    @mended[name] = disk
-  }
+  if not @mended.has(name) and inspecting.is_whole(@archive, disk) { @mended[name] = disk }
 
   @mended.has(name)
 }

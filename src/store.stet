@@ -47,11 +47,6 @@ pub data ReferenceFile { references: List<Reference>, sha256: [u8; 32]? = none }
 
 pub ReferenceFile is Bytes { is_saved = true }
 
-// Whether it says that it was saved for another dump than the disk's.
-pub fn ReferenceFile.is_foreign_to(self, disk: Disk) -> Bool {
-  @sha256 is some(digest) and digest != disk.sha256
-}
-
 pub type Store { root: Path }
 
 // Makes an empty store. One that's already there is left as it is.

@@ -1,0 +1,28 @@
+// Whether a file of references is its disk's own. A sound one may have been copied from another
+// disk, or restored from another store or another time.
+//
+// Any references that make up a dump with the disk's SHA-256 will do for reading it. But only its
+// own show where it's damaged, where a repair's sectors go, and which sectors a reclaim may free.
+import ./catalog { Disk }
+import ./ledgers { Ledger }
+import ./store { ReferenceFile, Store }
+
+// Earlier versions recorded less, so `own` only means that nothing says otherwise.
+pub type Ownership =
+  | own
+  | disowned    // The ledger has other references for the disk.
+  | mislabeled  // The ledger doesn't object, but the file says that it's for another dump.
+
+pub fn judge(saved: ReferenceFile, disk: Disk, ledger: Ledger) -> Ownership {
+  if ledger.disowns(disk.id, ledgers.fingerprint(saved.references)) { return :disowned }
+  if is_for_another_dump(saved, disk) { :mislabeled } else { :own }
+}
+
+// Whether `judge` gives `own` by the store's latest ledger, which is only read if it's needed.
+pub fn is_own_now(archive: Store, saved: ReferenceFile, disk: Disk) -> Bool {
+  not is_for_another_dump(saved, disk) and judge(saved, disk, archive.read_ledger()) == :own
+}
+
+fn is_for_another_dump(saved: ReferenceFile, disk: Disk) -> Bool {
+  saved.sha256 is some(digest) and digest != disk.sha256
+}
