@@ -1,8 +1,7 @@
 // Reading all that's left of a disk. Like an export, it takes no lock and writes nothing.
 import io
 import sha256
-import ./catalog { Disk, DiskName, ImportId, Refusal }
-import ./ledgers { Ledger }
+import ./catalog { Disk, DiskName, Refusal }
 import ./ownership
 import ./packs { Label }
 import ./remains { Condition, Remains }
@@ -101,63 +100,4 @@ pub fn read_remains(archive: Store, disk: Disk) -> Remains? {
   }
 
   Remains { disk, saved, good, damaged }
-}
-
-// `packs` are those that its references name.
-pub data DamagedDisk { name: DiskName, disk: Disk, packs: Set<ImportId> }
-
-// The caller has to keep reclaims out.
-pub fn find_damaged(archive: Store) -> List<DamagedDisk> {
-  var damaged = List<DamagedDisk>()
-  for (name, disk) in archive.read_catalog().by_name() {
-    if is_whole(archive, disk) { continue }
-    damaged.push(DamagedDisk { name, disk, packs: packs_of(archive, disk) })
-  }
-
-  damaged
-}
-
-// The earlier imports of dumps that are still stored, each under the name of a disk that has it.
-pub fn find_replaced(archive: Store, ledger: Ledger) -> List<(DiskName, Disk)> {
-  catalog = archive.read_catalog()
-  by_dump =
-    Map.of(catalog.by_name(), ((name, disk)) => { (ledgers.short_hash(disk.sha256), (name, disk)) })
-
-  var replaced = List<(DiskName, Disk)>()
-  for id in archive.list_unlisted_imports(catalog) {
-    entry = ledger.entries.get(id)
-    if entry is none and id < ledger.cleared_below { continue }  // It may be from anywhere.
-    dump = (entry?.dump else saved_short_hash(archive, id)) else continue
-    (name, disk) = by_dump.get(dump) else continue
-    replaced.push((name, Disk { ..disk, id, sector_size: entry?.sector_size }))
-  }
-
-  replaced
-}
-
-fn saved_short_hash(archive: Store, id: ImportId) -> u64? {
-  saved = archive.read_reference_file(id) catch Damaged(_) { return none }
-  ledgers.short_hash(try saved.sha256)
-}
-
-pub fn packs_of(archive: Store, disk: Disk) -> Set<ImportId> {
-  Set.of(surviving_references(archive, disk).map(place => place.pack))
-}
-
-// Those of `damaged` that refer to any of `places`.
-pub fn find_users(
-  archive: Store,
-  damaged: [DamagedDisk],
-  places: Set<Reference>,
-) -> List<DamagedDisk> {
-  ids = Set.of(places.map(place => place.pack))
-  damaged.filter(other => {
-    other.packs.has_any(ids)
-      and surviving_references(archive, other.disk).any(place => places.has(place))
-  })
-}
-
-fn surviving_references(archive: Store, disk: Disk) -> List<Reference> {
-  saved = archive.read_reference_file(disk.id) catch Damaged(_) { return [] }
-  saved.references
 }

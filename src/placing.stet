@@ -5,13 +5,14 @@
 // consulted.
 import ./catalog { ImportId }
 import ./importing
-import ./inspecting { DamagedDisk }
+import ./inspecting
 import ./ledgers { Ledger }
 import ./ownership
 import ./packs
 import ./remains { Remains }
 import ./sectors { Reference, Sector, SectorSize }
 import ./store { Damaged, Store }
+import ./surveying { DamagedDisk }
 
 // Returns none unless the disk's references are its own, and show how the dump was cut.
 pub fn place(
@@ -25,7 +26,7 @@ pub fn place(
   var sizes = left.possible_sector_sizes()
   if left.saved.sha256 is none or left.disk.sector_size is none {
     lost = Set.of(left.saved.references.filter(place => left.label(place) is none))
-    for other in inspecting.find_users(archive, damaged, lost) {
+    for other in surveying.find_users(archive, damaged, lost) {
       if other.disk == left.disk { continue }
       sharer = inspecting.read_remains(archive, other.disk) else continue
       if ownership.judge(sharer.saved, sharer.disk, ledger) != :own { continue }

@@ -5,21 +5,27 @@
 // disk that this can't mend is imported again.
 import io
 import sha256
-import ./catalog { Disk, DiskName, ImportId, Refusal }
+import ./catalog { Disk, DiskName, Refusal }
 import ./copies { Repeats }
 import ./expecting { Digest, Expected }
 import ./importing
-import ./inspecting { DamagedDisk }
+import ./inspecting
 import ./ledgers { Ledger }
 import ./placing
 import ./searching
 import ./sectors { Reference, Sector }
 import ./sources { Sources }
 import ./store { Store, Turn }
+import ./surveying { DamagedDisk, Target }
 
 // `mended` has the disks that have been read back whole. `ledger` is only read once, since no
 // references change while reclaims are kept out.
-type Repair { archive: Store, ledger: Ledger, mended: Map<DiskName, Disk> = Map() }
+type Repair {
+  archive: Store,
+  ledger: Ledger,
+  damaged: [DamagedDisk],
+  mended: Map<DiskName, Disk> = Map(),
+}
 
 // Returns the names of the disks that it made whole, in order. They're durable by then.
 pub fn repair(archive: Store, given: Sources) -> List<DiskName> {
@@ -35,60 +41,50 @@ pub fn repair(archive: Store, given: Sources) -> List<DiskName> {
   // A sweep would write back a pack as it was when it opened it, and so undo our work.
   _no_reclaim = archive.lock_reclaiming()
   archive.sync_packs()
-  damaged = inspecting.find_damaged(archive)
-  var work = Repair { archive, ledger: archive.read_ledger() }
-  work.mend_from_sources(damaged, given)
-  work.mend_from_copies(damaged)
+  damaged = surveying.find_damaged(archive)
+  var work = Repair { archive, ledger: archive.read_ledger(), damaged }
+  work.mend_from_sources(given)
+  work.mend_from_copies()
 
   // Others may have deleted a disk, or imported it again.
   listed = archive.take_turn().catalog.by_name()
   listed.filter(((name, disk)) => work.mended.get(name) == disk).map(((name, _)) => name)
 }
 
-fn Repair.mend_from_sources(edit self, damaged: [DamagedDisk], given: Sources) {
+// In both rounds, the damaged disks come before the replaced imports. The first sector to fill a
+// slot stays there, and less may be known of how a replaced import was cut. By then there may also
+// be no need to read its dump.
+fn Repair.mend_from_sources(edit self, given: Sources) {
+  targets = surveying.find_targets(@archive, @ledger, @damaged, given)
+
   // No disk is imported again until each dump has been tried, since one may show how another was
   // cut.
-  offered = damaged.filter(target => given.may_have(target.disk.sha256))
-  replaced = @find_replaced(damaged, given)
-  for target in offered {
-    if @needed_dump(target, given) is some(dump) { @put_back(target, dump, damaged) }
+  for target in targets {
+    if @needed_dump(target, given) is some(dump) { @put_back(target.disk(), dump) }
   }
 
-  for target in replaced {
-    if @replaced_dump(target, given) is some(dump) { @put_back(target, dump, damaged) }
-  }
-
-  for target in offered {
-    if @needed_dump(target, given) is some(dump) { @mend(target, dump, damaged) }
-  }
-
-  for target in replaced {
-    if @replaced_dump(target, given) is some(dump) { @mend_sharers(target, dump, damaged) }
+  // A replaced import is in no catalog, so only the disks that share its slots are left to mend.
+  for target in targets {
+    dump = @needed_dump(target, given) else continue
+    match target {
+      :damaged(stored) => @mend(stored, dump)
+      :replaced(earlier) => @mend_sharers(earlier, dump)
+    }
   }
 }
 
-// A disk that's imported again leaves its damaged slots to those that shared them. Until a reclaim
-// removes its earlier references, they still show where its dump's sectors go.
-fn Repair.find_replaced(self, damaged: [DamagedDisk], given: Sources) -> List<DamagedDisk> {
-  var needed = Set<ImportId>(), found = List<DamagedDisk>()
-  for target in damaged { needed.add_all(target.packs) }
-  if needed.is_empty() { return found }
-  for (name, disk) in inspecting.find_replaced(@archive, @ledger) {
-    if not given.may_have(disk.sha256) { continue }
-    packs = inspecting.packs_of(@archive, disk)
-    if packs.has_any(needed) { found.push(DamagedDisk { name, disk, packs }) }
+// Returns none if the target is whole by now, or no source can give its dump.
+fn Repair.needed_dump(edit self, target: Target, given: Sources) -> List<u8>? {
+  is_whole = match target {
+    :damaged(stored) => @check_mended(stored.name, stored.disk)
+    :replaced(earlier) => inspecting.is_whole(@archive, earlier)
   }
 
-  found
+  if is_whole { none } else { given.read_dump(target.disk().sha256) }
 }
 
-fn Repair.replaced_dump(self, target: DamagedDisk, given: Sources) -> List<u8>? {
-  is_whole = inspecting.is_whole(@archive, target.disk)
-  if is_whole { none } else { given.read_dump(target.disk.sha256) }
-}
-
-fn Repair.mend_from_copies(edit self, damaged: [DamagedDisk]) {
-  rest = damaged.filter(target => not @check_mended(target.name, target.disk))
+fn Repair.mend_from_copies(edit self) {
+  rest = @damaged.filter(target => not @check_mended(target.name, target.disk))
   if rest.is_empty() { return }
   repeats = copies.find_repeats(@archive, @archive.read_catalog())
 
@@ -98,7 +94,7 @@ fn Repair.mend_from_copies(edit self, damaged: [DamagedDisk]) {
     for target in rest {
       if @mended.has(target.name) { continue }
       dump = @dump_from_copies(target, repeats) else continue
-      @mend(target, dump, damaged)
+      @mend(target, dump)
     }
 
     if @mended.size == mended_count { return }
@@ -121,29 +117,25 @@ fn Repair.check_mended(edit self, name: DiskName, disk: Disk) -> Bool {
   @mended.has(name)
 }
 
-fn Repair.needed_dump(edit self, target: DamagedDisk, given: Sources) -> List<u8>? {
-  if @check_mended(target.name, target.disk) { none } else { given.read_dump(target.disk.sha256) }
-}
-
-fn Repair.mend(edit self, target: DamagedDisk, dump: [u8], damaged: [DamagedDisk]) {
+fn Repair.mend(edit self, target: DamagedDisk, dump: [u8]) {
   proved require sha256.sha256(dump) == target.disk.sha256
 
-  @put_back(target, dump, damaged)
+  @put_back(target.disk, dump)
   if @check_mended(target.name, target.disk) { return }
 
-  @mend_sharers(target, dump, damaged)
+  @mend_sharers(target.disk, dump)
   @import_again(target, dump)
 }
 
 // Where good sectors differ from the dump's, either they or the references are wrong. So they stay,
 // and a disk that shares them only gets the dump's if those make it match its SHA-256.
-fn Repair.mend_sharers(edit self, target: DamagedDisk, dump: [u8], damaged: [DamagedDisk]) {
-  left = inspecting.read_remains(@archive, target.disk) else return
+fn Repair.mend_sharers(edit self, disk: Disk, dump: [u8]) {
+  left = inspecting.read_remains(@archive, disk) else return
   sector_size = left.sector_size() else return
   placed = left.cut(dump, sector_size) else return
   disputed = Set.of(placed.keys().filter(place => left.good.get(place) != placed[place]))
-  for other in inspecting.find_users(@archive, damaged, disputed) {
-    if other.name == target.name or @check_mended(other.name, other.disk) { continue }
+  for other in surveying.find_users(@archive, @damaged, disputed) {
+    if other.disk == disk or @check_mended(other.name, other.disk) { continue }
     sharer = inspecting.read_remains(@archive, other.disk) else continue
     if sharer.with_sectors(placed).condition() is :whole(its_dump) {
       @import_again(other, its_dump)
@@ -152,11 +144,11 @@ fn Repair.mend_sharers(edit self, target: DamagedDisk, dump: [u8], damaged: [Dam
 }
 
 // Restores the dump's damaged sectors, if the disk's references show where they go.
-fn Repair.put_back(self, target: DamagedDisk, dump: [u8], damaged: [DamagedDisk]) {
-  proved require sha256.sha256(dump) == target.disk.sha256
+fn Repair.put_back(self, disk: Disk, dump: [u8]) {
+  proved require sha256.sha256(dump) == disk.sha256
 
-  left = inspecting.read_remains(@archive, target.disk) else return
-  placed = placing.place(@archive, @ledger, left, dump, damaged) else return
+  left = inspecting.read_remains(@archive, disk) else return
+  placed = placing.place(@archive, @ledger, left, dump, @damaged) else return
   @restore_sectors(placed.filter((place, _) => not left.good.has(place)))
 }
 
