@@ -157,14 +157,15 @@ pub fn copy_store(from: Str, to: Str) {
 
 pub fn make_unreadable(path: Str) { main_host().edit_disk(disk => disk.denied.push(path)) }
 
-// Leaves the store as the last version would have written it.
+// Leaves the store as a version that kept a tally, but no ledger, would have written it.
 pub fn forget_ledger() {
   for path in stored_files() {
     if path.starts_with("s/ledger.") { remove_file(path) }
   }
 }
 
-// Leaves the store as a still earlier version would have.
+// Leaves the store as a version from before `verify` and `repair` would have written it. That
+// recorded neither a disk's sector size nor which dump its references are for.
 pub fn forget_sector_sizes() {
   main_host().run_function(() => {
     archive = store.open("s")

@@ -82,8 +82,11 @@ pub fn Ledger.disowns(self, id: ImportId, references: Fingerprint) -> Bool {
     and entry.replacement != references
 }
 
-// Adds those that are missing. One that it has passed over before was probably deleted, and brought
-// back by an older catalog. A newer one rightly lacks that.
+// Gives an entry to each of `disks` that has none, such as one that an earlier version imported.
+//
+// A disk only counts as stored if it's later than every import that was entered before. An earlier
+// one has probably been deleted, and then brought back by restoring an older catalog. If that
+// counted as stored, the ledger would refuse the newer catalog, which rightly lacks it.
 fn Ledger.enter(edit self, disks: [Disk]) {
   first_new = @next_id
   for disk in disks {

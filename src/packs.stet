@@ -172,19 +172,19 @@ pub fn Pack.labels(self) -> Map<Size, Label> {
   labels
 }
 
-// A slot as it is in the file, good or not. `bytes` is none if the file ends too soon.
-pub data Entry { label: Label, bytes: List<u8>? }
-pub type Entries = Map<Size, Entry>
+// A sector as it is in the file, good or not. `bytes` is none if the file ends too soon.
+pub data RawSector { label: Label, bytes: List<u8>? }
+pub type RawContents = Map<Size, RawSector>
 
-pub fn Entry.is_good(self) -> Bool { @bytes is some(sector) and label_of(sector) == @label }
+pub fn RawSector.is_good(self) -> Bool { @bytes is some(sector) and label_of(sector) == @label }
 
-pub fn Pack.read_entries(self) -> Entries {
+pub fn Pack.read_raw(self) -> RawContents {
   claim never uses files except [files.read]
 
-  var entries = Entries(), at: Int = @sectors_start
+  var raw = RawContents(), at: Int = @sectors_start
   for slot, label in @labels() {
     is_cut_off = label.size > @file_size - at
-    entries[slot] = Entry {
+    raw[slot] = RawSector {
       label,
       bytes: if is_cut_off { none } else { @file.read_exact(at, label.size) },
     }
@@ -192,46 +192,46 @@ pub fn Pack.read_entries(self) -> Entries {
     at = if is_cut_off { @file_size } else { at + label.size }
   }
 
-  entries
+  raw
 }
 
 // Puts each sector in its slot, if that's missing, or is damaged and has the sector's label. Other
 // damaged slots keep their labels, by which a later repair may find a good copy.
-pub fn restore(edit entries: Entries, restored: Contents) {
+pub fn restore(edit raw: RawContents, restored: Contents) {
   // No good sector is lost or changed, and no label.
-  claim every slot, earlier in old entries {
-    entries.get(slot) is some(later)
+  claim every slot, earlier in old raw {
+    raw.get(slot) is some(later)
       and later.label == earlier.label
       and (later == earlier or not earlier.is_good())
   }
 
   // Only the given sectors go in, and each does if its slot was missing or had its label.
-  claim every slot, entry in entries {
-    (old entries).get(slot) == entry or (entry.is_good() and entry.bytes == restored.get(slot))
+  claim every slot, held in raw {
+    (old raw).get(slot) == held or (held.is_good() and held.bytes == restored.get(slot))
   }
 
   claim every slot, sector in restored {
-    entries.get(slot) is some(entry) and (entry.is_good() or entry.label != label_of(sector))
+    raw.get(slot) is some(held) and (held.is_good() or held.label != label_of(sector))
   }
 
   for slot, sector in restored {
     label = label_of(sector)
-    if entries.get(slot) is some(entry) and (entry.is_good() or entry.label != label) { continue }
-    entries[slot] = Entry { label, bytes: sector }
+    if raw.get(slot) is some(held) and (held.is_good() or held.label != label) { continue }
+    raw[slot] = RawSector { label, bytes: sector }
   }
 }
 
-pub fn encode_entries(entries: Entries) -> List<u8> {
+pub fn encode_raw(raw: RawContents) -> List<u8> {
   // Those that are still cut off go last, where the file ends before them again.
-  slots = entries.keys().sorted_by(slot => entries[slot].bytes is none)
+  slots = raw.keys().sorted_by(slot => raw[slot].bytes is none)
   table = Table {
     slots,
-    sizes: slots.map(slot => entries[slot].label.size),
-    checksums: slots.map(slot => entries[slot].label.checksum),
+    sizes: slots.map(slot => raw[slot].label.size),
+    checksums: slots.map(slot => raw[slot].label.checksum),
   }
 
   var encoded = sealed.seal(bytes.encode(table))
-  for slot in slots { encoded.extend(entries[slot].bytes else break) }
+  for slot in slots { encoded.extend(raw[slot].bytes else break) }
 
   encoded
 }

@@ -46,9 +46,9 @@ test "a pack that's cut short keeps the sectors before the cut" {
 }
 
 fn with_restored(file: [u8], restored: Contents) -> List<u8> {
-  var entries = (open_bytes(file) else panic("the table is whole")).read_entries()
-  restore(edit entries, restored)
-  encode_entries(entries)
+  var raw = (open_bytes(file) else panic("the table is whole")).read_raw()
+  restore(edit raw, restored)
+  encode_raw(raw)
 }
 
 test "restoring a sector adds just that one, and keeps every label, whatever else is damaged" {

@@ -6,7 +6,8 @@ pub type Sector = List<u8>
 
 pub const usual_size = 512
 
-// Where a sector is kept. It stays there for as long as it's in the store.
+// Where a sector is kept. A sweep never moves one. But if a sector is stored twice, a reclaim
+// changes the references to the later copy into references to the earlier, and removes the later.
 pub data Reference { pack: ImportId, slot: Size }
 
 pub spec fn joined(sectors: [Sector]) -> [u8] {

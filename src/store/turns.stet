@@ -83,9 +83,9 @@ pub fn Turn.restore_sectors(self, id: ImportId, restored: packs.Contents) {
   claim if succeeds { io.save returned _ }
   claim never uses files except [files.read, io.save]
 
-  var entries = @store.open_pack(id).read_entries() catch Damaged(_) { packs.Entries() }
-  packs.restore(edit entries, restored)
-  io.save(@store.pack_path(id), packs.encode_entries(entries))
+  var raw = @store.open_pack(id).read_raw() catch Damaged(_) { packs.RawContents() }
+  packs.restore(edit raw, restored)
+  io.save(@store.pack_path(id), packs.encode_raw(raw))
 }
 
 pub fn Turn.save_reference_file(self, id: ImportId, saved: ReferenceFile) {
