@@ -1,8 +1,6 @@
 // A catalog that comes from a backup, and so is older than the store's other files.
 import sim
-import server/scenarios {
-  CommandResult, kill, power_loss, read_file_bytes, remove_file, run_command, write_file,
-}
+import server/scenarios { CommandResult, kill, power_loss, remove_file, run_command, write_file }
 import ./helpers {
   delete_disk, expect_disk, expect_refused, import_command, kill_at_each_operation, printed,
   saved_catalog, store_disk, stored_contents, stored_files, with_store, write_files,

@@ -1,9 +1,6 @@
 // Damage anywhere in a store's packs and references.
 import server/scenarios { CommandResult, read_file_bytes, remove_file, run_command, write_file }
-import ./helpers {
-  damage_file, delete_disk, expect_disk, import_dump, printed, store_disk, stored_sectors,
-  with_store,
-}
+import ./helpers { damage_file, delete_disk, expect_disk, store_disk, stored_sectors, with_store }
 import ./sealed
 
 with scenarios

@@ -1,6 +1,7 @@
 import server/scenarios { CommandResult, run_command }
 import ./helpers {
-  expect_disk, import_command, printed, refusal, store_disk, stored_contents, with_store,
+  expect_disk, import_command, import_piped, printed, refusal, store_disk, stored_contents,
+  with_store,
 }
 
 with scenarios
@@ -10,7 +11,7 @@ const game_hash = "7bf52afd1d2eb936aaa7e54e67ae18b8fb24efb51e7edea259e6571b85614
 fn hash_of(dump: [u8]) -> Text { codec.hex(sha256.sha256(dump)) }
 
 fn import_game(options: Str, dump: [u8]) -> CommandResult {
-  run_command("s import game - --sector-size 4 {options}", input: dump)
+  import_piped("game", dump, sector_size: 4, options: options)
 }
 
 test "a short or changed dump is refused, and the right one can follow" {

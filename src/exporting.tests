@@ -4,7 +4,8 @@ import server/scenarios {
   run_command, write_file,
 }
 import ./helpers {
-  damage_file, expect_disk, import_command, refusal, store_disk, stored_files, with_store,
+  damage_file, expect_disk, import_command, refusal, store_disk, store_piped, stored_files,
+  with_store,
 }
 import ./packs
 
@@ -16,8 +17,7 @@ fn damage_report(file: Str) -> CommandResult {
 
 test "any bytes export as they arrived" (dump: List<u8>, sector_size: u8) {
   with_store(() => {
-    size = Int(sector_size) + 1
-    expect run_command("s import disk - --sector-size {size}", input: dump).exit_code == 0
+    store_piped("disk", dump, sector_size: Int(sector_size) + 1)
     expect run_command("s export disk -o out") == CommandResult {}
     expect read_file_bytes("out") == dump
   })

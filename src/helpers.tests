@@ -1,4 +1,5 @@
-// Steps that the scenes share. Their store is the folder s, and their sectors have two bytes.
+// Steps that the scenes share. Unless a scene says otherwise, its store is the folder s, and its
+// sectors have two bytes.
 import bytes
 import file_trees
 import io
@@ -21,9 +22,9 @@ pub fn with_store(scene: fn()) {
 }
 
 // Writes the dump to a file, and returns the command that imports it.
-pub fn import_command(name: Str, dump: Str) -> Text {
+pub fn import_command(name: Str, dump: Str, folder: Str = "s") -> Text {
   write_file("dump-{dump}", dump)
-  "s import {name} dump-{dump} --sector-size 2"
+  "{folder} import {name} dump-{dump} --sector-size 2"
 }
 
 pub fn import_dump(name: Str, dump: Str) -> CommandResult {
@@ -32,8 +33,19 @@ pub fn import_dump(name: Str, dump: Str) -> CommandResult {
 
 pub fn store_disk(name: Str, dump: Str) { expect import_dump(name, dump).exit_code == 0 }
 
-pub fn store_disk_in(folder: Str, name: Str, dump: Str) {
-  expect run_command("{folder} import {name} - --sector-size 2", input: dump).exit_code == 0
+// Imports the dump from standard input.
+pub fn import_piped(
+  name: Str,
+  dump: [u8],
+  sector_size: Int = 2,
+  folder: Str = "s",
+  options: Str = "",
+) -> CommandResult {
+  run_command("{folder} import {name} - --sector-size {sector_size} {options}", input: dump)
+}
+
+pub fn store_piped(name: Str, dump: [u8], sector_size: Int = 2, folder: Str = "s") {
+  expect import_piped(name, dump, sector_size, folder).exit_code == 0
 }
 
 // Writes the dumps to files, and returns the command that repairs from them.

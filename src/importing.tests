@@ -1,5 +1,7 @@
 import server/scenarios { check_concurrent, main_host, read_file, run_command, write_file }
-import ./helpers { import_command, import_dump, printed, refusal, store_disk, with_store }
+import ./helpers {
+  import_command, import_dump, import_piped, printed, refusal, store_disk, with_store,
+}
 
 with scenarios
 
@@ -45,7 +47,7 @@ test "a bad name, sector size or file is refused" {
   with_store(() => {
     expect run_command("s import '' -").exit_code == 2
     expect run_command("s import 'a\tb' -").exit_code == 2
-    expect run_command("s import a - --sector-size 0").exit_code == 2
+    expect import_piped("a", "", sector_size: 0).exit_code == 2
     expect run_command("s import a nowhere") == refusal(`"nowhere": no such file or folder`)
     expect run_command("s list").stdout == ""
   })

@@ -4,7 +4,9 @@ import server/scenarios {
   CommandResult, check_all_or_nothing, check_concurrent, main_host, read_file, run_command,
   write_file,
 }
-import ./helpers { all_mended, expect_disk, printed, refusal, report, store_disk, with_store }
+import ./helpers {
+  all_mended, expect_disk, import_piped, printed, refusal, report, store_disk, with_store,
+}
 
 fn with_machine(scene: fn()) { scenarios.run(main, autostart: false, scene) }
 
@@ -98,9 +100,9 @@ test "a damaged catalog isn't taken for an empty one" with scenarios {
 
 test "a taken name, an empty dump, a repair from another store and the list" with scenarios {
   with_store(() => {
-    command = "s import dos - --sector-size 4"
-    expect run_command(command, input: "AAAABBBBCC") == printed("imported dos: 3 sectors, 3 new")
-    expect run_command(command, input: "AAAABBBBCD")
+    expect import_piped("dos", "AAAABBBBCC", sector_size: 4)
+      == printed("imported dos: 3 sectors, 3 new")
+    expect import_piped("dos", "AAAABBBBCD", sector_size: 4)
       == refusal("a disk named dos is already stored, with other contents")
     expect run_command("s import 'empty disk' - --size 0")
       == printed("imported empty disk: 0 sectors, 0 new")

@@ -8,7 +8,7 @@ import server/scenarios {
 import ./helpers {
   all_mended, damage_file, delete_disk, expect_disk, forget_ledger, forget_sector_sizes,
   import_command, interrupt_each_operation, kill_at_each_operation, refusal, repair_command,
-  store_disk, stored_contents, stored_files, stored_sectors, with_store, write_files,
+  store_disk, store_piped, stored_contents, stored_files, stored_sectors, with_store, write_files,
 }
 
 with scenarios
@@ -178,9 +178,7 @@ test "a dump mends no less for any imports that came between the damage and the 
     write_files(damaged)
     for step in imports {
       if step.is_deleted_first { delete_disk(step.name.name) }
-      command =
-        "s import {step.name.name} - --sector-size {if step.has_small_sectors { 1 } else { 2 }}"
-      expect run_command(command, input: step.name.dump).exit_code == 0
+      store_piped(step.name.name, step.name.dump, if step.has_small_sectors { 1 } else { 2 })
     }
 
     _ = run_command(command_for(dumps))

@@ -2,16 +2,14 @@
 import server/scenarios { remove_file, run_command }
 import ./helpers {
   all_mended, copy_file, damage_file, forget_sector_sizes, repair_command, report, store_disk,
-  stored_sectors, with_store,
+  store_piped, stored_sectors, with_store,
 }
 
 with scenarios
 
 // Stores dos and game, and loses the packs of the first `lost_count`.
 fn lose_old_packs(dos: Str, game: Str, sector_size: Int, lost_count: Int) {
-  for (name, dump) in [("dos", dos), ("game", game)] {
-    expect run_command("s import {name} - --sector-size {sector_size}", input: dump).exit_code == 0
-  }
+  for (name, dump) in [("dos", dos), ("game", game)] { store_piped(name, dump, sector_size) }
 
   forget_sector_sizes()
   for id in 0..lost_count { remove_file("s/packs/{id}") }

@@ -1,6 +1,5 @@
 // Commands that overlap. Most tests pause one before each of its file operations in turn.
 import io
-import sim
 import tasks
 import server/scenarios {
   CommandResult, main_host, read_file_bytes, run_command, start_command, write_file,

@@ -3,9 +3,9 @@ import server/scenarios {
   CommandResult, main_host, read_file_bytes, remove_file, run_command, write_file,
 }
 import ./helpers {
-  all_mended, copy_file, damage_file, delete_disk, expect_disk, import_dump, make_spare_sector,
-  make_unreadable, printed, reclaimed_past, refusal, store_disk, stored_files, stored_layout,
-  stored_sectors, with_store,
+  all_mended, copy_file, damage_file, delete_disk, expect_disk, import_dump, import_piped,
+  make_spare_sector, make_unreadable, printed, reclaimed_past, refusal, store_disk, stored_files,
+  stored_layout, stored_sectors, with_store,
 }
 
 with scenarios
@@ -105,8 +105,7 @@ test "a reclaim carries on past damaged references, and exits with 0 once they'r
       ("flipside", "BBBBAAAA", "2 sectors, 0 new"),
       ("trial", "AAAACCCCDDDDEE", "4 sectors, 3 new"),
     ] {
-      expect run_command("s import {name} - --sector-size 4", input: dump)
-        == printed("imported {name}: {counts}")
+      expect import_piped(name, dump, sector_size: 4) == printed("imported {name}: {counts}")
     }
 
     delete_disk("trial")

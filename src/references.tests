@@ -3,7 +3,7 @@ import server/scenarios { CommandResult, remove_file, run_command, write_file }
 import ./helpers {
   all_mended, copy_file, damage_file, delete_disk, expect_disk, forget_ledger, forget_sector_sizes,
   kill_at_each_operation, make_spare_sector, printed, reclaimed_past, report, store_disk,
-  store_disk_in, stored_contents, with_store, write_files,
+  store_piped, stored_contents, with_store, write_files,
 }
 
 with scenarios
@@ -12,7 +12,7 @@ with scenarios
 fn restore_from_other_store() {
   for (name, dump) in [("a", "aabb"), ("b", "ccdd")] { store_disk(name, dump) }
   expect run_command("t init").exit_code == 0
-  for (name, dump) in [("x", "ddcc"), ("b", "ccdd")] { store_disk_in("t", name, dump) }
+  for (name, dump) in [("x", "ddcc"), ("b", "ccdd")] { store_piped(name, dump, folder: "t") }
   copy_file("s/disks/1", "good")
   copy_file("t/disks/1", "s/disks/1")
 }
@@ -120,8 +120,7 @@ fn run_steps(steps: [Step]) -> List<List<u8>> {
   for step in steps {
     match step {
       :import_disk(name, has_small_sectors) => {
-        command = "s import {name.name} - --sector-size {if has_small_sectors { 1 } else { 2 }}"
-        expect run_command(command, input: name.dump).exit_code == 0
+        store_piped(name.name, name.dump, if has_small_sectors { 1 } else { 2 })
       }
       :import_without_sharing(name) => {
         packs = files_in("s/packs/")

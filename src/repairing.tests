@@ -2,8 +2,8 @@ import io
 import server/scenarios { CommandResult, main_host, remove_file, run_command, write_file }
 import ./helpers {
   all_mended, copy_file, copy_store, damage_file, delete_disk, expect_disk, forget_ledger,
-  forget_sector_sizes, make_unreadable, printed, refusal, repair_command, report, saved_catalog,
-  store_disk, store_disk_in, stored_contents, stored_sectors, with_store,
+  forget_sector_sizes, import_piped, make_unreadable, printed, refusal, repair_command, report,
+  saved_catalog, store_disk, store_piped, stored_contents, stored_sectors, with_store,
 }
 
 with scenarios
@@ -11,7 +11,7 @@ with scenarios
 test "damage is found, salvaged and mended, and the mended sectors are shared again" {
   with_store(() => {
     for (name, dump) in [("dos", "AAAABBBBCC"), ("game", "AAAADDDDBBBBAAAAEE")] {
-      expect run_command("s import {name} - --sector-size 4", input: dump).exit_code == 0
+      store_piped(name, dump, sector_size: 4)
     }
 
     write_file("s/packs/0", "rot")
@@ -29,7 +29,7 @@ test "damage is found, salvaged and mended, and the mended sectors are shared ag
 
     expect run_command(repair_command(["AAAABBBBCC"])) == all_mended(["dos", "game"], 2)
     expect_disk("game", "AAAADDDDBBBBAAAAEE")
-    expect run_command("s import mix - --sector-size 4", input: "BBBBDDDDAAAACC")
+    expect import_piped("mix", "BBBBDDDDAAAACC", sector_size: 4)
       == printed("imported mix: 4 sectors, 0 new")
   })
 }
@@ -125,7 +125,7 @@ test "another store's disks serve as dumps, and those that don't export are pass
 
     expect run_command("b init").exit_code == 0
     for size in [1, 2, 4] {
-      expect run_command("b import {size} dump-aabb --sector-size {size}").exit_code == 0
+      store_piped("{size}", "aabb", sector_size: size, folder: "b")
     }
 
     damage_file("b/packs/0", -1)
@@ -159,16 +159,13 @@ test "a dump mends the disks that share a pack which another has overwritten" {
 test "a dump still mends the others after its disk has been imported again" {
   with_store(() => {
     (dos, game) = ("AAAABBBBCC", "AAAADDDDBBBB")
-    for (name, dump) in [("dos", dos), ("game", game)] {
-      expect run_command("s import {name} - --sector-size 4", input: dump).exit_code == 0
-    }
+    for (name, dump) in [("dos", dos), ("game", game)] { store_piped(name, dump, sector_size: 4) }
 
     copy_store("s", "t")
     expect run_command("t delete game").exit_code == 0
     if each(false, true) { remove_file("s/packs/0") } else { write_file("s/packs/0", "junk") }
     (size, counts) = each((4, "3 sectors, 3 new"), (5, "2 sectors, 2 new"))
-    expect run_command("s import dos - --sector-size {size}", input: dos).stdout
-      == "imported dos: {counts}\n"
+    expect import_piped("dos", dos, sector_size: size).stdout == "imported dos: {counts}\n"
     expect run_command("s verify")
       == report(3, ["damaged game: bytes 0-3, 8-11", "2 disks: 1 whole, 1 damaged, 0 unreadable"])
 
@@ -198,7 +195,7 @@ test "the references that a second import replaced aren't followed unless they'r
     store_disk("game", "ccdd")
     store_disk("mix", "aaee")
     expect run_command("t init").exit_code == 0
-    for (name, dump) in [("x", "ddcc"), ("game", "ccdd")] { store_disk_in("t", name, dump) }
+    for (name, dump) in [("x", "ddcc"), ("game", "ccdd")] { store_piped(name, dump, folder: "t") }
     store_disk("game", "ccdd")
     if each(false, true) { expect run_command("s reclaim").exit_code == 0 }
     delete_disk("dos")

@@ -1,7 +1,7 @@
 import server/scenarios { read_file_bytes, run_command, write_file }
 import ./helpers {
-  all_mended, damage_file, delete_disk, expect_disk, printed, report, store_disk, stored_contents,
-  stored_sectors, with_store,
+  all_mended, damage_file, delete_disk, expect_disk, printed, report, store_disk, store_piped,
+  stored_contents, stored_sectors, with_store,
 }
 
 with scenarios
@@ -11,8 +11,7 @@ const sector = "edknxurb"
 const lookalike = "vrsvxkqp"
 
 fn store_sectors(name: Str, parts: [Text]) {
-  command = "s import {name} - --sector-size {parts[0].size}"
-  expect run_command(command, input: parts.join("")).exit_code == 0
+  store_piped(name, parts.join(""), sector_size: parts[0].size)
 }
 
 fn replace_in_file(path: Str, from: Str, to: Str) {

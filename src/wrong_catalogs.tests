@@ -3,7 +3,7 @@ import server/scenarios { remove_file, run_command, write_file }
 import ./helpers {
   copy_file, copy_store, delete_disk, expect_disk, expect_refused, forget_ledger, import_command,
   interrupt_each_operation, kill_at_each_operation, make_unused_sectors, printed, saved_catalog,
-  store_disk, store_disk_in, stored_contents, stored_files, with_store,
+  store_disk, store_piped, stored_contents, stored_files, with_store,
 }
 
 with scenarios
@@ -16,7 +16,7 @@ test "another store's catalog is refused until the right one is back" {
     delete_disk("a")
     expect run_command("s reclaim") == printed("reclaimed 1 sector")
     expect run_command("t init").exit_code == 0
-    for (name, dump) in [("x", "xx"), ("y", "yy")] { store_disk_in("t", name, dump) }
+    for (name, dump) in [("x", "xx"), ("y", "yy")] { store_piped(name, dump, folder: "t") }
     expect run_command("t delete y").exit_code == 0
 
     right = saved_catalog()
@@ -35,7 +35,8 @@ test "a newer catalog is refused in an older copy of the store" {
   with_store(() => {
     store_disk("a", "aa")
     copy_store("s", "t")
-    expect run_command(each("t import a dump-aa --sector-size 2", "t delete a")).exit_code == 0
+    command: Text = each(import_command("a", "aa", folder: "t"), "t delete a")
+    expect run_command(command).exit_code == 0
 
     right = saved_catalog()
     copy_file("t/catalog", "s/catalog")
@@ -85,7 +86,7 @@ test "a sweep keeps what an import reuses, even if a wrong catalog is put in pla
   with_store(() => {
     make_unused_sectors()
     copy_store("s", "t")
-    store_disk_in("t", "other", "ff")
+    store_piped("other", "ff", folder: "t")
     _ = interrupt_each_operation("s reclaim", 190, () => {
       store_disk("new", "aacc")
       copy_file("s/catalog", "right")
@@ -122,7 +123,7 @@ fn run_steps(folder: Str, steps: [Step], edit disks: Disks) {
   for step in steps {
     match step {
       :import_disk(name, dump) => {
-        store_disk_in(folder, name.name, disks.get_or_insert(name, dump).name)
+        store_piped(name.name, disks.get_or_insert(name, dump).name, folder: folder)
       }
       :delete(name) => if disks.swap_remove(name) is not none {
         expect run_command("{folder} delete {name.name}").exit_code == 0
