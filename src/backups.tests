@@ -26,16 +26,9 @@ test "restoring an old catalog doesn't get the disks that were imported since er
   })
 }
 
-// Neither a reclaim nor an import may change anything.
-fn expect_outdated(file: Str, next_id: Int) {
-  stderr = "sectors: the catalog is older than {file}: restore a newer one, "
+fn older_than(file: Str, next_id: Int) -> Text {
+  "the catalog is older than {file}: restore a newer one, "
     + "or move the files numbered {next_id} and up out of disks/ and packs/\n"
-  files = stored_contents()
-  commands: List<Text> = ["s reclaim", import_command("new", "ff")]
-  for command in commands {
-    expect run_command(command) == CommandResult { exit_code: 3, stderr }
-    expect stored_contents() == files
-  }
 }
 
 test "a catalog that lacks only the store's first import is refused until the newer one is back" {
@@ -46,7 +39,7 @@ test "a catalog that lacks only the store's first import is refused until the ne
     current = saved_catalog()
 
     write_file("s/catalog", backup)
-    expect_outdated("s/disks/0", 0)
+    expect_refused(older_than("s/disks/0", 0))
 
     write_file("s/catalog", current)
     expect run_command("s reclaim") == printed("reclaimed 0 sectors")
@@ -63,11 +56,11 @@ test "a catalog that's one import behind still lists, exports and deletes, and s
     current = saved_catalog()
 
     write_file("s/catalog", backup)
-    expect_outdated("s/disks/1", 1)
+    expect_refused(older_than("s/disks/1", 1))
     expect run_command("s list") == listing
     expect_disk("dos", "aa")
     delete_disk("dos")
-    expect_outdated("s/disks/1", 1)
+    expect_refused(older_than("s/disks/1", 1))
 
     write_file("s/catalog", current)
     expect_disk("game", dump)
@@ -104,7 +97,7 @@ test "an old catalog is called outdated, even if it lists a disk that has been r
     delete_disk("dos")
     expect run_command("s reclaim") == printed("reclaimed 1 sector")
     write_file("s/catalog", backup)
-    expect_outdated("s/disks/1", 1)
+    expect_refused(older_than("s/disks/1", 1))
   })
 }
 
@@ -114,7 +107,7 @@ test "a whole backup that's copied over the store is outdated too" {
     backup = stored_contents()
     store_disk("game", "bb")
     write_files(backup)
-    expect_outdated("s/disks/1", 1)
+    expect_refused(older_than("s/disks/1", 1))
   })
 }
 
@@ -191,7 +184,7 @@ test "whatever fails in an import, the catalog isn't outdated, but once it's con
     if imported.exit_code == 0 {
       current = saved_catalog()
       write_file("s/catalog", backup)
-      expect_outdated("s/disks/{id}", id)
+      expect_refused(older_than("s/disks/{id}", id))
       write_file("s/catalog", current)
     }
 

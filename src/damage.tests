@@ -1,6 +1,9 @@
 // Damage anywhere in a store's packs and references.
 import server/scenarios { CommandResult, read_file_bytes, remove_file, run_command, write_file }
-import ./helpers { damage_file, delete_disk, expect_disk, store_disk, stored_sectors, with_store }
+import ./helpers {
+  damage_file, damage_message, damage_report, delete_disk, expect_disk, store_disk, stored_sectors,
+  with_store,
+}
 import ./sealed
 
 with scenarios
@@ -74,10 +77,7 @@ test "a reclaim names every damaged pack that it had to leave" {
     for path in ["s/packs/0", "s/packs/1"] { damage_file(path, 20) }
     reclaimed = run_command("s reclaim")
     expect reclaimed.exit_code == 3
-    expect reclaimed.stderr.lines() == [
-      `sectors: "s/packs/0" is damaged or missing`,
-      `sectors: "s/packs/1" is damaged or missing`,
-    ]
+    expect reclaimed.stderr == damage_message("s/packs/0") + damage_message("s/packs/1")
   })
 }
 
@@ -87,7 +87,7 @@ test "a catalog that has a good checksum but can't be read isn't taken for an em
     write_file("s/catalog", sealed.seal("nonsense"))
     expect run_command(
       each("s list", "s reclaim", "s delete dos", "s import game -", "s verify", "s repair")
-    ) == CommandResult { exit_code: 3, stderr: "sectors: \"s/catalog\" is damaged or missing\n" }
+    ) == damage_report("s/catalog")
     expect stored_sectors() == ["aa"]
   })
 }

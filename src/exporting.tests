@@ -4,16 +4,12 @@ import server/scenarios {
   run_command, write_file,
 }
 import ./helpers {
-  damage_file, expect_disk, import_command, refusal, store_disk, store_piped, stored_files,
-  with_store,
+  damage_file, damage_report, expect_disk, import_command, refusal, store_disk, store_piped,
+  stored_files, with_store,
 }
 import ./packs
 
 with scenarios
-
-fn damage_report(file: Str) -> CommandResult {
-  CommandResult { exit_code: 3, stderr: "sectors: \"{file}\" is damaged or missing\n" }
-}
 
 test "any bytes export as they arrived" (dump: List<u8>, sector_size: u8) {
   with_store(() => {

@@ -138,13 +138,15 @@ pub fn write_files(files: [(Text, List<u8>)]) {
   for (path, file) in files { write_file(path, file) }
 }
 
-// A reclaim, an import and a repair each have to stop with 3, and change nothing.
-pub fn expect_refused(reason: Str) {
+// A reclaim, an import and a repair each have to stop with 3, and change nothing. All that they
+// print is one line, which begins with `message`. To give the whole of it, end that with a newline.
+pub fn expect_refused(message: Str) {
   files = stored_contents()
   commands: List<Text> = ["s reclaim", import_command("new", "ff"), "s repair"]
   for command in commands {
     outcome = run_command(command)
-    expect outcome.exit_code == 3 and outcome.stdout == "" and outcome.stderr.contains(reason)
+    expect outcome.exit_code == 3 and outcome.stdout == ""
+    expect outcome.stderr.starts_with("sectors: {message}") and outcome.stderr.lines().size == 1
     expect stored_contents() == files
   }
 }
@@ -208,6 +210,12 @@ pub fn printed(line: Str) -> CommandResult { CommandResult { stdout: "{line}\n" 
 
 pub fn refusal(message: Str) -> CommandResult {
   CommandResult { exit_code: 1, stderr: "sectors: {message}\n" }
+}
+
+pub fn damage_message(file: Str) -> Text { "sectors: \"{file}\" is damaged or missing\n" }
+
+pub fn damage_report(file: Str) -> CommandResult {
+  CommandResult { exit_code: 3, stderr: damage_message(file) }
 }
 
 // What a reclaim prints if the references of these disks are all that's damaged.

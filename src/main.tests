@@ -5,7 +5,8 @@ import server/scenarios {
   write_file,
 }
 import ./helpers {
-  all_mended, expect_disk, import_piped, printed, refusal, report, store_disk, with_store,
+  all_mended, damage_report, expect_disk, import_piped, printed, refusal, report, store_disk,
+  with_store,
 }
 
 fn with_machine(scene: fn()) { scenarios.run(main, autostart: false, scene) }
@@ -32,8 +33,7 @@ test "init doesn't take a folder for a store because it has a file called catalo
   with_machine(() => {
     write_file("s/catalog", "1. DOS 3.3, two disks")
     write_file("s/disks/1", "precious")
-    expect run_command("s init")
-      == CommandResult { exit_code: 3, stderr: "sectors: \"s/catalog\" is damaged or missing\n" }
+    expect run_command("s init") == damage_report("s/catalog")
   })
 }
 
@@ -93,8 +93,7 @@ test "two people can init at once" with scenarios {
 test "a damaged catalog isn't taken for an empty one" with scenarios {
   with_machine(() => {
     write_file("s/catalog", "")
-    expect run_command("s list")
-      == CommandResult { exit_code: 3, stderr: "sectors: \"s/catalog\" is damaged or missing\n" }
+    expect run_command("s list") == damage_report("s/catalog")
   })
 }
 

@@ -3,9 +3,9 @@ import server/scenarios {
   CommandResult, main_host, read_file_bytes, remove_file, run_command, write_file,
 }
 import ./helpers {
-  all_mended, copy_file, damage_file, delete_disk, expect_disk, import_dump, import_piped,
-  make_spare_sector, make_unreadable, printed, reclaimed_past, refusal, store_disk, stored_files,
-  stored_layout, stored_sectors, with_store,
+  all_mended, copy_file, damage_file, damage_message, delete_disk, expect_disk, import_dump,
+  import_piped, make_spare_sector, make_unreadable, printed, reclaimed_past, refusal, store_disk,
+  stored_files, stored_layout, stored_sectors, with_store,
 }
 
 with scenarios
@@ -66,7 +66,7 @@ test "a damaged pack is left alone while a disk uses it, and the others are stil
     expect run_command("s reclaim") == CommandResult {
       exit_code: 3,
       stdout: "reclaimed 1 sector\n",
-      stderr: "sectors: \"s/packs/0\" is damaged or missing\n",
+      stderr: damage_message("s/packs/0"),
     }
 
     expect read_file_bytes("s/packs/0") == damaged
@@ -154,10 +154,8 @@ test "disks with damaged references are named as list names them, before any dam
     write_file("s/packs/0", "rot")
     expect run_command("s list").stdout.lines().map(line => "{line[67..]}") == names
     named = reclaimed_past(names, 0)
-    expect run_command("s reclaim") == CommandResult {
-      ..named,
-      stderr: named.stderr + "sectors: \"s/packs/0\" is damaged or missing\n",
-    }
+    expect run_command("s reclaim")
+      == CommandResult { ..named, stderr: named.stderr + damage_message("s/packs/0") }
 
     expect read_file_bytes("s/packs/0") is not none
   })
