@@ -1,10 +1,10 @@
 // A catalog that comes from a backup, and so is older than the store's other files.
-import sim
-import server/scenarios { CommandResult, kill, power_loss, remove_file, run_command, write_file }
+import server/scenarios { CommandResult, power_loss, remove_file, run_command, write_file }
 import ./helpers {
-  delete_disk, expect_disk, expect_refused, import_command, kill_at_each_operation, printed,
-  saved_catalog, store_disk, stored_contents, stored_files, with_store, write_files,
+  delete_disk, expect_disk, expect_refused, import_command, kill_at_each_operation, kill_before,
+  printed, saved_catalog, store_disk, stored_contents, stored_files, with_store, write_files,
 }
+import ./max_operations
 
 with scenarios
 
@@ -114,7 +114,7 @@ test "a whole backup that's copied over the store is outdated too" {
 test "a backup that holds an interrupted import is outdated too, once a disk has been confirmed" {
   with_store(() => {
     store_disk("dos", "aa")
-    kill_at_each_operation(import_command("game", "bb"), 130)
+    kill_at_each_operation(import_command("game", "bb"), max_operations.import_disk)
     (backup, listing) = (stored_contents(), run_command("s list"))
     (name, dump) = each(("game", "bb"), ("tools", "cc"))
     if name == "tools" { expect run_command("s reclaim").exit_code == 0 }
@@ -139,7 +139,7 @@ test "once the files are moved away, a killed import brings no refusal, and new 
     write_file("s/catalog", backup)
     move_files_away(run_command("s reclaim"))
 
-    kill_at_each_operation(import_command("lost", "cc"), 130)
+    kill_at_each_operation(import_command("lost", "cc"), max_operations.import_disk)
     if each(false, true) { power_loss() }
     if each(false, true) {
       expect run_command("s reclaim") == printed("reclaimed 0 sectors")
@@ -158,7 +158,7 @@ test "an old catalog doesn't cost a confirmed disk whose second import was kille
   with_store(() => {
     store_disk("dos", "aa")
     backup = saved_catalog()
-    kill_at_each_operation(import_command("dos", "aa"), 130)
+    kill_at_each_operation(import_command("dos", "aa"), max_operations.import_disk)
     if each(false, true) {
       expect run_command("s reclaim") == printed("reclaimed 0 sectors")
     }
@@ -257,7 +257,7 @@ fn move_files_away(refusal: CommandResult) {
   }
 }
 
-type Operation = Int where 1 <= it <= 150
+type Operation = Int where 1 <= it <= max_operations.reclaim
 
 type Event =
   | finished(Step)
@@ -280,10 +280,7 @@ test "in any history, no crash makes the catalog outdated, and no earlier one co
           expect outcome.exit_code == 0 or outcome.stderr.contains("there's no disk named")
           if step is :import_disk(name) { confirmed.add(name) }
         }
-        :killed(step, operation) => {
-          command = command_for(step)
-          _ = sim.pause_at_file_operation(operation, 1s, () => run_command(command), _ => kill())
-        }
+        :killed(step, operation) => _ = kill_before(operation, command_for(step))
         :power_cut => power_loss()
         :start_over(backup) => {
           write_file("s/catalog", backups[Int(backup) % backups.size])
@@ -323,7 +320,7 @@ test "no backup that's copied over the store costs a disk, whatever was interrup
     for (step, kills) in attempts {
       command = command_for(step)
       for operation in kills {
-        _ = sim.pause_at_file_operation(operation, 1s, () => run_command(command), _ => kill())
+        _ = kill_before(operation, command)
         backups.push(stored_contents())
       }
 

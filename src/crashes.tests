@@ -7,6 +7,7 @@ import ./helpers {
   stored_sectors, with_store,
 }
 import ./main
+import ./max_operations
 
 with scenarios
 
@@ -53,7 +54,7 @@ test "whatever fails while imports and a reclaim overlap, every confirmed disk i
 
 test "what a killed import leaves is reclaimed" {
   with_store(() => {
-    kill_at_each_operation(import_command("dos", "aabb"), 130)
+    kill_at_each_operation(import_command("dos", "aabb"), max_operations.import_disk)
     left = stored_layout()
     expect run_command("s reclaim").exit_code == 0
     power_loss()
@@ -71,7 +72,7 @@ test "what a killed import leaves is reclaimed" {
 test "an import doesn't build on what a killed one left" {
   with_store(() => {
     store_disk("dos", "aa")
-    kill_at_each_operation(import_command("lost", "bbcc"), 130)
+    kill_at_each_operation(import_command("lost", "bbcc"), max_operations.import_disk)
     dump = each("ccdd", "aa")
     store_disk("game", dump)
     power_loss()
@@ -102,7 +103,7 @@ test "whatever fails after an import was killed just short of its commit, nothin
 
 test "an import that's repeated after a kill is durable, even if its name was already listed" {
   with_store(() => {
-    kill_at_each_operation(import_command("dos", "aabb"), 130)
+    kill_at_each_operation(import_command("dos", "aabb"), max_operations.import_disk)
     store_disk("dos", "aabb")
     power_loss()
     expect_disk("dos", "aabb")
@@ -113,7 +114,7 @@ test "an import that's repeated after a kill is durable, even if its name was al
 test "an import after a killed reclaim is durable, and a power cut brings no second copy back" {
   with_store(() => {
     make_unused_sectors()
-    kill_at_each_operation("s reclaim", 190)
+    kill_at_each_operation("s reclaim", max_operations.reclaim)
     store_disk("new", "aaccbb")
     power_loss()
     expect_disk("new", "aaccbb")
@@ -124,7 +125,7 @@ test "an import after a killed reclaim is durable, and a power cut brings no sec
 
 test "an import is durable in a store whose first init was killed" {
   scenarios.run(main.main, autostart: false, () => {
-    kill_at_each_operation("s init", 60)
+    kill_at_each_operation("s init", max_operations.init)
     expect run_command("s init") == CommandResult {}
     store_disk("dos", "aabb")
     power_loss()
@@ -135,7 +136,7 @@ test "an import is durable in a store whose first init was killed" {
 test "a killed deletion that a power cut undoes doesn't leave a swept disk" {
   with_store(() => {
     store_disk("dos", "aabb")
-    kill_at_each_operation("s delete dos", 45)
+    kill_at_each_operation("s delete dos", max_operations.delete)
     _ = simulate(only: [:power_loss], () => run_command("s reclaim"))
     _ = expect_whole_or_none("dos", "aabb")
   })

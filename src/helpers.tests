@@ -79,11 +79,19 @@ pub fn expect_disk(name: Str, dump: Str) {
   expect run_command("s export {name}") == CommandResult { stdout: dump }
 }
 
+// Kills the command just before that one of its file operations, unless it has finished by then.
+// Returns its outcome, and whether it was killed.
+pub fn kill_before(operation: Int, command: Str) -> (CommandResult, Bool) {
+  (outcome, killing) =
+    sim.pause_at_file_operation(operation, 1s, () => run_command(command), _ => kill())
+  (outcome, killing is not none)
+}
+
 // Kills the command before each of its file operations in turn. It has to have fewer than `limit`.
 pub fn kill_at_each_operation(command: Str, limit: Int) {
   operation = each(1..=limit)
-  (_, killing) = sim.pause_at_file_operation(operation, 1s, () => run_command(command), _ => kill())
-  if operation == limit { expect killing is none }
+  (_, was_killed) = kill_before(operation, command)
+  if operation == limit { expect not was_killed }
 }
 
 // The command has to have fewer than `limit` file operations. `meanwhile` runs exactly once, at

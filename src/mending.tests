@@ -1,15 +1,16 @@
 // The rules that verify, salvage and repair must keep, whatever is damaged and whatever else
 // happens.
-import sim
 import tasks
 import server/scenarios {
-  CommandResult, kill, power_loss, read_file_bytes, remove_file, run_command, write_file,
+  CommandResult, power_loss, read_file_bytes, remove_file, run_command, write_file,
 }
 import ./helpers {
   all_mended, damage_file, delete_disk, expect_disk, forget_ledger, forget_sector_sizes,
-  import_command, interrupt_each_operation, kill_at_each_operation, refusal, repair_command,
-  store_disk, store_piped, stored_contents, stored_files, stored_sectors, with_store, write_files,
+  import_command, interrupt_each_operation, kill_at_each_operation, kill_before, refusal,
+  repair_command, store_disk, store_piped, stored_contents, stored_files, stored_sectors,
+  with_store, write_files,
 }
+import ./max_operations
 
 with scenarios
 
@@ -30,7 +31,7 @@ table File        | path: Str {
   mix_references  | "s/disks/2"
 }
 
-type Operation = Int where 1 <= it <= 360
+type Operation = Int where 1 <= it <= max_operations.repair
 
 type Step =
   | flip(File, from_end: u8)
@@ -99,10 +100,7 @@ fn take_step(step: Step) -> CommandResult? {
     :import_again(name) => store_disk(name.name, name.dump)
     :reclaim => return run_command("s reclaim")
     :repair(dumps) => return run_command(command_for(dumps))
-    :killed_repair(dumps, operation) => {
-      command = command_for(dumps)
-      return sim.pause_at_file_operation(operation, 1s, () => run_command(command), _ => kill()).0
-    }
+    :killed_repair(dumps, operation) => return kill_before(operation, command_for(dumps)).0
   }
 
   none
@@ -218,7 +216,7 @@ test "an import is durable if it reuses a sector that a killed repair put back" 
   with_store(() => {
     store_disk("dos", "aa")
     damage_file("s/packs/0", -1)
-    kill_at_each_operation(repair_command(["aa"]), 200)
+    kill_at_each_operation(repair_command(["aa"]), max_operations.repair)
     store_disk("new", "aa")
     power_loss()
     expect_disk("new", "aa")
@@ -229,7 +227,11 @@ test "a repair doesn't bring back a disk that's deleted, wherever it has got to"
   with_store(() => {
     store_disk("dos", "aa")
     remove_file("s/disks/0")
-    repaired = interrupt_each_operation(repair_command(["aa"]), 300, () => delete_disk("dos"))
+    repaired = interrupt_each_operation(
+      repair_command(["aa"]),
+      max_operations.repair,
+      () => delete_disk("dos"),
+    )
 
     // If the deletion came before the dump was checked, that matches no disk.
     expect repaired.exit_code == 0
@@ -247,7 +249,7 @@ test "a sweep doesn't undo a repair, wherever the reclaim has got to" {
     remove_file("s/packs/0")
     _ = run_command(repair_command(["aabb"]))
     for name in ["old", "dos"] { delete_disk(name) }
-    _ = interrupt_each_operation("s reclaim", 190, () => {
+    _ = interrupt_each_operation("s reclaim", max_operations.reclaim, () => {
       expect run_command(repair_command(["cc"])) == all_mended(["game"], 2)
     })
 

@@ -1,14 +1,16 @@
 // Compares the real commands with a plain model of the spec, over generated histories.
 import io
-import sim
-import server/scenarios { kill, main_host, power_loss, run_command }
-import ./helpers { expect_disk, import_command, reclaimed_past, stored_sectors, with_store }
+import server/scenarios { main_host, power_loss, run_command }
+import ./helpers {
+  expect_disk, import_command, kill_before, reclaimed_past, stored_sectors, with_store,
+}
+import ./max_operations
 
 // With so few names and sectors, steps often meet.
 type Name = dos | game | tools
 type Fill = aa | bb | cc | dd | ee
 type Dump = List<Fill> where it.size <= 4
-type Operation = Int where 1 <= it <= 130
+type Operation = Int where 1 <= it <= max_operations.reclaim
 
 type Step =
   | import_disk(Name, Dump)
@@ -61,12 +63,7 @@ test "the store agrees with a plain map of disks" (history: History) with scenar
           kept = used
         }
         :killed_reclaim(operation) => {
-          _ = sim.pause_at_file_operation(
-            operation,
-            1s,
-            () => run_command("s reclaim"),
-            _ => kill(),
-          )
+          _ = kill_before(operation, "s reclaim")
           power_loss()
 
           // It may have removed any of the unused sectors.

@@ -10,13 +10,14 @@ import ./helpers {
   with_store,
 }
 import ./main
+import ./max_operations
 
 with scenarios
 
 test "an init leaves alone a store that's made and used while it looks" {
   scenarios.run(main.main, autostart: false, () => {
     if each(false, true) { main_host().run_function(() => io.make_folders("s")) }
-    made = interrupt_each_operation("s init", 60, () => {
+    made = interrupt_each_operation("s init", max_operations.init, () => {
       expect run_command("s init") == CommandResult {}
       store_disk("dos", "aabb")
     })
@@ -29,7 +30,11 @@ test "an init leaves alone a store that's made and used while it looks" {
 test "a sweep keeps what an import reuses, wherever the reclaim has got to" {
   with_store(() => {
     make_unused_sectors()
-    reclaimed = interrupt_each_operation("s reclaim", 190, () => store_disk("new", "aaccff"))
+    reclaimed = interrupt_each_operation(
+      "s reclaim",
+      max_operations.reclaim,
+      () => store_disk("new", "aaccff"),
+    )
     expect reclaimed.exit_code == 0
     expect_disk("new", "aaccff")
     expect_disk("kept", "bbee")
@@ -40,9 +45,11 @@ test "a sweep keeps what an import reuses, wherever the reclaim has got to" {
 test "a sweep keeps what an import reuses, wherever the import has got to" {
   with_store(() => {
     make_unused_sectors()
-    imported = interrupt_each_operation(import_command("new", "aaccff"), 130, () => {
-      expect run_command("s reclaim").exit_code == 0
-    })
+    imported = interrupt_each_operation(
+      import_command("new", "aaccff"),
+      max_operations.import_disk,
+      () => { expect run_command("s reclaim").exit_code == 0 },
+    )
 
     expect imported.exit_code == 0
     expect_disk("new", "aaccff")
@@ -82,7 +89,7 @@ test "an import doesn't have to wait for the end of a long sweep" {
 test "a sweep keeps the sectors of a disk that takes over a marked disk's name" {
   with_store(() => {
     make_unused_sectors()
-    reclaimed = interrupt_each_operation("s reclaim", 190, () => {
+    reclaimed = interrupt_each_operation("s reclaim", max_operations.reclaim, () => {
       delete_disk("kept")
       store_disk("kept", "aacc")
     })
@@ -96,7 +103,7 @@ test "a sweep keeps what an import reuses, even if an older catalog is put in pl
   with_store(() => {
     make_unused_sectors()
     backup = saved_catalog()
-    _ = interrupt_each_operation("s reclaim", 190, () => {
+    _ = interrupt_each_operation("s reclaim", max_operations.reclaim, () => {
       store_disk("new", "aacc")
       write_file("newer", saved_catalog())
       write_file("s/catalog", backup)
@@ -110,7 +117,7 @@ test "a sweep keeps what an import reuses, even if an older catalog is put in pl
 test "a deletion and a second reclaim don't upset the first" {
   with_store(() => {
     make_unused_sectors()
-    reclaimed = interrupt_each_operation("s reclaim", 190, () => {
+    reclaimed = interrupt_each_operation("s reclaim", max_operations.reclaim, () => {
       delete_disk("kept")
       expect run_command("s reclaim").exit_code == 0
     })
@@ -124,7 +131,7 @@ test "an export isn't disturbed by a sweep, even if its disk has been imported a
   with_store(() => {
     make_unused_sectors()
     is_imported_again = each(false, true)
-    exported = interrupt_each_operation("s export kept", 40, () => {
+    exported = interrupt_each_operation("s export kept", max_operations.reading, () => {
       if is_imported_again { store_disk("kept", "bbee") }
       expect run_command("s reclaim").exit_code == 0
     })
@@ -136,7 +143,7 @@ test "an export isn't disturbed by a sweep, even if its disk has been imported a
 test "a disk that's deleted and swept during its export comes whole or not at all" {
   with_store(() => {
     make_unused_sectors()
-    exported = interrupt_each_operation("s export kept", 40, () => {
+    exported = interrupt_each_operation("s export kept", max_operations.reading, () => {
       delete_disk("kept")
       expect run_command("s reclaim").exit_code == 0
     })
@@ -170,7 +177,7 @@ test "deletions, imports and sweeps give a verify no false alarm" {
   with_store(() => {
     make_unused_sectors()
     replacement: Str? = each(none, "bbee", "ff")
-    verified = interrupt_each_operation("s verify", 40, () => {
+    verified = interrupt_each_operation("s verify", max_operations.reading, () => {
       delete_disk("kept")
       expect run_command("s reclaim").exit_code == 0
       if replacement is some(dump) { store_disk("kept", dump) }
@@ -186,7 +193,7 @@ test "readers aren't disturbed by a reclaim that merges two copies of a sector" 
     make_spare_sector()
     command = each("s export game", "s export game --salvage", "s verify")
     undisturbed = run_command(command)
-    outcome = interrupt_each_operation(command, 60, () => {
+    outcome = interrupt_each_operation(command, max_operations.reading, () => {
       expect run_command("s reclaim") == printed("reclaimed 1 sector")
     })
 
@@ -197,7 +204,11 @@ test "readers aren't disturbed by a reclaim that merges two copies of a sector" 
 test "an import doesn't keep a spare copy alive, wherever the reclaim has got to" {
   with_store(() => {
     make_spare_sector()
-    reclaimed = interrupt_each_operation("s reclaim", 360, () => store_disk("new", "aadd"))
+    reclaimed = interrupt_each_operation(
+      "s reclaim",
+      max_operations.merging_reclaim,
+      () => store_disk("new", "aadd"),
+    )
     expect reclaimed == printed("reclaimed 1 sector")
     expect_disk("new", "aadd")
     expect stored_sectors() == ["aa", "bb", "cc", "dd"]
@@ -207,7 +218,7 @@ test "an import doesn't keep a spare copy alive, wherever the reclaim has got to
 test "a sweep keeps what a disk reuses, even if its references are damaged before they're marked" {
   with_store(() => {
     make_unused_sectors()
-    reclaimed = interrupt_each_operation("s reclaim", 190, () => {
+    reclaimed = interrupt_each_operation("s reclaim", max_operations.reclaim, () => {
       store_disk("new", "aacc")
       copy_file("s/disks/3", "backup")
       write_file("s/disks/3", "rot")
@@ -229,7 +240,7 @@ test "references that are damaged or restored while copies are merged cost no se
     write_file("bad", "rot")
     (first, second) = each(("good", "bad"), ("bad", "good"))
     copy_file(first, "s/disks/1")
-    reclaimed = interrupt_each_operation("s reclaim", 360, () => {
+    reclaimed = interrupt_each_operation("s reclaim", max_operations.merging_reclaim, () => {
       copy_file("s/disks/1", first)
       copy_file(second, "s/disks/1")
     })
@@ -248,7 +259,7 @@ test "a disk with damaged references can be deleted or imported again during a r
     delete_disk("trial")
     write_file("s/disks/0", "rot")
     is_deleted = each(false, true)
-    reclaimed = interrupt_each_operation("s reclaim", 190, () => {
+    reclaimed = interrupt_each_operation("s reclaim", max_operations.reclaim, () => {
       if is_deleted { delete_disk("dos") } else { store_disk("dos", "aa") }
     })
 

@@ -5,6 +5,7 @@ import ./helpers {
   kill_at_each_operation, make_spare_sector, printed, reclaimed_past, report, store_disk,
   store_piped, stored_contents, with_store, write_files,
 }
+import ./max_operations
 
 with scenarios
 
@@ -67,7 +68,7 @@ test "wherever a merge is killed, the disk's damage keeps its extent, and old re
   with_store(() => {
     make_spare_sector()
     copy_file("s/disks/1", "backup")
-    kill_at_each_operation("s reclaim", 360)
+    kill_at_each_operation("s reclaim", max_operations.merging_reclaim)
     if each(false, true) {
       remove_file("s/packs/1")
       expect run_command("s verify").stdout.starts_with("damaged game: bytes 0-")

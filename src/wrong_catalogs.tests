@@ -5,6 +5,7 @@ import ./helpers {
   interrupt_each_operation, kill_at_each_operation, make_unused_sectors, printed, saved_catalog,
   store_disk, store_piped, stored_contents, stored_files, with_store,
 }
+import ./max_operations
 
 with scenarios
 
@@ -87,7 +88,7 @@ test "a sweep keeps what an import reuses, even if a wrong catalog is put in pla
     make_unused_sectors()
     copy_store("s", "t")
     store_piped("other", "ff", folder: "t")
-    _ = interrupt_each_operation("s reclaim", 190, () => {
+    _ = interrupt_each_operation("s reclaim", max_operations.reclaim, () => {
       store_disk("new", "aacc")
       copy_file("s/catalog", "right")
       expect run_command("t delete other").exit_code == 0
@@ -101,7 +102,7 @@ test "a sweep keeps what an import reuses, even if a wrong catalog is put in pla
 
 test "a killed import doesn't get the catalog refused, even if its number isn't retired" {
   with_store(() => {
-    kill_at_each_operation(import_command("lost", "aa"), 130)
+    kill_at_each_operation(import_command("lost", "aa"), max_operations.import_disk)
 
     // A second crash may come between removing these and raising the tally.
     if run_command("s list").stdout == "" {
