@@ -1,3 +1,5 @@
+// Worked examples of what a repair mends and prints. repair_safety.tests has the rules that it must
+// keep in any history, crash or race.
 import io
 import server/scenarios { CommandResult, main_host, remove_file, run_command, write_file }
 import ./helpers {
