@@ -15,9 +15,10 @@
 8. A reclaim carries on past a disk whose references are damaged, missing or not its own, and leaves them as
    they are. If it finishes, it names every such disk that it found, once, in `list`'s order and before any
    damaged pack, and exits with 3. A pack that such a disk may use counts as in use, and keeps its spare copies.
-9. Restoring the wrong catalog or references never lets an import, a reclaim or a repair cost a confirmed disk:
-   putting the right files back makes every disk whole. That includes an older catalog, alone or with a whole
-   backup, however few imports it lacks. README.md gives the limits.
+9. Restoring the wrong files costs no confirmed disk, within the limits in README.md. No import, reclaim or repair
+   erases or overwrites one because an older catalog is in place, alone or with a whole backup, however few
+   imports it lacks. After a reclaim with any wrong catalog or references, putting the right files back makes
+   every disk whole.
 10. I'm never handed wrong bytes as if they were my disk. Damage is reported, and a salvage exits with 0 only
     for the true dump.
 11. `verify` calls a disk whole exactly when it would export. Other commands never cause a false alarm.

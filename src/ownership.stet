@@ -1,8 +1,8 @@
 // Whether a file of references is its disk's own. A sound one may have been copied from another
 // disk, or restored from another store or another time.
 //
-// Any references that make up a dump with the disk's SHA-256 will do for reading it. But only its
-// own show where it's damaged, where a repair's sectors go, and which sectors a reclaim may free.
+// Any references that make up a dump with the disk's SHA-256 will do for reading it, and for
+// marking its sectors. But only its own show where it's damaged, and where a repair's sectors go.
 import ./catalog { Disk }
 import ./ledgers { Ledger }
 import ./store { ReferenceFile, Store }
