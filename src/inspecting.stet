@@ -57,7 +57,8 @@ fn read_condition(archive: Store, disk: Disk) -> Condition {
     left = read_remains(archive, disk) else return :extent_unknown
     condition = left.condition()
     if condition is :whole(_) { return condition }
-    is_extent_known = condition is :partial(_) and ownership.is_own_now(archive, left.saved, disk)
+    is_extent_known =
+      condition is :partial(_) and ownership.judge(left.saved, disk, archive.read_ledger()) == :own
 
     // A reclaim may have pointed the disk at another copy of a sector, changed the ledger to match,
     // and swept this one.

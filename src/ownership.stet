@@ -5,7 +5,7 @@
 // marking its sectors. But only its own show where it's damaged, and where a repair's sectors go.
 import ./catalog { Disk }
 import ./ledgers { Ledger }
-import ./store { ReferenceFile, Store }
+import ./store { ReferenceFile }
 
 // Earlier versions recorded less, so `own` only means that nothing says otherwise.
 pub type Ownership =
@@ -18,11 +18,7 @@ pub fn judge(saved: ReferenceFile, disk: Disk, ledger: Ledger) -> Ownership {
   if is_for_another_dump(saved, disk) { :mislabeled } else { :own }
 }
 
-// Whether `judge` gives `own` by the store's latest ledger, which is only read if it's needed.
-pub fn is_own_now(archive: Store, saved: ReferenceFile, disk: Disk) -> Bool {
-  not is_for_another_dump(saved, disk) and judge(saved, disk, archive.read_ledger()) == :own
-}
-
-fn is_for_another_dump(saved: ReferenceFile, disk: Disk) -> Bool {
+// This is the half of `judge` that needs no ledger, for giving up early. False doesn't mean `own`.
+pub fn is_for_another_dump(saved: ReferenceFile, disk: Disk) -> Bool {
   saved.sha256 is some(digest) and digest != disk.sha256
 }

@@ -1,6 +1,7 @@
 // What's left of a disk, and what can be made of that.
 import sha256
 import ./catalog { Disk }
+import ./ownership
 import ./packs { Label }
 import ./sectors { Reference, Sector, SectorSize }
 import ./store { ReferenceFile }
@@ -44,7 +45,7 @@ fn Salvage.add_gap(edit self, size: SectorSize) {
   }
 }
 
-// This takes the references on trust, so `partial` is only right if they're the disk's own.
+// `partial` is only right if `ownership.judge` calls the references the disk's own.
 pub fn Remains.condition(self) -> Condition {
   // A disk is whole exactly when its sectors make up a dump with its hash, as for an export.
   claim (result is :whole(_))
@@ -56,6 +57,8 @@ pub fn Remains.condition(self) -> Condition {
   if sectors.assemble(@saved.references, @good) is some(dump) {
     return if sha256.sha256(dump) == @disk.sha256 { :whole(dump) } else { :extent_unknown }
   }
+
+  if ownership.is_for_another_dump(@saved, @disk) { return :extent_unknown }
 
   // If nothing shows the sector size, no sector is good, and any size that fits gives the same gap.
   sector_size = @sector_size() else @smallest_sector_size()
